@@ -1,0 +1,99 @@
+// The valley that a seed gives: a village at its west end, and rocks all the way downwind.
+import math { tau }
+import random { Rng }
+import shading { Vec2, direction, mix, vec2 }
+import ./field
+import ./rock { Rock }
+import ./smell { Smell }
+
+pub const lodge_radius: F32 = 15
+const ridge_count = 7
+const boulder_count = 30
+
+// There's always this much open snow between two rocks, so they can't pen a team in.
+const narrowest_gap: F32 = 34
+
+// `footing` holds the way out from the nearest rock or lodge. Its length is 1 at their feet, and
+// falls to 0 at `feeling_range` from them.
+pub type Country { pub readonly rocks: List<Rock>, lodges: List<Vec2>, footing: List<Vec2> }
+
+const feeling_range: F32 = 16
+
+pub fn Country.new(seed: u32) -> Country {
+  var rng = random.stream(seed, 0)
+  lodges = place_lodges(edit rng)
+  rocks = place_rocks(edit rng)
+  obstacles = rocks + lodges.map(center => Rock {
+    center,
+    axis: vec2(1, 0),
+    half_length: 0,
+    radius: lodge_radius,
+    phase: 0,
+  })
+
+  Country { rocks, lodges, footing: field.filled_by(at => way_out(obstacles, at)) }
+}
+
+pub fn Country.lodge(self, smell: Smell) -> Vec2 { @lodges[Int(smell)] }
+
+// Every door is on the sheltered side of its lodge.
+pub fn Country.door(self, smell: Smell) -> Vec2 { @lodge(smell) + vec2(lodge_radius, 0) }
+
+// The slope that a dog feels under its paws, which points away from whatever is in its way.
+pub fn Country.slope(self, at: Vec2) -> Vec2 { field.sample(@footing, at) }
+
+pub fn Country.distance_to_rock(self, at: Vec2) -> F32 {
+  @rocks.map(rock => rock.distance(at)).min() else F32.infinity()
+}
+
+pub fn between(edit rng: Rng, low: F32, high: F32) -> F32 { mix(low, high, F32(rng.float())) }
+
+// The lodges stand in two staggered rows, so that none is straight downwind of another.
+fn place_lodges(edit rng: Rng) -> List<Vec2> {
+  var lodges = List<Vec2>()
+  for place in 0..Smell.all.size {
+    x = F32(place % 2) * 95 + between(edit rng, 120, 160)
+    lodges.push(vec2(x, F32(place) * 56 + between(edit rng, 248, 260)))
+  }
+
+  rng.shuffle(edit lodges)
+  lodges
+}
+
+// The ridges go first, since they need the most room. A crowded valley may have fewer boulders.
+fn place_rocks(edit rng: Rng) -> List<Rock> {
+  var rocks = List<Rock>()
+  for _ in 0..2000 {
+    if rocks.size == ridge_count + boulder_count { break }
+    rock = propose_rock(edit rng, rocks.size < ridge_count)
+    has_room = rocks.all(other => {
+      (other.center - rock.center).length() > other.reach() + rock.reach() + narrowest_gap
+    })
+
+    if has_room { rocks.push(rock) }
+  }
+
+  rocks
+}
+
+fn propose_rock(edit rng: Rng, is_ridge: Bool) -> Rock {
+  half_length = if is_ridge { between(edit rng, 40, 85) } else { between(edit rng, 1, 6) }
+  radius = if is_ridge { between(edit rng, 20, 28) } else { between(edit rng, 9, 19) }
+  margin = half_length + radius + 65
+  x = between(edit rng, 330 + margin, field.width - margin)
+  y = between(edit rng, margin, field.height - margin)
+  axis = direction(between(edit rng, -1, 1))
+  Rock { center: vec2(x, y), axis, half_length, radius, phase: between(edit rng, 0, tau) }
+}
+
+fn way_out(obstacles: [Rock], at: Vec2) -> Vec2 {
+  var sum = Vec2.zero()
+  for rock in obstacles {
+    if (at - rock.center).length() > rock.reach() + feeling_range { continue }
+    here = rock.distance(at)
+    rise = vec2(rock.distance(at + vec2(1, 0)), rock.distance(at + vec2(0, 1))) - here
+    sum += rise.normalize_or_zero() * max(1 - here / feeling_range, 0)
+  }
+
+  sum
+}

@@ -1,0 +1,15 @@
+// The village's eight households, each known by what its kitchen smells of.
+import shading { Rgb, srgb }
+
+pub table Smell | label: Str     | hex: u32 {
+  woodsmoke     | "woodsmoke"    | 0xf08a00
+  wool          | "wet wool"     | 0x8440e0
+  spruce        | "spruce tea"   | 0x2a9d3c
+  salmon        | "salmon"       | 0xff5fa2
+  bilberry      | "bilberry jam" | 0x2265e8
+  bannock       | "hot bannock"  | 0xe3c000
+  cranberry     | "cranberries"  | 0xdc2430
+  seaweed       | "seaweed soup" | 0x00b0b8
+}
+
+pub fn Smell.color(self) -> Rgb { srgb(@hex) }
