@@ -1,0 +1,109 @@
+// The specks of one household's smell. They're moved on the CPU, so the specks that are drawn are
+// the very ones that the dogs catch, and a seed plays out the same way on any GPU.
+import math { tau }
+import shading { Vec2, direction, random }
+import ./field
+import ./kitchen { Kitchen }
+import ./ticks
+import ./wind { Wind }
+
+pub const lifetime: F32 = 26
+pub const nose_reach: F32 = 1.7
+
+// Each speck corkscrews down the wind. `coil` is where it is in its turn, as seen from behind, and
+// `stray` is how far it leans off the wind for good.
+pub data Speck { at: Vec2, velocity: Vec2, coil: Vec2, stray: F32, age: F32 }
+
+// `owed` is the part of a speck that's left over from earlier ticks, in twentieths.
+pub type Plume {
+  pub readonly specks: List<Speck> = [],
+  seed: Int,
+  released: Int = 0,
+  owed: Int = 0,
+}
+
+pub fn Plume.new(seed: Int) -> Plume { Plume { seed } }
+
+// Lets one tick's worth of cooking out of the door.
+pub fn Plume.leak(edit self, door: Vec2, kitchen: Kitchen, wind: Wind, time: F32) {
+  @owed += kitchen.specks_a_second()
+  while @owed >= ticks.per_second {
+    @owed -= ticks.per_second
+    @released += 1
+    @specks.push(@new_speck(door, wind.at(door), kitchen.pots, time))
+  }
+}
+
+// Specks that leave together coil together, in three strands, which is what plaits a ribbon. More
+// pots make the plait wider.
+fn Plume.new_speck(self, door: Vec2, velocity: Vec2, pots: Int, time: F32) -> Speck {
+  dice = @seed + @released * 4
+  age = random(dice) * ticks.seconds
+  strand = F32(@released % 3) / 3 + random(@seed) + random(dice + 1) * 0.07
+  girth = (0.15 + F32(pots) * 0.003) * (0.85 + random(dice + 2) * 0.3)
+  lean = random(dice + 3) * 2 - 1
+  Speck {
+    at: door + velocity * age,
+    velocity,
+    coil: direction(strand * tau + (time - age) * 3.4) * girth,
+    stray: lean * 0.008 + lean.powi(15) * 0.16,
+    age,
+  }
+}
+
+// Carries every speck down the wind for a tick, and forgets those that have faded or blown away.
+pub fn Plume.drift(edit self, wind: Wind) {
+  turn = direction(1.1 * ticks.seconds)
+  for edit speck in @specks {
+    air = wind.at(speck.at)
+    speck.coil = speck.coil.rotate(turn)
+    speck.velocity = air + air.perpendicular() * (speck.coil.x + speck.stray)
+    speck.at += speck.velocity * ticks.seconds
+    speck.age += ticks.seconds
+  }
+
+  @specks.retain(speck => speck.age < lifetime and speck.at.x < field.width + 200)
+}
+
+pub fn is_within_reach(nose: Vec2, speck: Speck) -> Bool {
+  (speck.at - nose).length_squared() <= nose_reach * nose_reach
+}
+
+// For each nose, gives the position in `specks` of one that touches it, if any does.
+pub fn Plume.sniff(self, noses: [Vec2]) -> List<Int?> {
+  claim result.size == noses.size
+  claim every nose in 0..noses.size {
+    if result[nose] is some(caught) {
+      0 <= caught < @specks.size and is_within_reach(noses[nose], @specks[caught])
+    }
+  }
+
+  strips = sort_into_strips(noses)
+  var catches = List<Int?>.filled(noses.size, none)
+  for position, speck in @specks {
+    for nose in strips[strip_of(speck.at.x)] {
+      if is_within_reach(noses[nose], speck) { catches[nose] = position }
+    }
+  }
+
+  catches
+}
+
+// The country is cut into narrow strips from north to south, so that a speck only has to be held up
+// to the few noses that reach into its strip.
+const strip_count = 400
+
+inline fn strip_of(x: F32) -> Int {
+  (x * (strip_count / field.width)).to_int_clamped(0, strip_count - 1)
+}
+
+fn sort_into_strips(noses: [Vec2]) -> List<List<Int>> {
+  var strips = List.filled(strip_count, List<Int>())
+  for nose, at in noses {
+    for strip in strip_of(at.x - nose_reach)..=strip_of(at.x + nose_reach) {
+      strips[strip].push(nose)
+    }
+  }
+
+  strips
+}

@@ -1,0 +1,33 @@
+import shading { vec2 }
+import ./country { Country }
+
+// A plume that has been leaking from the middle of the village for this many seconds.
+fn plume_after(seconds: Int, kitchen: Kitchen) -> Plume {
+  wind = Wind(1, Country(1))
+  var plume = Plume(1)
+  for tick in 0..seconds * ticks.per_second {
+    plume.drift(wind)
+    plume.leak(vec2(200, 450), kitchen, wind, ticks.to_seconds(tick))
+  }
+
+  plume
+}
+
+test "specks stream downwind from the door, and more pots make more of them" {
+  var kitchen = Kitchen()
+  thin = plume_after(3, kitchen)
+  expect thin.specks.size == 3 * 137
+  expect thin.specks[0].at.x > 330
+  for team in 0..10 { kitchen.welcome(team) }
+  expect plume_after(3, kitchen).specks.size == 3 * 207
+}
+
+test "specks don't pile up for ever" { expect plume_after(40, Kitchen()).specks.size <= 26 * 137 }
+
+test "a nose catches a speck exactly when one touches it" {
+  plume = plume_after(24, Kitchen())
+  noses = List.filled_by(300, k => plume.specks[k * 10].at + direction(F32(k)) * F32(k % 7))
+  caught = plume.sniff(noses).map(found => found is not none)
+  expect caught == noses.map(nose => plume.specks.any(speck => (speck.at - nose).length() <= 1.7))
+  expect caught.has(true) and caught.has(false)
+}
