@@ -13,8 +13,8 @@ const boulder_count = 30
 // There's always this much open snow between two rocks, so they can't pen a team in.
 const narrowest_gap: F32 = 34
 
-// `footing` holds the way out from the nearest rock or lodge. Its length is 1 at their feet, and
-// falls to 0 at `feeling_range` from them.
+// `footing` holds the way out from a rock, a lodge or the valley's side. Its length is 1 at their
+// feet, and falls to 0 at `feeling_range` from them.
 pub type Country { pub readonly rocks: List<Rock>, lodges: List<Vec2>, footing: List<Vec2> }
 
 const feeling_range: F32 = 16
@@ -31,7 +31,7 @@ pub fn Country.new(seed: u32) -> Country {
     phase: 0,
   })
 
-  Country { rocks, lodges, footing: field.filled_by(at => way_out(obstacles, at)) }
+  Country { rocks, lodges, footing: field.filled_by(at => way_out(obstacles, at) + way_in(at)) }
 }
 
 pub fn Country.lodge(self, smell: Smell) -> Vec2 { @lodges[Int(smell)] }
@@ -96,4 +96,10 @@ fn way_out(obstacles: [Rock], at: Vec2) -> Vec2 {
   }
 
   sum
+}
+
+// The valley's sides rise just inside the edge of the map.
+fn way_in(at: Vec2) -> Vec2 {
+  margin = vec2(2, 2) * feeling_range
+  (at.max(margin).min(vec2(field.width, field.height) - margin) - at) / feeling_range
 }

@@ -1,0 +1,110 @@
+// A sled team, and how it steers. A leader knows what has touched its nose, the wind on its face
+// and the slope under its paws. This module imports neither the country nor the scent, so that's
+// all.
+import shading { Vec2, clamp, direction, mix, saturate, smoothstep }
+import ./mind { Mind, Side }
+import ./ticks
+
+// A team is a chain: the leader, two pairs of dogs, the sled's bow and its stern.
+pub const joint_count = 5
+pub const link: F32 = 5.4
+const muzzle: F32 = 2.4
+
+// These are in paces a second, and radians a second.
+const casting_speed: F32 = 13
+const surging_speed: F32 = 19
+const turning_speed: F32 = 2.8
+
+// All that a leader knows of the world during one tick.
+pub data Senses { whiff: Side?, air: Vec2, slope: Vec2 }
+
+// `before` has the joints of a tick ago. `thrill` runs from 0 to 1 as the news of a whiff passes
+// back along the harness, and `since_found` is the seconds since the scent was last picked up.
+pub type Team {
+  pub readonly mind: Mind,
+  pub readonly joints: [Vec2; joint_count],
+  pub readonly before: [Vec2; joint_count],
+  pub readonly heading: Vec2,
+  pub readonly thrill: F32 = 0,
+  pub readonly since_found: F32 = 1000,
+  pub readonly paces_run: F32 = 0,
+  pub readonly speed: F32 = 0,
+}
+
+pub fn Team.new(mind: Mind, at: Vec2, heading: Vec2) -> Team {
+  var joints = [at; joint_count]
+  for k in 0..joint_count { joints[k] = at - heading * (F32(k) * link) }
+  Team { mind, joints, before: joints, heading }
+}
+
+pub fn Team.nose(self) -> Vec2 { @joints[0] + @heading * muzzle }
+
+// Which side of the nose a speck is on, for a dog that faces into the wind.
+pub fn Team.side_of(self, speck: Vec2, air: Vec2) -> Side {
+  if (speck - @nose()).dot(crosswind(air, :left)) > 0 { :left } else { :right }
+}
+
+pub fn Team.run(edit self, senses: Senses) {
+  is_barred = course(@mind, senses.air).dot(senses.slope) < -0.55
+  is_found = senses.whiff is not none and not @mind.is_on_scent()
+  @mind.tick(senses.whiff, is_barred)
+  @since_found = if is_found { 0 } else { @since_found + ticks.seconds }
+  @thrill = saturate(@thrill + (if @mind.is_on_scent() { 1.3 } else { -0.9 }) * ticks.seconds)
+  @turn_toward(skirt(course(@mind, senses.air), senses.slope, @heading))
+  @pull(senses.slope)
+}
+
+// Once the door is open, the household hauls the whole chain in to the hearth.
+pub fn Team.go_indoors(edit self, hearth: Vec2) {
+  @before = @joints
+  stride = casting_speed * ticks.seconds
+  for k in 0..joint_count {
+    gap = (if k == 0 { hearth } else { @joints[k - 1] }) - @joints[k]
+    if gap.length() > stride * 2 { @joints[k] += gap.normalize_or_zero() * stride }
+  }
+
+  @paces_run += (@joints[0] - @before[0]).length()
+  @since_found += ticks.seconds
+  @thrill = saturate(@thrill + ticks.seconds)
+}
+
+// On the scent, a dog runs upwind and edges toward the side that it smelled. Off it, it runs across
+// the wind. The longer it's lost the more ground it gives, in case it has run past its own door.
+fn course(mind: Mind, air: Vec2) -> Vec2 {
+  (downwind, across) = (air.normalize_or_zero(), crosswind(air, mind.side))
+  if mind.is_on_scent() { return (across * 0.2 - downwind).normalize_or_zero() }
+
+  giving_way = mix(-0.3, 0.3, smoothstep(150, 1200, F32(mind.cast)))
+  (across + downwind * giving_way).normalize_or_zero()
+}
+
+fn crosswind(air: Vec2, side: Side) -> Vec2 {
+  air.normalize_or_zero().perpendicular() * (if side == :left { 1 } else { -1 })
+}
+
+// Bends a course along the foot of whatever is in the way, on the side that the team is facing.
+fn skirt(wanted: Vec2, slope: Vec2, heading: Vec2) -> Vec2 {
+  if wanted.dot(slope) >= 0 { return wanted }
+  along = slope.normalize_or_zero().perpendicular()
+  way_round = if along.dot(heading + wanted * 0.5) < 0 { along * -1 } else { along }
+  wanted.mix(way_round, smoothstep(0.25, 0.75, slope.length()))
+}
+
+fn Team.turn_toward(edit self, wanted: Vec2) {
+  limit = turning_speed * ticks.seconds
+  angle = @heading.cross(wanted).atan2(@heading.dot(wanted))
+  @heading = @heading.rotate(direction(clamp(angle * 0.35, -limit, limit))).normalize_or_zero()
+}
+
+// The leader runs on, and slides back off any slope that's too steep. The rest trail after it.
+fn Team.pull(edit self, slope: Vec2) {
+  gait = if @mind.is_on_scent() { surging_speed } else { casting_speed }
+  @speed = mix(@speed, if @mind.is_singing() { 0 } else { gait * F32(@mind.habit.pace) / 100 }, 0.2)
+  @paces_run += @speed * ticks.seconds
+  @before = @joints
+  slip = slope * (smoothstep(0.65, 0.85, slope.length()) * 1.5)
+  @joints[0] += (@heading + slip) * (@speed * ticks.seconds)
+  for k in 1..joint_count {
+    @joints[k] = @joints[k - 1] + (@joints[k] - @joints[k - 1]).normalize_or_zero() * link
+  }
+}

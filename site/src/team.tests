@@ -1,0 +1,54 @@
+import shading { vec2 }
+
+const westerly = vec2(70, 0)
+const nothing = Senses { whiff: none, air: westerly, slope: vec2(0, 0) }
+
+// A team that's running south, which is to its left as it faces the west wind.
+fn lost_team(at: Vec2 = vec2(0, 0), cast: mind.Cast = 200) -> Team {
+  Team(Mind(:steady, :left, cast), at, vec2(0, 1))
+}
+
+test "one speck swings a team upwind, and without another it goes back to casting" {
+  var team = lost_team()
+  team.run(Senses { ..nothing, whiff: :right })
+  expect 0 < team.thrill < 0.1
+  for _ in 0..30 { team.run(nothing) }
+  expect team.heading.x < -0.95 and team.heading.y < 0 and team.thrill == 1
+  for _ in 0..32 { team.run(nothing) }
+  expect team.heading.y < -0.9 and team.thrill == 0
+}
+
+test "with no scent, a team zigzags across the wind" {
+  var team = lost_team(cast: 60), turns = 0
+  for _ in 0..400 {
+    was_southward = team.heading.y > 0
+    team.run(nothing)
+    if (team.heading.y > 0) != was_southward { turns += 1 }
+  }
+
+  expect turns == 3 and team.thrill == 0
+}
+
+test "a team that's long lost gives ground to the wind" {
+  var team = lost_team(cast: 1600)
+  for _ in 0..200 { team.run(nothing) }
+  expect team.nose().x > 25
+}
+
+test "teams in different places steer alike if they sense the same things" (whiffs: List<Side?>) {
+  var near = lost_team(), far = lost_team(at: vec2(900, 300))
+  for whiff in whiffs {
+    for tick in 0..25 {
+      senses = Senses { ..nothing, whiff: if tick == 0 { whiff } else { none } }
+      near.run(senses)
+      far.run(senses)
+      expect near.heading == far.heading
+    }
+  }
+}
+
+test "a speck to the south is on the left of a dog that faces west" {
+  team = lost_team()
+  expect team.side_of(team.nose() + vec2(0, 1), westerly) == :left
+  expect team.side_of(team.nose() - vec2(0, 1), westerly) == :right
+}
