@@ -42,6 +42,9 @@ pub fn Country.door(self, smell: Smell) -> Vec2 { @lodge(smell) + vec2(lodge_rad
 // The slope that a dog feels under its paws, which points away from whatever is in its way.
 pub fn Country.slope(self, at: Vec2) -> Vec2 { field.sample(@footing, at) }
 
+// The slope of the valley's north and south sides alone.
+pub fn bank(at: Vec2) -> Vec2 { vec2(0, way_in(at).y) }
+
 pub fn Country.distance_to_rock(self, at: Vec2) -> F32 {
   @rocks.map(rock => rock.distance(at)).min() else F32.infinity()
 }

@@ -2,7 +2,7 @@
 // and the slope under its paws. This module imports neither the country nor the scent, so that's
 // all.
 import shading { Vec2, clamp, direction, mix, saturate, smoothstep }
-import ./mind { Mind, Side }
+import ./mind { Mind, Side, longest_cast }
 import ./ticks
 
 // A team is a chain: the leader, two pairs of dogs, the sled's bow and its stern.
@@ -11,15 +11,20 @@ pub const link: F32 = 5.4
 const muzzle: F32 = 2.4
 
 // These are in paces a second, and radians a second.
-const casting_speed: F32 = 13
-const surging_speed: F32 = 19
+const casting_speed: F32 = 15
+const surging_speed: F32 = 22
 const turning_speed: F32 = 2.8
 
-// All that a leader knows of the world during one tick.
-pub data Senses { whiff: Side?, air: Vec2, slope: Vec2 }
+// A speck that has touched the nose. `age` is in seconds, since a dog can tell warm from stale.
+pub data Whiff { side: Side, age: F32 }
+
+// All that a leader knows of the world during one tick. `bank` is the part of `slope` that's
+// the valley's north or south side, which there's no way round.
+pub data Senses { whiff: Whiff?, air: Vec2, slope: Vec2, bank: Vec2 }
 
 // `before` has the joints of a tick ago. `thrill` runs from 0 to 1 as the news of a whiff passes
 // back along the harness, and `since_found` is the seconds since the scent was last picked up.
+// `headway` is how many more paces the leader dares to gain on the wind without another whiff.
 pub type Team {
   pub readonly mind: Mind,
   pub readonly joints: [Vec2; joint_count],
@@ -28,7 +33,8 @@ pub type Team {
   pub readonly thrill: F32 = 0,
   pub readonly since_found: F32 = 1000,
   pub readonly paces_run: F32 = 0,
-  pub readonly speed: F32 = 0,
+  speed: F32 = 0,
+  headway: F32 = 0,
 }
 
 pub fn Team.new(mind: Mind, at: Vec2, heading: Vec2) -> Team {
@@ -45,13 +51,17 @@ pub fn Team.side_of(self, speck: Vec2, air: Vec2) -> Side {
 }
 
 pub fn Team.run(edit self, senses: Senses) {
-  is_barred = course(@mind, senses.air).dot(senses.slope) < -0.55
+  is_barred = crosswind(senses.air, @mind.side).dot(senses.bank) < 0
   is_found = senses.whiff is not none and not @mind.is_on_scent()
-  @mind.tick(senses.whiff, is_barred)
+  @mind.tick(senses.whiff?.side, is_barred)
   @since_found = if is_found { 0 } else { @since_found + ticks.seconds }
   @thrill = saturate(@thrill + (if @mind.is_on_scent() { 1.3 } else { -0.9 }) * ticks.seconds)
-  @turn_toward(skirt(course(@mind, senses.air), senses.slope, @heading))
+  @turn_toward(skirt(@course(senses.air), senses.slope, @heading))
   @pull(senses.slope)
+
+  // A stale speck has come a long way, and a warm one means that the door could be anywhere.
+  @headway += @heading.dot(senses.air.normalize_or_zero()) * @speed * ticks.seconds
+  if senses.whiff is some(whiff) { @headway = whiff.age * 35 - 30 }
 }
 
 // Once the door is open, the household hauls the whole chain in to the hearth.
@@ -69,13 +79,14 @@ pub fn Team.go_indoors(edit self, hearth: Vec2) {
 }
 
 // On the scent, a dog runs upwind and edges toward the side that it smelled. Off it, it runs across
-// the wind. The longer it's lost the more ground it gives, in case it has run past its own door.
-fn course(mind: Mind, air: Vec2) -> Vec2 {
-  (downwind, across) = (air.normalize_or_zero(), crosswind(air, mind.side))
-  if mind.is_on_scent() { return (across * 0.2 - downwind).normalize_or_zero() }
+// the wind, and gains ground while it has headway. Once it's thoroughly lost it gives ground, in
+// case it has run past its own door.
+fn Team.course(self, air: Vec2) -> Vec2 {
+  (downwind, across) = (air.normalize_or_zero(), crosswind(air, @mind.side))
+  if @mind.is_on_scent() { return (across * 0.2 - downwind).normalize_or_zero() }
 
-  giving_way = mix(-0.3, 0.3, smoothstep(150, 1200, F32(mind.cast)))
-  (across + downwind * giving_way).normalize_or_zero()
+  gain: F32 = if @mind.cast == longest_cast { -0.25 } else { clamp(@headway / 80, -0.5, 0.5) }
+  (across - downwind * gain).normalize_or_zero()
 }
 
 fn crosswind(air: Vec2, side: Side) -> Vec2 {

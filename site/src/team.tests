@@ -1,7 +1,7 @@
 import shading { vec2 }
 
 const westerly = vec2(70, 0)
-const nothing = Senses { whiff: none, air: westerly, slope: vec2(0, 0) }
+const nothing = Senses { whiff: none, air: westerly, slope: vec2(0, 0), bank: vec2(0, 0) }
 
 // A team that's running south, which is to its left as it faces the west wind.
 fn lost_team(at: Vec2 = vec2(0, 0), cast: mind.Cast = 200) -> Team {
@@ -10,7 +10,7 @@ fn lost_team(at: Vec2 = vec2(0, 0), cast: mind.Cast = 200) -> Team {
 
 test "one speck swings a team upwind, and without another it goes back to casting" {
   var team = lost_team()
-  team.run(Senses { ..nothing, whiff: :right })
+  team.run(Senses { ..nothing, whiff: Whiff { side: :right, age: 1.5 } })
   expect 0 < team.thrill < 0.1
   for _ in 0..30 { team.run(nothing) }
   expect team.heading.x < -0.95 and team.heading.y < 0 and team.thrill == 1
@@ -39,7 +39,11 @@ test "teams in different places steer alike if they sense the same things" (whif
   var near = lost_team(), far = lost_team(at: vec2(900, 300))
   for whiff in whiffs {
     for tick in 0..25 {
-      senses = Senses { ..nothing, whiff: if tick == 0 { whiff } else { none } }
+      senses = Senses {
+        ..nothing,
+        whiff: if tick == 0 { whiff.map(side => Whiff { side, age: 5 }) } else { none },
+      }
+
       near.run(senses)
       far.run(senses)
       expect near.heading == far.heading
@@ -51,4 +55,18 @@ test "a speck to the south is on the left of a dog that faces west" {
   team = lost_team()
   expect team.side_of(team.nose() + vec2(0, 1), westerly) == :left
   expect team.side_of(team.nose() - vec2(0, 1), westerly) == :right
+}
+
+test "a team casts upwind after a stale whiff, and hangs back after a warm one" {
+  age = each(F32(0.2), 15)
+  var team = lost_team()
+  team.run(Senses { ..nothing, whiff: Whiff { side: :left, age } })
+  for _ in 0..400 { team.run(nothing) }
+  expect if age > 1 { team.nose().x < -100 } else { team.nose().x > 0 }
+}
+
+test "a team turns back at the valley's side" {
+  var team = lost_team()
+  for _ in 0..40 { team.run(Senses { ..nothing, bank: vec2(0, -0.2) }) }
+  expect team.heading.y < -0.9
 }

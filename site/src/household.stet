@@ -1,0 +1,77 @@
+// One household: its kitchen, the smell that leaks from it, and the teams that are hunting for that
+// smell. Its teams are only ever offered its own plume, so they can't follow a neighbor's.
+import random
+import shading { Vec2, vec2 }
+import ./country { Country, between }
+import ./field
+import ./kitchen { Kitchen, TeamNumber, team_count }
+import ./mind { Habit, Mind, Side }
+import ./plume { Plume }
+import ./smell { Smell }
+import ./team { Senses, Team, Whiff }
+import ./wind { Wind }
+
+// The door opens for a team that follows the scent this close to it.
+pub const doorstep: F32 = 18
+
+// `opened_at` is the time of the latest homecoming.
+pub type Household {
+  pub readonly smell: Smell,
+  pub readonly kitchen: Kitchen,
+  pub readonly plume: Plume,
+  pub readonly teams: List<Team>,
+  pub readonly opened_at: F32? = none,
+}
+
+pub fn Household.new(seed: u32, smell: Smell, land: Country) -> Household {
+  var rng = random.stream(seed, 2 + Int(smell)), teams = List<Team>()
+  while teams.size < team_count {
+    at = vec2(between(edit rng, 480, field.width - 60), between(edit rng, 60, field.height - 60))
+    if land.distance_to_rock(at) < 30 { continue }
+    (side, heading) = if rng.chance(0.5) {
+      (Side.left, vec2(0, 1))
+    } else {
+      (Side.right, vec2(0, -1))
+    }
+
+    teams.push(
+      Team(Mind(Habit.all[rng.below(Habit.all.size)], side, 30 + rng.below(150)), at, heading)
+    )
+  }
+
+  Household { smell, kitchen: Kitchen(), plume: Plume(rng.below(1_000_000_000)), teams }
+}
+
+pub fn Household.cook(edit self, land: Country, wind: Wind, time: F32) {
+  @plume.drift(wind)
+  @plume.leak(land.door(@smell), @kitchen, wind, time)
+}
+
+pub fn Household.drive_teams(edit self, land: Country, wind: Wind, time: F32) {
+  catches = @plume.sniff(@teams.map(team => team.nose()))
+  for number in 0..team_count {
+    edit team = @teams[number]
+    if @kitchen.is_home[number] {
+      team.go_indoors(land.lodge(@smell))
+      continue
+    }
+
+    air = wind.at(team.nose())
+    whiff = catches[number].map(caught => {
+      speck = @plume.specks[caught]
+      Whiff { side: team.side_of(speck.at, air), age: speck.age }
+    })
+
+    team.run(Senses {
+      whiff,
+      air,
+      slope: land.slope(team.joints[0]),
+      bank: country.bank(team.nose()),
+    })
+
+    if team.mind.is_on_scent() and (team.nose() - land.door(@smell)).length() < doorstep {
+      @kitchen.welcome(number)
+      @opened_at = time
+    }
+  }
+}

@@ -1,0 +1,50 @@
+// Everything that happens, as plain values. Nothing here draws, or needs a GPU.
+import shading { Vec2 }
+import ./country { Country }
+import ./household { Household }
+import ./kitchen
+import ./smell { Smell }
+import ./ticks
+import ./wind { Wind }
+
+pub const team_count = Smell.all.size * kitchen.team_count
+
+// The kitchens have been cooking for this many ticks when the story opens.
+const head_start = 200
+
+// The wind changes slowly, so it's only worked out once in this many ticks.
+pub const wind_ticks = 4
+
+pub type Valley {
+  pub readonly land: Country,
+  pub readonly wind: Wind,
+  pub readonly households: List<Household>,
+  pub readonly tick: Int = 0,
+}
+
+pub fn Valley.new(seed: u32) -> Valley {
+  land = Country(seed)
+  households = Smell.all.map(smell => Household(seed, smell, land))
+  var valley = Valley { wind: Wind(seed, land), land, households }
+  for _ in 0..head_start { valley.blow() }
+  valley
+}
+
+pub fn Valley.time(self) -> F32 { ticks.to_seconds(@tick) }
+
+pub fn Valley.teams_out(self) -> Int { @households.sum(household => household.kitchen.teams_out()) }
+
+pub fn Valley.step(edit self) {
+  @blow()
+  time = @time()
+  for edit household in @households { household.drive_teams(@land, @wind, time) }
+}
+
+pub fn Valley.bend_wind(edit self, at: Vec2, stroke: Vec2) { @wind.bend(at, stroke) }
+
+fn Valley.blow(edit self) {
+  @tick += 1
+  time = @time()
+  if @tick % wind_ticks == 0 { @wind.blow_until(time) }
+  for edit household in @households { household.cook(@land, @wind, time) }
+}

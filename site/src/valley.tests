@@ -1,0 +1,59 @@
+import shading { vec2 }
+
+fn valley_after(seed: u32, seconds: Int) -> Valley {
+  var valley = Valley(seed)
+  for _ in 0..seconds * ticks.per_second { valley.step() }
+  valley
+}
+
+test "the same seed plays out the same way, speck for speck" {
+  set_time_limit(2m)
+  first = valley_after(5, 3)
+  expect first == valley_after(5, 3)
+  expect first.households != valley_after(6, 3).households
+}
+
+test "a leader gets a whiff exactly when a speck of its own smell touches its nose" {
+  set_time_limit(2m)
+  var valley = Valley(1), whiffs = 0, ignored = 0
+  for _ in 0..40 {
+    noses = valley.households.map(household => household.teams.map(team => team.nose()))
+    valley.step()
+    for place, household in valley.households {
+      neighbor = valley.households[(place + 1) % 8]
+      for number, team in household.teams {
+        has_whiff = team.mind.trust == team.mind.habit.memory
+        expect has_whiff == touches(household, noses[place][number])
+        if has_whiff {
+          whiffs += 1
+        } else if touches(neighbor, noses[place][number]) {
+          ignored += 1
+        }
+      }
+    }
+  }
+
+  expect whiffs > 20 and ignored > 20
+}
+
+fn touches(household: Household, nose: Vec2) -> Bool {
+  household.plume.specks.any(speck => (speck.at - nose).length() <= 1.7)
+}
+
+test "a team is let in only at its own door" {
+  set_time_limit(2m)
+  var valley = Valley(1)
+  for _ in 0..40 * ticks.per_second {
+    were_home = valley.households.map(household => household.kitchen.is_home)
+    valley.step()
+    for place, household in valley.households {
+      for number, team in household.teams {
+        if household.kitchen.is_home[number] and not were_home[place][number] {
+          expect (team.nose() - valley.land.door(household.smell)).length() < 18
+        }
+      }
+    }
+  }
+
+  expect 200 < valley.teams_out() < 280
+}
