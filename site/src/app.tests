@@ -1,0 +1,25 @@
+import test_tabs { css, open_tab, wait }
+import ./country { Country }
+import ./helpers { develop, look, open_storm }
+import ./lens { Lens }
+
+with test_tabs
+
+test "each smell streams from its own door, in a wide window or a tall one" {
+  set_time_limit(2m)
+  (storm, size) = each((u32(1), vec2(960, 540)), (u32(2), vec2(540, 960)))
+  tab = open_storm("/?seed={storm}", size)
+  develop(tab)
+  (land, lens, downwind) = (Country(storm), Lens(size), vec2(3, 0))
+  amber = look(tab, land.door(:woodsmoke) + downwind, lens)
+  pink = look(tab, land.door(:salmon) + downwind, lens)
+  violet = look(tab, land.door(:wool) + downwind, lens)
+  expect amber.r > amber.g + 40 and amber.g > amber.b + 40
+  expect pink.r > pink.b + 40 and pink.b > pink.g + 25
+  expect violet.b > violet.r + 40 and violet.r > violet.g + 25
+  expect look(tab, vec2(40, 450), lens).is_snow()
+}
+
+test "a browser with no GPU is told so" {
+  expect open_tab("/").is_visible("This page needs a browser that has WebGPU.")
+}

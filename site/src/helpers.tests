@@ -1,0 +1,39 @@
+// What the page's tests share. A seed always plays out the same way, so a test works out where
+// something is from a Valley of its own, and then looks there in the page's picture.
+import shading { Vec2, vec2 }
+import test_tabs { BrowserTab, css, open_blank_tab, wait }
+import ./lens { Lens }
+
+pub const window = vec2(960, 540)
+
+// A color on the screen, from 0 to 255.
+pub data Seen { r: Int, g: Int, b: Int }
+
+// Opens the page with its drawing turned off, since that's slow.
+pub fn open_storm(address: Str = "/", size: Vec2 = window) -> BrowserTab {
+  tab = open_blank_tab()
+  tab.add_gpu()
+  tab.resize(size.x.to_int_clamped(1, 4000), size.y.to_int_clamped(1, 4000))
+  tab.set_frame_rate(10)
+  tab.visit(address)
+  tab.set_gpu_drawing(false)
+  tab
+}
+
+// Draws the next two frames.
+pub fn develop(tab: BrowserTab) {
+  tab.set_gpu_drawing(true)
+  wait(200ms)
+  tab.set_gpu_drawing(false)
+}
+
+pub fn look(tab: BrowserTab, place: Vec2, lens: Lens = Lens(window)) -> Seen {
+  at = lens.uv_of(place) * lens.turn(lens.size) / lens.pixel
+  color = tab.color_at(css("canvas"), F64(at.x), F64(at.y))
+  Seen { r: color.r, g: color.g, b: color.b }
+}
+
+// Whether this is white or a pale gray, with no smell's color in it.
+pub fn Seen.is_snow(self) -> Bool {
+  @r > 180 and max(@r, max(@g, @b)) - min(@r, min(@g, @b)) < 26
+}
