@@ -51,7 +51,7 @@ task play {
     world.advance(seconds)
 
     graphics.resize_to_display(canvas)
-    if picture is none { picture = Picture() }
+    if picture is none { picture = Picture(world.valley) }
     if edit picture is some(drawing) { drawing.draw(canvas, world.valley, world.scene()) }
   }
 }

@@ -20,6 +20,21 @@ test "each smell streams from its own door, in a wide window or a tall one" {
   expect look(tab, vec2(40, 450), lens).is_snow()
 }
 
+test "a ridge shows only as a gap in the blowing snow" {
+  set_time_limit(2m)
+  tab = open_storm()
+  develop(tab)
+  ridge = Country(1).rocks[..7].max_by(rock => rock.center.x) else panic("there are no ridges")
+  gap = look(tab, ridge.center)
+  upwind = List.filled_by(12, k => vec2(60, F32(k) * 70 + 50))
+  snow = upwind.map(place => look(tab, place))
+  expect gap.is_snow() and snow.all(seen => seen.is_snow())
+  expect gap.r + 12 < snow.sum(seen => seen.r) / snow.size
+
+  develop(tab)
+  expect upwind.map(place => look(tab, place)) != snow
+}
+
 test "a browser with no GPU is told so" {
   expect open_tab("/").is_visible("This page needs a browser that has WebGPU.")
 }

@@ -46,14 +46,15 @@ fn Plume.new_speck(self, door: Vec2, velocity: Vec2, pots: Int, time: F32) -> Sp
     at: door + velocity * age,
     velocity,
     coil: direction(strand * tau + (time - age) * 3.4) * girth,
-    stray: lean * 0.008 + lean.powi(15) * 0.16,
+    stray: lean * 0.004 + lean.powi(31) * 0.14,
     age,
   }
 }
 
 // Carries every speck down the wind for a tick, and forgets those that have faded or blown away.
 pub fn Plume.drift(edit self, wind: Wind) {
-  turn = direction(1.1 * ticks.seconds)
+  // A coil slowly unwinds, so that far-off ribbons stay apart.
+  turn = direction(1.5 * ticks.seconds) * 0.992
   for edit speck in @specks {
     air = wind.at(speck.at)
     speck.coil = speck.coil.rotate(turn)

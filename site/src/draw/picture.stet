@@ -1,24 +1,43 @@
 // Draws the valley, from the ground up. All that's kept on the GPU is here, and can be made again
 // from the valley if the browser takes its GPU away.
 import browser
+import gpu
 import graphics { Frame }
 import shading { white }
+import ../rock { Rock }
 import ../valley { Valley }
+import ./blizzard { Blizzard }
 import ./ribbons { Ribbon }
 import ./scene { Scene }
 
-// `tick` is the valley's tick that the GPU was last told about.
-pub type Picture { ribbons: List<Ribbon> = [], tick: Int? = none }
+// `tick` is the valley's tick that the GPU was last told about, and `time` is the last frame's.
+pub type Picture {
+  rocks: gpu.Buffer<Rock>,
+  snow: Blizzard,
+  ribbons: List<Ribbon> = [],
+  tick: Int? = none,
+  time: F32,
+}
 
-pub fn Picture.new() -> Picture { Picture {} }
+pub fn Picture.new(valley: Valley) -> Picture {
+  Picture {
+    rocks: gpu.Buffer.of(valley.land.rocks),
+    snow: Blizzard(valley.wind),
+    time: valley.time(),
+  }
+}
 
 pub fn Picture.draw(edit self, canvas: HTMLCanvasElement, valley: Valley, scene: Scene) {
   if @tick != valley.tick { @catch_up(valley) }
+  @snow.blow(max(scene.time - @time, 0), scene)
+  @time = scene.time
 
   var frame = Frame(canvas)
   wash = ribbons.render_wash(edit frame, @ribbons, scene)
   frame.render_to_screen(white, (edit pass) => {
     pass.camera = scene.lens.camera()
+    blizzard.draw_whiteout(edit pass, @rocks, scene)
+    @snow.draw(edit pass, scene)
     pass.fill_with_alpha(:premultiplied, pixel => pixel.sample(wash, pixel.uv))
     for ribbon in @ribbons { ribbon.draw(edit pass, scene) }
   })
@@ -26,5 +45,6 @@ pub fn Picture.draw(edit self, canvas: HTMLCanvasElement, valley: Valley, scene:
 
 fn Picture.catch_up(edit self, valley: Valley) {
   @tick = valley.tick
+  @snow.follow(valley.wind)
   @ribbons = valley.households.map(household => Ribbon(household))
 }

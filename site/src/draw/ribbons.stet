@@ -42,7 +42,7 @@ pub fn render_wash(edit frame: Frame, ribbons: [Ribbon], scene: Scene) -> Textur
 }
 
 pub fn Ribbon.draw(self, edit pass: RenderPass, scene: Scene) {
-  (color, radius) = (@smell.color(), scene.lens.pixel * 1.0 + 0.25)
+  (color, radius) = (@smell.color(), scene.lens.pixel * 0.8 + 0.22)
   pass.draw_quads(
     @specks,
     :alpha,
