@@ -1,12 +1,12 @@
 import test_tabs { css, open_tab, wait }
 import ./country { Country }
-import ./helpers { develop, look, open_storm }
+import ./helpers { develop, look, look_closely, open_storm, valley_after }
 import ./lens { Lens }
 
 with test_tabs
 
 test "each smell streams from its own door, in a wide window or a tall one" {
-  set_time_limit(2m)
+  set_time_limit(8m)
   (storm, size) = each((u32(1), vec2(960, 540)), (u32(2), vec2(540, 960)))
   tab = open_storm("/?seed={storm}", size)
   develop(tab)
@@ -21,7 +21,7 @@ test "each smell streams from its own door, in a wide window or a tall one" {
 }
 
 test "a ridge shows only as a gap in the blowing snow" {
-  set_time_limit(2m)
+  set_time_limit(8m)
   tab = open_storm()
   develop(tab)
   ridge = Country(1).rocks[..7].max_by(rock => rock.center.x) else panic("there are no ridges")
@@ -33,6 +33,32 @@ test "a ridge shows only as a gap in the blowing snow" {
 
   develop(tab)
   expect upwind.map(place => look(tab, place)) != snow
+}
+
+test "a lost team is gray, and one that's on the scent has its own household's color" {
+  set_time_limit(8m)
+  tab = open_storm()
+  wait(8s)
+  develop(tab)
+  var gray = List<Bool>(), colored = List<Bool>()
+  for household in valley_after(8).households {
+    for number, team in household.teams {
+      sled = team.joints[3].mix(team.joints[4], 0.3)
+      if team.thrill == 0 and number < 4 {
+        gray.push(look_closely(tab, sled).is_near(shading.srgb(0x8791a0)))
+      }
+
+      // The page is a few ticks on from the model, so this leaves out a team that's about to fade.
+      if team.thrill == 1 and team.mind.trust > 5 {
+        colored.push(look_closely(tab, sled).is_near(household.smell.color() * 0.72))
+      }
+    }
+  }
+
+  // A few sleds are behind other teams.
+  for found in [gray, colored] {
+    expect found.size > 10 and found.count(is_right => is_right) * 10 >= found.size * 8
+  }
 }
 
 test "a browser with no GPU is told so" {

@@ -1,8 +1,10 @@
 // What the page's tests share. A seed always plays out the same way, so a test works out where
 // something is from a Valley of its own, and then looks there in the page's picture.
-import shading { Vec2, vec2 }
+import shading { Rgb, Vec2, vec2 }
 import test_tabs { BrowserTab, css, open_blank_tab, wait }
 import ./lens { Lens }
+import ./ticks
+import ./valley { Valley }
 
 pub const window = vec2(960, 540)
 
@@ -20,6 +22,12 @@ pub fn open_storm(address: Str = "/", size: Vec2 = window) -> BrowserTab {
   tab
 }
 
+pub fn valley_after(seconds: Int, seed: u32 = 1) -> Valley {
+  var valley = Valley(seed)
+  for _ in 0..seconds * ticks.per_second { valley.step() }
+  valley
+}
+
 // Draws the next two frames.
 pub fn develop(tab: BrowserTab) {
   tab.set_gpu_drawing(true)
@@ -31,6 +39,19 @@ pub fn look(tab: BrowserTab, place: Vec2, lens: Lens = Lens(window)) -> Seen {
   at = lens.uv_of(place) * lens.turn(lens.size) / lens.pixel
   color = tab.color_at(css("canvas"), F64(at.x), F64(at.y))
   Seen { r: color.r, g: color.g, b: color.b }
+}
+
+// The darkest of the four pixels round a place, for a thing too thin to be sure of filling one.
+pub fn look_closely(tab: BrowserTab, place: Vec2, lens: Lens = Lens(window)) -> Seen {
+  corners = [vec2(-1, -1), vec2(1, -1), vec2(-1, 1), vec2(1, 1)]
+  pixels = corners.map(corner => look(tab, place + corner * (lens.pixel / 2), lens))
+  pixels.min_by(seen => seen.r + seen.g + seen.b) else panic("there are four pixels")
+}
+
+// This compares amounts of light, since a trace of white at an edge is a big step in a dark byte.
+pub fn Seen.is_near(self, color: Rgb) -> Bool {
+  gap = (shading.srgb(u32(@r * 65536 + @g * 256 + @b)) - color).map(shading.abs)
+  max(gap.r, max(gap.g, gap.b)) < 0.1
 }
 
 // Whether this is white or a pale gray, with no smell's color in it.

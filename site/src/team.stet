@@ -28,7 +28,7 @@ pub data Senses { whiff: Whiff?, air: Vec2, slope: Vec2, bank: Vec2 }
 pub type Team {
   pub readonly mind: Mind,
   pub readonly joints: [Vec2; joint_count],
-  pub readonly before: [Vec2; joint_count],
+  before: [Vec2; joint_count],
   pub readonly heading: Vec2,
   pub readonly thrill: F32 = 0,
   pub readonly since_found: F32 = 1000,
@@ -44,6 +44,11 @@ pub fn Team.new(mind: Mind, at: Vec2, heading: Vec2) -> Team {
 }
 
 pub fn Team.nose(self) -> Vec2 { @joints[0] + @heading * muzzle }
+
+// Where the joints were this many seconds ago, which has to be within the last tick.
+pub fn Team.joints_at(self, lag: F32) -> List<Vec2> {
+  List.filled_by(joint_count, k => @joints[k].mix(@before[k], lag / ticks.seconds))
+}
 
 // Which side of the nose a speck is on, for a dog that faces into the wind.
 pub fn Team.side_of(self, speck: Vec2, air: Vec2) -> Side {

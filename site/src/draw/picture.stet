@@ -9,6 +9,7 @@ import ../valley { Valley }
 import ./blizzard { Blizzard }
 import ./ribbons { Ribbon }
 import ./scene { Scene }
+import ./teams { Sketch }
 
 // `tick` is the valley's tick that the GPU was last told about, and `time` is the last frame's.
 pub type Picture {
@@ -40,6 +41,7 @@ pub fn Picture.draw(edit self, canvas: HTMLCanvasElement, valley: Valley, scene:
     @snow.draw(edit pass, scene)
     pass.fill_with_alpha(:premultiplied, pixel => pixel.sample(wash, pixel.uv))
     for ribbon in @ribbons { ribbon.draw(edit pass, scene) }
+    sketch_teams(valley, scene).draw(edit pass, scene)
   })
 }
 
@@ -47,4 +49,14 @@ fn Picture.catch_up(edit self, valley: Valley) {
   @tick = valley.tick
   @snow.follow(valley.wind)
   @ribbons = valley.households.map(household => Ribbon(household))
+}
+
+fn sketch_teams(valley: Valley, scene: Scene) -> Sketch {
+  var sketch = Sketch()
+  for household in valley.households {
+    color = household.smell.color()
+    for team in household.teams { sketch.add(team, color, scene) }
+  }
+
+  sketch
 }

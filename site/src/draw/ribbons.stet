@@ -33,7 +33,8 @@ pub fn render_wash(edit frame: Frame, ribbons: [Ribbon], scene: Scene) -> Textur
             Quad.square(place(speck, scene), radius + speck.age.sqrt() * 2.5)
           ),
           (pixel, speck) => color.with_alpha(
-            smoothstep(0.5, 0, (pixel.uv - 0.5).length()) * strength(speck) * 0.07
+            smoothstep(0.5, 0, (pixel.uv - 0.5).length()) * strength(speck) * 0.09
+              / (1 + speck.age * 0.2)
           ),
         )
       }

@@ -10,3 +10,9 @@ pub fn Scene.place(self, pixel: Fragment) -> Vec2 { @lens.turn(pixel.position_2d
 
 // How much of a pixel is covered, at this many paces outside a shape's edge.
 pub fn Scene.cover(self, distance: F32) -> F32 { smoothstep(0.6, -0.6, distance / @lens.pixel) }
+
+// This is 0 from far enough to see the whole country, and 1 from close enough to see a dog's ears.
+pub fn Scene.closeness(self) -> F32 { smoothstep(0.6, 0.25, @lens.pixel) }
+
+// Small things are drawn this many paces fatter, so that they don't vanish between pixels.
+pub fn Scene.boldness(self) -> F32 { min(@lens.pixel, 1.6) * 0.25 }

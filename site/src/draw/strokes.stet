@@ -1,0 +1,26 @@
+// Plain lines, for harnesses and tracks, and the distance that most shapes are built from.
+import gpu
+import graphics { RenderPass }
+import shading { Quad, Rgba, Vec2, saturate }
+import ./scene { Scene }
+
+pub data Stroke { from: Vec2, to: Vec2, radius: F32, color: Rgba }
+
+pub fn draw(edit pass: RenderPass, strokes: gpu.Buffer<Stroke>, scene: Scene) {
+  pass.draw_quads(
+    strokes,
+    :alpha,
+    stroke => scene.lens.show(
+      Quad.stroke(stroke.from, stroke.to, stroke.radius + scene.lens.pixel)
+    ),
+    (pixel, stroke) => {
+      outside = distance_to_line(scene.place(pixel), stroke.from, stroke.to) - stroke.radius
+      stroke.color.rgb().with_alpha(stroke.color.a * scene.cover(outside))
+    },
+  )
+}
+
+pub fn distance_to_line(at: Vec2, from: Vec2, to: Vec2) -> F32 {
+  along = saturate((at - from).dot(to - from) / max((to - from).length_squared(), 0.0001))
+  (at - from.mix(to, along)).length()
+}
