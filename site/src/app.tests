@@ -61,6 +61,27 @@ test "a lost team is gray, and one that's on the scent has its own household's c
   }
 }
 
+test "a homecoming opens its own door, and leaves a dog asleep in the yard" {
+  set_time_limit(8m)
+  var model = valley_after(0), elapsed = 0s
+  while model.teams_out() > 286 {
+    model.step()
+    elapsed += 50ms
+  }
+
+  tab = open_storm()
+  wait(elapsed + 100ms)
+  develop(tab)
+  for household in model.households {
+    lodge = model.land.lodge(household.smell)
+    has_opened = household.opened_at is not none
+    expect look(tab, lodge - vec2(24, 0)).is_snow() != has_opened
+    bed = lodge + shading.direction(0.85) * 18.5
+    expect look_closely(tab, bed).is_near(household.smell.color() * 0.72) == has_opened
+    expect not look_closely(tab, lodge).is_snow() and look(tab, lodge - vec2(11, 0)).is_snow()
+  }
+}
+
 test "a browser with no GPU is told so" {
   expect open_tab("/").is_visible("This page needs a browser that has WebGPU.")
 }

@@ -7,6 +7,7 @@ import shading { white }
 import ../rock { Rock }
 import ../valley { Valley }
 import ./blizzard { Blizzard }
+import ./lodges { Village }
 import ./ribbons { Ribbon }
 import ./scene { Scene }
 import ./teams { Sketch }
@@ -33,15 +34,18 @@ pub fn Picture.draw(edit self, canvas: HTMLCanvasElement, valley: Valley, scene:
   @snow.blow(max(scene.time - @time, 0), scene)
   @time = scene.time
 
+  village = Village(valley, scene)
   var frame = Frame(canvas)
   wash = ribbons.render_wash(edit frame, @ribbons, scene)
   frame.render_to_screen(white, (edit pass) => {
     pass.camera = scene.lens.camera()
     blizzard.draw_whiteout(edit pass, @rocks, scene)
     @snow.draw(edit pass, scene)
+    village.draw_yards(edit pass, scene)
     pass.fill_with_alpha(:premultiplied, pixel => pixel.sample(wash, pixel.uv))
     for ribbon in @ribbons { ribbon.draw(edit pass, scene) }
     sketch_teams(valley, scene).draw(edit pass, scene)
+    village.draw_roofs(edit pass, scene)
   })
 }
 
@@ -55,7 +59,11 @@ fn sketch_teams(valley: Valley, scene: Scene) -> Sketch {
   var sketch = Sketch()
   for household in valley.households {
     color = household.smell.color()
-    for team in household.teams { sketch.add(team, color, scene) }
+    lodge = valley.land.lodge(household.smell)
+    for team in household.teams {
+      is_indoors = (team.joints[4] - lodge).length() < 8
+      if not is_indoors { sketch.add(team, color, scene) }
+    }
   }
 
   sketch
