@@ -4,6 +4,7 @@ import gpu
 import graphics
 import router
 import shading { vec2 }
+import ./controls
 import ./draw/picture { Picture }
 import ./world { World }
 
@@ -41,6 +42,7 @@ task play {
     now = await Window.next_frame()
     seconds = F32(min((now - last_frame) / 1000.0, longest_frame))
     last_frame = now
+    wishes = controls.take_wishes()
     if @has_gpu != true {
       picture = none
       continue
@@ -48,6 +50,7 @@ task play {
 
     (width, height) = Window.size()
     world.resize(vec2(F32(width), F32(height)))
+    for wish in wishes { world.grant(wish) }
     world.advance(seconds)
 
     graphics.resize_to_display(canvas)
@@ -62,6 +65,11 @@ view Page() {
       role="img"
       aria-label="A blizzard from above. Ribbons of colored scent stream from a hidden village, and sled teams follow them home."
       on.mount={@screen = element}
+      on.pointerdown={controls.press(event)}
+      on.pointermove={controls.move(event)}
+      on.pointerup={controls.lift(event)}
+      on.pointercancel={controls.cancel(event)}
+      on.wheel={controls.turn_wheel(event)}
     ></canvas>
     if @has_gpu == false {
       <p role="alert">"This page needs a browser that has WebGPU."</p>

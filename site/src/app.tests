@@ -2,6 +2,7 @@ import test_tabs { css, open_tab, wait }
 import ./country { Country }
 import ./helpers { develop, look, look_closely, open_storm, valley_after }
 import ./lens { Lens }
+import ./smell { Smell }
 
 with test_tabs
 
@@ -80,6 +81,25 @@ test "a homecoming opens its own door, and leaves a dog asleep in the yard" {
     expect look_closely(tab, bed).is_near(household.smell.color() * 0.72) == has_opened
     expect not look_closely(tab, lodge).is_snow() and look(tab, lodge - vec2(11, 0)).is_snow()
   }
+}
+
+test "a drag carries a smell to where the gale would never take it" {
+  set_time_limit(8m)
+  land = Country(1)
+  door =
+    Smell.all.map(smell => land.door(smell)).min_by(at => at.y) else panic("there are no doors")
+  north_of_village = List.filled_by(50, k => door + vec2(F32(k) * 2 - 20, -110))
+  tab = open_storm()
+  develop(tab)
+  expect north_of_village.all(place => look(tab, place).is_snow())
+
+  tab.point_at(css("canvas"), F64(door.x) * 0.6, 260.0)
+  tab.pointer_down()
+  for y in reverse 1..13 { tab.point_at(css("canvas"), F64(door.x) * 0.6, F64(y * 20)) }
+  tab.pointer_up()
+  wait(2s)
+  develop(tab)
+  expect north_of_village.any(place => not look(tab, place).is_snow())
 }
 
 test "a browser with no GPU is told so" {

@@ -79,7 +79,7 @@ pub fn Wind.bend(edit self, at: Vec2, stroke: Vec2) {
   for node, shelter in @shelters {
     nearness = smoothstep(bend_radius, 0, (shelter.at - at).length())
     if nearness > 0 {
-      @bends[node] = @bends[node].mix(toward, nearness * saturate(stroke.length() / 90))
+      @bends[node] = @bends[node].mix(toward, nearness * saturate(stroke.length() / 45))
     }
   }
 }
