@@ -1,3 +1,44 @@
-html, body { margin: 0; height: 100%; overflow: hidden; font: 16px/1.5 system-ui, sans-serif; color: #2b3442; background: #eef1f5; }
-canvas { position: fixed; inset: 0; width: 100%; height: 100%; touch-action: none; }
-p { position: fixed; margin: 1rem; }
+@import "stet/look";
+@palette { color: #4a5a70 }
+
+:root { --font-heading: "Iowan Old Style", Palatino, Georgia, serif; }
+html, body { height: 100%; overflow: hidden; background: #eef1f5; }
+canvas { position: fixed; inset: 0; width: 100%; height: 100%; touch-action: none; cursor: grab; }
+canvas:active { cursor: grabbing; }
+
+main { --ink: #2b3442; --faint-ink: #586475; --paper: rgb(255 255 255 / 0.8); color: var(--ink); user-select: none; }
+h1, h2, p { margin: 0; }
+h1 { font: italic 400 1.9rem/1.2 var(--font-heading); }
+h2 { font: 400 1.5rem/1.2 var(--font-heading); }
+
+header { position: fixed; top: 1.1rem; left: 1.4rem; right: 1.4rem; pointer-events: none; }
+.count { font-variant-numeric: tabular-nums; }
+.hint, .habit, .kitchens small { color: var(--faint-ink); }
+.hint { font-size: 0.85rem; }
+.habit { margin-bottom: 0.5rem; font-style: italic; }
+.dot { display: inline-block; width: 0.7rem; height: 0.7rem; margin-right: 0.4rem; }
+.no-gpu { position: fixed; inset: 45% 1rem auto; text-align: center; }
+
+aside, .kitchens, .tools { border-radius: 0.7rem; background: var(--paper); }
+aside { position: fixed; top: 1.1rem; right: 1.1rem; width: 20.5rem; padding: 0.8rem 1rem; pointer-events: none; }
+
+footer { position: fixed; inset: auto 0.8rem 0.7rem; display: flex; gap: 0.5rem; align-items: end; justify-content: space-between; pointer-events: none; }
+footer > * { pointer-events: auto; }
+.kitchens { display: flex; flex-wrap: wrap; margin: 0; padding: 0.15rem; list-style: none; }
+.kitchens li { margin: 0; }
+.kitchens button { display: block; padding: 0.25rem 0.6rem; border-radius: 0.55rem; font-size: 0.82rem; line-height: 1.25; color: inherit; white-space: nowrap; opacity: 1; }
+.kitchens small { display: block; margin-left: 1.1rem; font-size: 0.72rem; font-variant-numeric: tabular-nums; }
+.tools { display: flex; padding: 0.3rem; }
+.tools button { color: inherit; }
+footer button:enabled:hover, .tools [aria-pressed="true"] { background: rgb(120 140 170 / 0.25); }
+
+@media (max-width: 700px), (max-height: 480px) {
+  header { top: 0.5rem; left: 0.8rem; }
+  h1 { font-size: 1.25rem; }
+  aside { top: auto; bottom: 8rem; right: 0.8rem; max-width: calc(100% - 1.6rem); padding: 0.5rem 0.8rem; }
+  footer { flex-wrap: wrap; justify-content: center; gap: 0.3rem; }
+  .kitchens button { padding: 0.25rem; text-align: center; }
+  .kitchens .smell { position: absolute; width: 1px; overflow: hidden; clip-path: inset(50%); }
+  .kitchens .pots { display: none; }
+  .kitchens .dot, .kitchens small { margin: 0; font-size: 0.65rem; }
+}

@@ -4,8 +4,11 @@ import gpu
 import graphics
 import router
 import shading { vec2 }
+import widgets/tooltips { Tooltips }
 import ./controls
 import ./draw/picture { Picture }
+import ./panels { Heading, Kitchens, LeaderCard }
+import ./report { Report }
 import ./world { World }
 
 // A hidden tab gets no frames, so a gap between two counts for no more than this many seconds.
@@ -13,6 +16,7 @@ const longest_frame = 0.1
 
 var screen: HTMLCanvasElement? = none
 var has_gpu: Bool? = none
+var news: Report? = none
 
 live seed = read_seed(router.query("seed") else "") else 1
 
@@ -52,15 +56,17 @@ task play {
     world.resize(vec2(F32(width), F32(height)))
     for wish in wishes { world.grant(wish) }
     world.advance(seconds)
+    latest = world.report()
+    if @news != latest { @news = latest }
 
     graphics.resize_to_display(canvas)
     if picture is none { picture = Picture(world.valley) }
-    if edit picture is some(drawing) { drawing.draw(canvas, world.valley, world.scene()) }
+    if edit picture is some(drawing) { drawing.draw(canvas, world) }
   }
 }
 
 view Page() {
-  <main>
+  <main class="light">
     <canvas
       role="img"
       aria-label="A blizzard from above. Ribbons of colored scent stream from a hidden village, and sled teams follow them home."
@@ -71,8 +77,16 @@ view Page() {
       on.pointercancel={controls.cancel(event)}
       on.wheel={controls.turn_wheel(event)}
     ></canvas>
+    if @news is some(news) {
+      <Heading news={news}/>
+      if news.followed is some(leader) { <LeaderCard leader={leader}/> }
+      <footer>
+        <Kitchens tallies={news.tallies}/>
+      </footer>
+    }
+    <Tooltips/>
     if @has_gpu == false {
-      <p role="alert">"This page needs a browser that has WebGPU."</p>
+      <p class="no-gpu" role="alert">"This page needs a browser that has WebGPU."</p>
     }
   </main>
 }

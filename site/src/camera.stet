@@ -11,11 +11,7 @@ pub fn Camera.new() -> Camera { Camera {} }
 
 pub fn Camera.lens(self, window: Vec2) -> Lens { Lens(window, center: @center, zoom: @zoom) }
 
-pub fn Camera.is_zoomed(self) -> Bool { @goal_zoom > 1 }
-
 pub fn Camera.zoom_to(edit self, zoom: F32) { @goal_zoom = clamp(zoom, 1, closest_zoom) }
-
-pub fn Camera.zoom_by(edit self, scale: F32) { @zoom_to(@goal_zoom * scale) }
 
 // The view stops at the edge of the country, so it's centered when it's all the way out.
 pub fn Camera.aim(edit self, at: Vec2) {
@@ -26,7 +22,7 @@ pub fn Camera.aim(edit self, at: Vec2) {
 // Zooms so that one place stays where it is in the window, and then slides the country by `shift`.
 pub fn Camera.zoom_about(edit self, place: Vec2, scale: F32, shift: Vec2) {
   before = @goal_zoom
-  @zoom_by(scale)
+  @zoom_to(before * scale)
   @aim(place + (@goal - place) * (before / @goal_zoom) - shift)
 }
 

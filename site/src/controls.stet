@@ -26,7 +26,9 @@ pub fn move(event: PointerEvent) {
   }
 }
 
-pub fn lift(event: PointerEvent) { @pointers.lift(event) }
+pub fn lift(event: PointerEvent) {
+  if @pointers.lift(event) { ask(:pick(pixels(event.x, event.y))) }
+}
 
 pub fn cancel(event: PointerEvent) { @pointers.cancel(event) }
 

@@ -45,6 +45,8 @@ pub fn Team.new(mind: Mind, at: Vec2, heading: Vec2) -> Team {
 
 pub fn Team.nose(self) -> Vec2 { @joints[0] + @heading * muzzle }
 
+pub fn Team.middle(self) -> Vec2 { @joints[2] }
+
 // Where the joints were this many seconds ago, which has to be within the last tick.
 pub fn Team.joints_at(self, lag: F32) -> List<Vec2> {
   List.filled_by(joint_count, k => @joints[k].mix(@before[k], lag / ticks.seconds))

@@ -4,6 +4,7 @@ import ./country { Country }
 import ./household { Household }
 import ./kitchen
 import ./smell { Smell }
+import ./team { Team }
 import ./ticks
 import ./wind { Wind }
 
@@ -14,6 +15,8 @@ const head_start = 200
 
 // The wind changes slowly, so it's only worked out once in this many ticks.
 pub const wind_ticks = 4
+
+pub data TeamId { smell: Smell, number: kitchen.TeamNumber }
 
 pub type Valley {
   pub readonly land: Country,
@@ -33,6 +36,25 @@ pub fn Valley.new(seed: u32) -> Valley {
 pub fn Valley.time(self) -> F32 { ticks.to_seconds(@tick) }
 
 pub fn Valley.teams_out(self) -> Int { @households.sum(household => household.kitchen.teams_out()) }
+
+pub fn Valley.team(self, id: TeamId) -> read Team { @households[Int(id.smell)].teams[id.number] }
+
+pub fn Valley.is_home(self, id: TeamId) -> Bool {
+  @households[Int(id.smell)].kitchen.is_home[id.number]
+}
+
+pub fn Valley.ids_out(self) -> List<TeamId> {
+  ids = Smell.all.flat_map(smell => List.filled_by(kitchen.team_count, number => TeamId {
+    smell,
+    number,
+  }))
+
+  ids.filter(id => not @is_home(id))
+}
+
+pub fn Valley.distance_from_home(self, id: TeamId) -> F32 {
+  (@team(id).nose() - @land.door(id.smell)).length()
+}
 
 pub fn Valley.step(edit self) {
   @blow()

@@ -1,20 +1,36 @@
 // The valley as a person watches it, in real time and through a window.
-import shading { Vec2, vec2 }
+import shading { Vec2, clamp, vec2 }
 import ./camera { Camera }
 import ./draw/scene { Scene }
 import ./lens { Lens }
+import ./report { Report }
+import ./smell { Smell }
+import ./team
 import ./ticks
-import ./valley { Valley }
+import ./valley { TeamId, Valley }
+
+const following_zoom: F32 = 7
+
+// A tap picks a team that's within this many pixels.
+const tap_reach: F32 = 30
 
 // Something that a person asks for. Places and distances are in the window's pixels.
-pub type Wish = bend(at: Vec2, stroke: Vec2) | zoom(about: Vec2, scale: F32, shift: Vec2)
+pub type Wish =
+  | bend(at: Vec2, stroke: Vec2)
+  | zoom(about: Vec2, scale: F32, shift: Vec2)
+  | pick(at: Vec2)
+  | follow_straggler(household: Smell?)
+  | overview
 
-// The valley is kept up to a tick ahead of the clock, and `lag` is by how many seconds.
+// The valley is kept up to a tick ahead of the clock, and `lag` is by how many seconds. `vividness`
+// has how strongly each smell is drawn, since a followed dog cares only for its own.
 pub type World {
   pub readonly valley: Valley,
   camera: Camera = Camera(),
   window: Vec2 = vec2(1600, 900),
   lag: F32 = 0,
+  followed: TeamId? = none,
+  pub readonly vividness: List<F32> = List.filled(Smell.all.size, 1),
 }
 
 pub fn World.new(seed: u32) -> World { World { valley: Valley(seed) } }
@@ -33,7 +49,36 @@ pub fn World.grant(edit self, wish: Wish) {
     // A stroke is as strong as it's long on the screen, so the wind still bends from close up.
     :bend(at, stroke) => @valley.bend_wind(@place_at(at), @lens().turn(stroke))
     :zoom(about, scale, shift) => @camera.zoom_about(@place_at(about), scale, @paces(shift))
+    :pick(at) => @pick(@place_at(at))
+    :follow_straggler(household) => @follow_straggler(household)
+    :overview => @show_everything()
   }
+}
+
+fn World.pick(edit self, place: Vec2) {
+  reach = tap_reach * @lens().pixel + team.link * 2
+  nearby = @valley.ids_out().filter(id => (@valley.team(id).middle() - place).length() < reach)
+  if nearby.min_by(id => (@valley.team(id).middle() - place).length()) is some(nearest) {
+    @follow(nearest)
+  } else if @followed is not none {
+    @show_everything()
+  }
+}
+
+fn World.follow_straggler(edit self, household: Smell?) {
+  candidates = @valley.ids_out().filter(id => household is none or household == id.smell)
+  if candidates.max_by(id => @valley.distance_from_home(id)) is some(farthest) { @follow(farthest) }
+}
+
+fn World.follow(edit self, id: TeamId) {
+  @followed = id
+  @camera.zoom_to(following_zoom)
+}
+
+fn World.show_everything(edit self) {
+  @followed = none
+  @camera.zoom_to(1)
+  @camera.aim(lens.middle)
 }
 
 pub fn World.advance(edit self, seconds: F32) {
@@ -43,8 +88,19 @@ pub fn World.advance(edit self, seconds: F32) {
     @lag += ticks.seconds
   }
 
-  @camera.glide(seconds)
+  @move_view(seconds)
 }
+
+fn World.move_view(edit self, seconds: F32) {
+  if @followed is some(id) { @camera.aim(@valley.team(id).joints_at(@lag)[0]) }
+  @camera.glide(seconds)
+  for smell in Smell.all {
+    wanted: F32 = if @followed is none or @followed?.smell == smell { 1 } else { 0.25 }
+    @vividness[Int(smell)] += clamp(wanted - @vividness[Int(smell)], -seconds, seconds)
+  }
+}
+
+pub fn World.report(self) -> Report { Report(@valley, @followed) }
 
 pub fn World.scene(self) -> Scene {
   Scene { lens: @lens(), time: @valley.time() - @lag, lag: @lag }

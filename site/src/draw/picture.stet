@@ -6,6 +6,7 @@ import graphics { Frame }
 import shading { white }
 import ../rock { Rock }
 import ../valley { Valley }
+import ../world { World }
 import ./blizzard { Blizzard }
 import ./lodges { Village }
 import ./ribbons { Ribbon }
@@ -29,21 +30,23 @@ pub fn Picture.new(valley: Valley) -> Picture {
   }
 }
 
-pub fn Picture.draw(edit self, canvas: HTMLCanvasElement, valley: Valley, scene: Scene) {
+pub fn Picture.draw(edit self, canvas: HTMLCanvasElement, world: World) {
+  valley = world.valley
+  scene = world.scene()
   if @tick != valley.tick { @catch_up(valley) }
   @snow.blow(max(scene.time - @time, 0), scene)
   @time = scene.time
 
   village = Village(valley, scene)
   var frame = Frame(canvas)
-  wash = ribbons.render_wash(edit frame, @ribbons, scene)
+  wash = ribbons.render_wash(edit frame, @ribbons, world.vividness, scene)
   frame.render_to_screen(white, (edit pass) => {
     pass.camera = scene.lens.camera()
     blizzard.draw_whiteout(edit pass, @rocks, scene)
     @snow.draw(edit pass, scene)
     village.draw_yards(edit pass, scene)
     pass.fill_with_alpha(:premultiplied, pixel => pixel.sample(wash, pixel.uv))
-    for ribbon in @ribbons { ribbon.draw(edit pass, scene) }
+    for k, ribbon in @ribbons { ribbon.draw(edit pass, world.vividness[k], scene) }
     sketch_teams(valley, scene).draw(edit pass, scene)
     village.draw_roofs(edit pass, scene)
   })

@@ -16,7 +16,12 @@ pub fn Ribbon.new(household: Household) -> Ribbon {
 }
 
 // The wash is blurry anyway, so it's drawn small.
-pub fn render_wash(edit frame: Frame, ribbons: [Ribbon], scene: Scene) -> Texture {
+pub fn render_wash(
+  edit frame: Frame,
+  ribbons: [Ribbon],
+  vividness: [F32],
+  scene: Scene,
+) -> Texture {
   radius = 2 + scene.lens.pixel.sqrt() * 3
   frame.render_to_texture(
     frame.width.ceil_div(4),
@@ -25,7 +30,7 @@ pub fn render_wash(edit frame: Frame, ribbons: [Ribbon], scene: Scene) -> Textur
     (edit pass) => {
       pass.camera = scene.lens.camera()
       for ribbon in ribbons {
-        color = ribbon.smell.color()
+        (color, ink) = (ribbon.smell.color(), vividness[Int(ribbon.smell)] * 0.09)
         pass.draw_quads(
           ribbon.specks,
           :alpha,
@@ -33,7 +38,7 @@ pub fn render_wash(edit frame: Frame, ribbons: [Ribbon], scene: Scene) -> Textur
             Quad.square(place(speck, scene), radius + speck.age.sqrt() * 2.5)
           ),
           (pixel, speck) => color.with_alpha(
-            smoothstep(0.5, 0, (pixel.uv - 0.5).length()) * strength(speck) * 0.09
+            smoothstep(0.5, 0, (pixel.uv - 0.5).length()) * strength(speck) * ink
               / (1 + speck.age * 0.2)
           ),
         )
@@ -42,7 +47,7 @@ pub fn render_wash(edit frame: Frame, ribbons: [Ribbon], scene: Scene) -> Textur
   )
 }
 
-pub fn Ribbon.draw(self, edit pass: RenderPass, scene: Scene) {
+pub fn Ribbon.draw(self, edit pass: RenderPass, vividness: F32, scene: Scene) {
   (color, radius) = (@smell.color(), scene.lens.pixel * 0.8 + 0.22)
   pass.draw_quads(
     @specks,
@@ -52,7 +57,7 @@ pub fn Ribbon.draw(self, edit pass: RenderPass, scene: Scene) {
       scene.lens.show(Quad.stroke(at - speck.velocity * (radius * 0.025), at, radius))
     },
     (pixel, speck) => color.with_alpha(
-      smoothstep(0.5, 0.25, (pixel.uv - 0.5).length()) * strength(speck)
+      smoothstep(0.5, 0.25, (pixel.uv - 0.5).length()) * strength(speck) * vividness
     ),
   )
 }

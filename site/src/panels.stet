@@ -1,0 +1,51 @@
+// The words and buttons that lie over the picture.
+import ./controls
+import ./report { Leader, Report, Tally }
+import ./smell { Smell }
+import ./valley
+
+pub view Heading(news: Report) {
+  <header>
+    <h1>"The Smell of Home"</h1>
+    <p class="count">"{news.teams_out} of {valley.team_count} teams still out"</p>
+    <p class="hint">"Drag to bend the wind. Tap a team to follow it."</p>
+  </header>
+}
+
+pub view LeaderCard(leader: Leader) {
+  <aside aria-label="The team you're following">
+    <h2><Dot smell={leader.smell}/>{leader.name}</h2>
+    <p class="habit">{leader.habit.description}</p>
+    <p role="status">{leader.news()}</p>
+  </aside>
+}
+
+pub view Kitchens(tallies: [Tally]) {
+  <ul class="kitchens" aria-label="Kitchens">
+    for tally in tallies {
+      <li>
+        <button
+          class="plain"
+          data-tip="Follow its farthest team"
+          disabled={tally.teams_out == 0}
+          on.click={controls.ask(:follow_straggler(tally.smell))}
+        >
+          <Dot smell={tally.smell}/>
+          <span class="smell">{tally.smell.label}</span>
+          <small>
+            "{tally.teams_out} out"
+            <span class="pots">", {tally.pots.with_noun("pot", "pots")}"</span>
+          </small>
+        </button>
+      </li>
+    }
+  </ul>
+}
+
+view Dot(smell: Smell) {
+  (red, green, blue) = (smell.hex >> 16, (smell.hex >> 8) & 255, smell.hex & 255)
+
+  <svg class="dot" viewBox="0 0 2 2" aria-hidden="true">
+    <circle cx="1" cy="1" r="1" fill="rgb({red} {green} {blue})"/>
+  </svg>
+}

@@ -1,0 +1,51 @@
+import test_tabs { css, wait }
+import ./helpers { open_storm, valley_after }
+import ./names
+
+with test_tabs
+
+test "the page counts the teams that are out, and the pots on each stove" {
+  set_time_limit(8m)
+  tab = open_storm()
+  wait(300ms)
+  expect tab.texts(css(".count")) == ["288 of 288 teams still out"]
+  expect tab.texts(css(".kitchens small")) == List.filled(8, "36 out, 1 pot")
+  expect tab.texts(css(".smell"))[..2] == ["woodsmoke", "wet wool"]
+
+  var model = valley_after(0)
+  while model.teams_out() == 288 { model.step() }
+  expect test_tabs.becomes_true(
+    1m,
+    () => tab.texts(css(".count")) == ["287 of 288 teams still out"],
+  )
+  for place, household in model.households {
+    tally = if household.opened_at is none { "36 out, 1 pot" } else { "35 out, 2 pots" }
+    expect tab.texts(css(".kitchens small"))[place] == tally
+  }
+}
+
+test "a kitchen's button introduces its farthest leader, and a tap any other" {
+  set_time_limit(8m)
+  tab = open_storm()
+  wait(200ms)
+  tab.click(css("button", showing: "salmon"))
+  wait(100ms)
+  model = valley_after(0)
+  distances =
+    model.households[3].teams.map(team => (team.nose() - model.land.door(:salmon)).length())
+  farthest =
+    distances.find_where(distance => distance == distances.max()) else panic("it has teams")
+  habit = model.households[3].teams[farthest].mind.habit
+  expect tab.texts(css("aside h2")) == [names.leader(:salmon, farthest)]
+  expect tab.texts(css("aside p")) == [habit.description, "Casting about for salmon."]
+
+  tab.reload()
+  tab.set_gpu_drawing(false)
+  wait(200ms)
+  ember = model.households[0].teams[0].middle() * 0.6
+  tab.point_at(css("canvas"), F64(ember.x), F64(ember.y))
+  tab.pointer_down()
+  tab.pointer_up()
+  wait(100ms)
+  expect tab.texts(css("aside h2")) == ["Ember"]
+}
