@@ -9,6 +9,7 @@ import ./controls
 import ./draw/picture { Picture }
 import ./panels { Heading, Kitchens, LeaderCard }
 import ./report { Report }
+import ./toolbar { Toolbar }
 import ./world { World }
 
 // A hidden tab gets no frames, so a gap between two counts for no more than this many seconds.
@@ -55,7 +56,7 @@ task play {
     (width, height) = Window.size()
     world.resize(vec2(F32(width), F32(height)))
     for wish in wishes { world.grant(wish) }
-    world.advance(seconds)
+    world.advance(seconds, speed: toolbar.speed)
     latest = world.report()
     if @news != latest { @news = latest }
 
@@ -66,7 +67,7 @@ task play {
 }
 
 view Page() {
-  <main class="light">
+  <main class="light" on.keydown={toolbar.press_key(event)}>
     <canvas
       role="img"
       aria-label="A blizzard from above. Ribbons of colored scent stream from a hidden village, and sled teams follow them home."
@@ -82,6 +83,7 @@ view Page() {
       if news.followed is some(leader) { <LeaderCard leader={leader}/> }
       <footer>
         <Kitchens tallies={news.tallies}/>
+        <Toolbar/>
       </footer>
     }
     <Tooltips/>

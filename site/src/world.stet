@@ -81,8 +81,9 @@ fn World.show_everything(edit self) {
   @camera.aim(lens.middle)
 }
 
-pub fn World.advance(edit self, seconds: F32) {
-  @lag -= seconds
+// The valley runs at `speed` times the real rate, but the view always moves at the same one.
+pub fn World.advance(edit self, seconds: F32, speed: Int = 1) {
+  @lag -= seconds * F32(speed)
   while @lag < 0 {
     @valley.step()
     @lag += ticks.seconds
