@@ -32,6 +32,11 @@ footer > * { pointer-events: auto; }
 .tools button { color: inherit; }
 footer button:enabled:hover, .tools [aria-pressed="true"] { background: rgb(120 140 170 / 0.25); }
 
+@media (max-width: 1150px) {
+  .kitchens button { padding-inline: 0.35rem; font-size: 0.75rem; }
+  .kitchens .pots { display: none; }
+}
+
 @media (max-width: 700px), (max-height: 480px) {
   header { top: 0.5rem; left: 0.8rem; }
   h1 { font-size: 1.25rem; }
@@ -39,6 +44,5 @@ footer button:enabled:hover, .tools [aria-pressed="true"] { background: rgb(120 
   footer { flex-wrap: wrap; justify-content: center; gap: 0.3rem; }
   .kitchens button { padding: 0.25rem; text-align: center; }
   .kitchens .smell { position: absolute; width: 1px; overflow: hidden; clip-path: inset(50%); }
-  .kitchens .pots { display: none; }
   .kitchens .dot, .kitchens small { margin: 0; font-size: 0.65rem; }
 }

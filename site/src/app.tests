@@ -102,6 +102,38 @@ test "a drag carries a smell to where the gale would never take it" {
   expect north_of_village.any(place => not look(tab, place).is_snow())
 }
 
+test "from close up, a followed team has five dogs, a sled and a track behind it" {
+  set_time_limit(8m)
+  tab = open_storm()
+  wait(4s)
+  tab.press("p")
+  tab.press("f")
+  wait(4s)
+  develop(tab)
+
+  // The same steps, in a world of the test's own, say where everything should be.
+  var model = World(1)
+  model.resize(helpers.window)
+  model.advance(4.0)
+  model.grant(:follow_straggler(none))
+  model.advance(4, speed: 0)
+  (lens, id) = (model.scene().lens, model.followed else panic("everyone is still out"))
+  joints = model.valley.team(id).joints_at(model.scene().lag)
+  expect look_closely(tab, joints[0], lens).is_dark()
+  expect look_closely(tab, joints[3], lens).is_dark()
+  for rank in 1..=2 {
+    aside = (joints[rank - 1] - joints[rank]).normalize_or_zero().perpendicular()
+    for side in [F32(-1), 1] {
+      expect look(tab, joints[rank] + aside * (side * 1.35), lens).is_dark()
+      expect not look(tab, joints[rank] + aside * (side * 3.5), lens).is_dark()
+    }
+  }
+
+  marks = model.valley.households[Int(id.smell)].trails[id.number].marks[..6]
+  on_track = marks.sum(mark => look_closely(tab, mark.at, lens).g)
+  expect on_track + 6 * 15 < marks.sum(mark => look_closely(tab, mark.at + vec2(4, 3), lens).g)
+}
+
 test "a browser with no GPU is told so" {
   expect open_tab("/").is_visible("This page needs a browser that has WebGPU.")
 }

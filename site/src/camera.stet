@@ -13,9 +13,9 @@ pub fn Camera.lens(self, window: Vec2) -> Lens { Lens(window, center: @center, z
 
 pub fn Camera.zoom_to(edit self, zoom: F32) { @goal_zoom = clamp(zoom, 1, closest_zoom) }
 
-// The view stops at the edge of the country, so it's centered when it's all the way out.
+// A close view can be centered almost anywhere in the country, and the widest only on its middle.
 pub fn Camera.aim(edit self, at: Vec2) {
-  margin = middle / @goal_zoom
+  margin = middle / @goal_zoom.powi(2)
   @goal = at.max(margin).min(vec2(field.width, field.height) - margin)
 }
 

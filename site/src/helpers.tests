@@ -58,3 +58,5 @@ pub fn Seen.is_near(self, color: Rgb) -> Bool {
 pub fn Seen.is_snow(self) -> Bool {
   @r > 180 and max(@r, max(@g, @b)) - min(@r, min(@g, @b)) < 26
 }
+
+pub fn Seen.is_dark(self) -> Bool { @r + @g + @b < 500 }

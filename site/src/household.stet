@@ -4,11 +4,12 @@ import random
 import shading { Vec2, vec2 }
 import ./country { Country, between }
 import ./field
-import ./kitchen { Kitchen, TeamNumber, team_count }
+import ./kitchen { Kitchen, team_count }
 import ./mind { Habit, Mind, Side }
 import ./plume { Plume }
 import ./smell { Smell }
 import ./team { Senses, Team, Whiff }
+import ./trail { Mark, Trail }
 import ./wind { Wind }
 
 // The door opens for a team that follows the scent this close to it.
@@ -20,6 +21,7 @@ pub type Household {
   pub readonly kitchen: Kitchen,
   pub readonly plume: Plume,
   pub readonly teams: List<Team>,
+  pub readonly trails: List<Trail> = List.filled(team_count, Trail()),
   pub readonly opened_at: F32? = none,
 }
 
@@ -72,6 +74,14 @@ pub fn Household.drive_teams(edit self, land: Country, wind: Wind, time: F32) {
     if team.mind.is_on_scent() and (team.nose() - land.door(@smell)).length() < doorstep {
       @kitchen.welcome(number)
       @opened_at = time
+    }
+  }
+}
+
+pub fn Household.mark_trails(edit self) {
+  for number, team in @teams {
+    if not @kitchen.is_home[number] {
+      @trails[number].add(Mark { at: team.joints[4], thrill: team.thrill })
     }
   }
 }

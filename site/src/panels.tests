@@ -1,3 +1,4 @@
+import shading
 import test_tabs { css, wait }
 import ./helpers { open_storm, valley_after }
 import ./names
@@ -6,7 +7,7 @@ with test_tabs
 
 test "the page counts the teams that are out, and the pots on each stove" {
   set_time_limit(8m)
-  tab = open_storm()
+  tab = open_storm(size: shading.vec2(1280, 720))
   wait(300ms)
   expect tab.texts(css(".count")) == ["288 of 288 teams still out"]
   expect tab.texts(css(".kitchens small")) == List.filled(8, "36 out, 1 pot")

@@ -6,6 +6,7 @@ import ./kitchen
 import ./smell { Smell }
 import ./team { Team }
 import ./ticks
+import ./trail
 import ./wind { Wind }
 
 pub const team_count = Smell.all.size * kitchen.team_count
@@ -59,7 +60,10 @@ pub fn Valley.distance_from_home(self, id: TeamId) -> F32 {
 pub fn Valley.step(edit self) {
   @blow()
   time = @time()
-  for edit household in @households { household.drive_teams(@land, @wind, time) }
+  for edit household in @households {
+    household.drive_teams(@land, @wind, time)
+    if @tick % trail.ticks_between_marks == 0 { household.mark_trails() }
+  }
 }
 
 pub fn Valley.bend_wind(edit self, at: Vec2, stroke: Vec2) { @wind.bend(at, stroke) }

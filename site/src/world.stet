@@ -29,7 +29,7 @@ pub type World {
   camera: Camera = Camera(),
   window: Vec2 = vec2(1600, 900),
   lag: F32 = 0,
-  followed: TeamId? = none,
+  pub readonly followed: TeamId? = none,
   pub readonly vividness: List<F32> = List.filled(Smell.all.size, 1),
 }
 

@@ -5,13 +5,17 @@ import gpu
 import graphics { Frame }
 import shading { white }
 import ../rock { Rock }
-import ../valley { Valley }
+import ../valley { TeamId, Valley }
 import ../world { World }
 import ./blizzard { Blizzard }
 import ./lodges { Village }
 import ./ribbons { Ribbon }
 import ./scene { Scene }
 import ./teams { Sketch }
+import ./tracks
+
+// The last few teams are circled, so that a person can find them and see which smell they need.
+const most_stragglers = 16
 
 // `tick` is the valley's tick that the GPU was last told about, and `time` is the last frame's.
 pub type Picture {
@@ -47,7 +51,7 @@ pub fn Picture.draw(edit self, canvas: HTMLCanvasElement, world: World) {
     village.draw_yards(edit pass, scene)
     pass.fill_with_alpha(:premultiplied, pixel => pixel.sample(wash, pixel.uv))
     for k, ribbon in @ribbons { ribbon.draw(edit pass, world.vividness[k], scene) }
-    sketch_teams(valley, scene).draw(edit pass, scene)
+    sketch_teams(valley, world.followed, scene).draw(edit pass, scene)
     village.draw_roofs(edit pass, scene)
   })
 }
@@ -58,14 +62,19 @@ fn Picture.catch_up(edit self, valley: Valley) {
   @ribbons = valley.households.map(household => Ribbon(household))
 }
 
-fn sketch_teams(valley: Valley, scene: Scene) -> Sketch {
+fn sketch_teams(valley: Valley, followed: TeamId?, scene: Scene) -> Sketch {
   var sketch = Sketch()
+  are_few_left = valley.teams_out() <= most_stragglers
   for household in valley.households {
-    color = household.smell.color()
-    lodge = valley.land.lodge(household.smell)
-    for team in household.teams {
+    (color, lodge) = (household.smell.color(), valley.land.lodge(household.smell))
+    for number, team in household.teams {
       is_indoors = (team.joints[4] - lodge).length() < 8
       if not is_indoors { sketch.add(team, color, scene) }
+      if household.kitchen.is_home[number] { continue }
+
+      length = if followed == TeamId { smell: household.smell, number } { 120 } else { 12 }
+      sketch.add_track(tracks.fresh(household.trails[number], team, color, length, scene))
+      if are_few_left { sketch.circle(team, color, scene) }
     }
   }
 

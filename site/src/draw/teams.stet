@@ -2,7 +2,7 @@
 // nose, and the color runs back from dog to dog.
 import gpu
 import graphics { RenderPass }
-import shading { Quad, Rgb, Vec2, abs, saturate, smoothstep, srgb, white }
+import shading { Quad, Rgb, Vec2, abs, fract, saturate, smoothstep, srgb, white }
 import ../team { Team, joint_count }
 import ../ticks
 import ./dog { Dog }
@@ -13,11 +13,12 @@ import ./strokes { Stroke }
 const lost_gray = srgb(0x8791a0)
 const ring_seconds: F32 = 0.7
 
-// `spread` runs from 0 to 1 over the ring's life.
-data Ring { at: Vec2, color: Rgb, spread: F32 }
+// A ring grows to `reach` and fades, as `spread` runs from 0 to 1.
+data Ring { at: Vec2, color: Rgb, spread: F32, reach: F32 = 11 }
 
 // The parts of all the teams in one frame, sorted so that each kind is one draw.
 pub type Sketch {
+  tracks: List<Stroke> = [],
   lines: List<Stroke> = [],
   dogs: List<Dog> = [],
   sleds: List<Sled> = [],
@@ -46,6 +47,15 @@ pub fn Sketch.add(edit self, team: Team, color: Rgb, scene: Scene) {
   } else if team.mind.is_singing() {
     sung = (F32(team.mind.run + 1) - scene.lag / ticks.seconds) / F32(team.mind.habit.pause)
     @rings.push(Ring { at: nose, color: lost_gray, spread: saturate(sung) })
+  }
+}
+
+pub fn Sketch.add_track(edit self, track: [Stroke]) { @tracks.extend(track) }
+
+pub fn Sketch.circle(edit self, team: Team, color: Rgb, scene: Scene) {
+  at = team.joints_at(scene.lag)[2]
+  for delay in [F32(0), 0.5] {
+    @rings.push(Ring { at, color, spread: fract(scene.time * 0.4 + delay), reach: 34 })
   }
 }
 
@@ -102,6 +112,7 @@ fn news(team: Team, rank: F32) -> F32 { smoothstep(rank, rank + 1, team.thrill *
 fn tint(team: Team, color: Rgb, rank: F32) -> Rgb { lost_gray.mix(color * 0.72, news(team, rank)) }
 
 pub fn Sketch.draw(self, edit pass: RenderPass, scene: Scene) {
+  strokes.draw(edit pass, gpu.Buffer.of(@tracks), scene)
   strokes.draw(edit pass, gpu.Buffer.of(@lines), scene)
   pass.draw_quads(
     gpu.Buffer.of(@sleds),
@@ -118,10 +129,11 @@ pub fn Sketch.draw(self, edit pass: RenderPass, scene: Scene) {
   pass.draw_quads(
     gpu.Buffer.of(@rings),
     :alpha,
-    ring => scene.lens.show(Quad.square(ring.at, 12)),
+    ring => scene.lens.show(Quad.square(ring.at, ring.reach + 3)),
     (pixel, ring) => {
-      outside = abs((scene.place(pixel) - ring.at).length() - ring.spread.sqrt() * 9) - 0.12
-      ring.color.with_alpha(scene.cover(outside - scene.boldness()) * (1 - ring.spread))
+      outside =
+        abs((scene.place(pixel) - ring.at).length() - ring.spread.sqrt() * ring.reach) - 0.22
+      ring.color.with_alpha(scene.cover(outside - scene.boldness()) * (1 - ring.spread.powi(2)))
     },
   )
 }
