@@ -7,6 +7,8 @@ canvas { position: fixed; inset: 0; width: 100%; height: 100%; touch-action: non
 canvas:active { cursor: grabbing; }
 
 main { --ink: #2b3442; --faint-ink: #586475; --paper: rgb(255 255 255 / 0.8); color: var(--ink); user-select: none; }
+main.dark { --ink: #f4f7ff; --faint-ink: #dbe3f7; --paper: rgb(9 15 38 / 0.7); }
+main.dark header { text-shadow: 0 0 0.5rem #070d24, 0 0 0.15rem #070d24; }
 h1, h2, p { margin: 0; }
 h1 { font: italic 400 1.9rem/1.2 var(--font-heading); }
 h2 { font: 400 1.5rem/1.2 var(--font-heading); }

@@ -10,6 +10,7 @@ import ./draw/picture { Picture }
 import ./panels { Heading, Kitchens, LeaderCard }
 import ./report { Report }
 import ./toolbar { Toolbar }
+import ./valley
 import ./world { World }
 
 // A hidden tab gets no frames, so a gap between two counts for no more than this many seconds.
@@ -19,9 +20,10 @@ var screen: HTMLCanvasElement? = none
 var has_gpu: Bool? = none
 var news: Report? = none
 
-live seed = read_seed(router.query("seed") else "") else 1
+live seed = read_number(router.query("seed") else "") else 1
+live out = read_number(router.query("out") else "") else valley.team_count
 
-fn read_seed(text: Str) -> u32? { u32.of(try text.to_int()) }
+fn read_number(text: Str) -> u32? { u32.of(try text.to_int()) }
 
 // A browser may take its GPU away, as after a long sleep, and then have none for a while.
 task find_gpu {
@@ -39,9 +41,9 @@ task find_gpu {
 // Without a GPU, the storm waits where it is.
 task play {
   run while @screen is some(canvas)
-  restart on @seed
+  restart on @seed, @out
 
-  var world = World(@seed), picture: Picture? = none
+  var world = World(@seed, out: @out), picture: Picture? = none
   var last_frame = await Window.next_frame()
   loop {
     now = await Window.next_frame()
@@ -67,7 +69,10 @@ task play {
 }
 
 view Page() {
-  <main class="light" on.keydown={toolbar.press_key(event)}>
+  <main
+    class={if @news?.is_night == true { "dark" } else { "light" }}
+    on.keydown={toolbar.press_key(event)}
+  >
     <canvas
       role="img"
       aria-label="A blizzard from above. Ribbons of colored scent stream from a hidden village, and sled teams follow them home."

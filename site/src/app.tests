@@ -1,5 +1,6 @@
 import test_tabs { css, open_tab, wait }
 import ./country { Country }
+import ./draw/islands
 import ./helpers { develop, look, look_closely, open_storm, valley_after }
 import ./lens { Lens }
 import ./smell { Smell }
@@ -132,6 +133,62 @@ test "from close up, a followed team has five dogs, a sled and a track behind it
   marks = model.valley.households[Int(id.smell)].trails[id.number].marks[..6]
   on_track = marks.sum(mark => look_closely(tab, mark.at, lens).g)
   expect on_track + 6 * 15 < marks.sum(mark => look_closely(tab, mark.at + vec2(4, 3), lens).g)
+}
+
+test "the last straggler is circled, and once it's home the snow clears to a moonlit lake" {
+  set_time_limit(15m)
+  tab = open_storm("/?out=1")
+  develop(tab)
+  var model = valley.Valley(1, out: 1)
+  last = model.ids_out()[0]
+  for _ in 0..4 { model.step() }
+
+  // At this moment, the larger of its two rings has spread 58% of the way.
+  ring = List.filled_by(12, k => model.team(last).middle() + shading.direction(F32(k) / 2) * 25.9)
+  expect ring.count(place => not look_closely(tab, place).is_snow()) >= 10
+
+  while model.teams_out() > 0 { model.step() }
+  tab.press("h")
+  expect test_tabs.becomes_true(1m, () => tab.is_visible("Everyone is home."))
+  wait(4s)
+  develop(tab)
+  (moon, ice, shore) =
+    (look(tab, vec2(1395, 205)), look(tab, vec2(1150, 130)), look(tab, vec2(290, 200)))
+  expect moon.r > 190 and ice.r < 70 and ice.b < 110
+  expect 90 < shore.b < 190 and shore.b > shore.r + 25
+  boulders = model.land.rocks[7..].map(rock => rock.center + vec2(-0.4, -0.5) * rock.radius)
+  expect boulders.count(place => look(tab, place).b > 160) * 3 > boulders.size * 2
+  woods =
+    islands.plant_spruces(model.land).filter(tree => 5 < tree.at.x < 100 and 5 < tree.at.y < 200)
+  expect woods.size > 5 and woods.all(tree => look_closely(tab, tree.at + vec2(1, 1)).b < 90)
+
+  // The journey is brighter than the ground on either side of it.
+  marks =
+    model.households[Int(last.smell)].trails[last.number].marks.filter(mark => mark.thrill == 1)
+  lit = marks.count(mark => {
+    [vec2(0, -4), vec2(0, 4)].all(
+      aside => look(tab, mark.at).total() > look(tab, mark.at + aside).total() + 10
+    )
+  })
+
+  expect marks.size > 5 and lit * 2 > marks.size
+}
+
+test "the storm waits while the GPU is away, and is drawn again when it's back" {
+  set_time_limit(8m)
+  tab = open_storm("/?seed=nonsense")
+  wait(200ms)
+  tab.press("f")
+  wait(200ms)
+  leader = tab.texts(css("aside h2"))
+  tab.lose_gpu(missing_for: 1s)
+  wait(3s)
+  expect leader.size == 1 and tab.texts(css("aside h2")) == leader
+  tab.press("escape")
+  wait(3s)
+  develop(tab)
+  expect not look_closely(tab, Country(1).door(:wool) + vec2(3, 0)).is_snow()
+  expect look(tab, vec2(40, 450)).is_snow()
 }
 
 test "a browser with no GPU is told so" {

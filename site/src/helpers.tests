@@ -59,4 +59,6 @@ pub fn Seen.is_snow(self) -> Bool {
   @r > 180 and max(@r, max(@g, @b)) - min(@r, min(@g, @b)) < 26
 }
 
-pub fn Seen.is_dark(self) -> Bool { @r + @g + @b < 500 }
+pub fn Seen.total(self) -> Int { @r + @g + @b }
+
+pub fn Seen.is_dark(self) -> Bool { @total() < 500 }

@@ -44,6 +44,12 @@ pub fn Household.new(seed: u32, smell: Smell, land: Country) -> Household {
   Household { smell, kitchen: Kitchen(), plume: Plume(rng.below(1_000_000_000)), teams }
 }
 
+// Makes it so that a team never went out.
+pub fn Household.keep_home(edit self, number: kitchen.TeamNumber, land: Country) {
+  @teams[number] = Team(@teams[number].mind, land.lodge(@smell), Vec2.zero())
+  @kitchen.welcome(number)
+}
+
 pub fn Household.cook(edit self, land: Country, wind: Wind, time: F32) {
   @plume.drift(wind)
   @plume.leak(land.door(@smell), @kitchen, wind, time)

@@ -7,8 +7,13 @@ import ./valley
 pub view Heading(news: Report) {
   <header>
     <h1>"The Smell of Home"</h1>
-    <p class="count">"{news.teams_out} of {valley.team_count} teams still out"</p>
-    <p class="hint">"Drag to bend the wind. Tap a team to follow it."</p>
+    if news.teams_out > 0 {
+      <p class="count">"{news.teams_out} of {valley.team_count} teams still out"</p>
+      <p class="hint">"Drag to bend the wind. Tap a team to follow it."</p>
+    } else {
+      <p class="count">"Everyone is home."</p>
+      <p class="hint">"Each thread on the ice is the way that one team came."</p>
+    }
   </header>
 }
 

@@ -8,7 +8,7 @@ pub type Doing = casting | singing | surging | home
 
 pub data Leader { name: Text, smell: Smell, habit: Habit, doing: Doing }
 pub data Tally { key smell: Smell, teams_out: Int, pots: Int }
-pub data Report { tallies: List<Tally>, teams_out: Int, followed: Leader? }
+pub data Report { tallies: List<Tally>, teams_out: Int, followed: Leader?, is_night: Bool }
 
 pub fn Report.new(valley: Valley, followed: TeamId?) -> Report {
   tallies = valley.households.map(household => Tally {
@@ -21,6 +21,7 @@ pub fn Report.new(valley: Valley, followed: TeamId?) -> Report {
     tallies,
     teams_out: valley.teams_out(),
     followed: followed.map(id => Leader(valley, id)),
+    is_night: valley.calm() > 0.25,
   }
 }
 

@@ -1,5 +1,5 @@
 // Everything that happens, as plain values. Nothing here draws, or needs a GPU.
-import shading { Vec2 }
+import shading { Vec2, mix, saturate }
 import ./country { Country }
 import ./household { Household }
 import ./kitchen
@@ -15,26 +15,40 @@ pub const team_count = Smell.all.size * kitchen.team_count
 const head_start = 200
 
 // The wind changes slowly, so it's only worked out once in this many ticks.
-pub const wind_ticks = 4
+const wind_ticks = 4
+
+const clearing_seconds: F32 = 14
 
 pub data TeamId { smell: Smell, number: kitchen.TeamNumber }
 
+// `quiet_ticks` counts from the last homecoming.
 pub type Valley {
   pub readonly land: Country,
   pub readonly wind: Wind,
   pub readonly households: List<Household>,
   pub readonly tick: Int = 0,
+  quiet_ticks: Int = 0,
 }
 
-pub fn Valley.new(seed: u32) -> Valley {
+// For a shorter story, only the `out` teams that are nearest to home begin in the storm.
+pub fn Valley.new(seed: u32, out: Int = team_count) -> Valley {
   land = Country(seed)
   households = Smell.all.map(smell => Household(seed, smell, land))
   var valley = Valley { wind: Wind(seed, land), land, households }
+  for rank, id in valley.ids_out().sorted_by(id => valley.distance_from_home(id)) {
+    if rank >= out {
+      valley.households[Int(id.smell)].keep_home(id.number, valley.land)
+    }
+  }
+
   for _ in 0..head_start { valley.blow() }
   valley
 }
 
 pub fn Valley.time(self) -> F32 { ticks.to_seconds(@tick) }
+
+// This is 0 until everyone is home, and then rises to 1 as the snow clears.
+pub fn Valley.calm(self) -> F32 { saturate(ticks.to_seconds(@quiet_ticks) / clearing_seconds) }
 
 pub fn Valley.teams_out(self) -> Int { @households.sum(household => household.kitchen.teams_out()) }
 
@@ -58,6 +72,7 @@ pub fn Valley.distance_from_home(self, id: TeamId) -> F32 {
 }
 
 pub fn Valley.step(edit self) {
+  if @teams_out() == 0 { @quiet_ticks += 1 }
   @blow()
   time = @time()
   for edit household in @households {
@@ -71,6 +86,7 @@ pub fn Valley.bend_wind(edit self, at: Vec2, stroke: Vec2) { @wind.bend(at, stro
 fn Valley.blow(edit self) {
   @tick += 1
   time = @time()
-  if @tick % wind_ticks == 0 { @wind.blow_until(time) }
+  force = mix(1, 0.13, @calm())
+  if @tick % wind_ticks == 0 { @wind.blow_until(time, force: force) }
   for edit household in @households { household.cook(@land, @wind, time) }
 }

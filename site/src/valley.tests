@@ -57,3 +57,16 @@ test "a team is let in only at its own door" {
 
   expect 200 < valley.teams_out() < 280
 }
+
+test "the snow doesn't begin to clear until the last team is home" {
+  set_time_limit(4m)
+  var valley = Valley(1, out: 1)
+  expect valley.teams_out() == 1
+  while valley.teams_out() > 0 {
+    valley.step()
+    expect valley.calm() == 0
+  }
+
+  for _ in 0..15 * ticks.per_second { valley.step() }
+  expect valley.calm() == 1 and valley.wind.at(vec2(100, 450)).length() < 15
+}

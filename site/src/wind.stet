@@ -58,8 +58,8 @@ pub fn Wind.new(seed: u32, land: Country) -> Wind {
 
 pub inline fn Wind.at(self, place: Vec2) -> Vec2 { field.sample(@velocities, place) }
 
-// Moves the weather on to this many seconds after the storm began.
-pub fn Wind.blow_until(edit self, time: F32) {
+// Moves the weather on to this many seconds after the storm began. `force` is 1 for a full gale.
+pub fn Wind.blow_until(edit self, time: F32, force: F32 = 1) {
   fading = ((@time - time) / bend_seconds).exp()
   @time = time
   veer = sin(time * 0.085 + @veer_phase) * 0.13 + sin(time * 0.21 + @veer_phase * 3) * 0.06
@@ -67,7 +67,7 @@ pub fn Wind.blow_until(edit self, time: F32) {
   for node, shelter in @shelters {
     slope = field.slope(heights, node % field.columns, node / field.columns)
     bend = @bends[node] * fading
-    unbent = vec2(slope.y, -slope.x) * (1 - bend.length())
+    unbent = vec2(slope.y, -slope.x) * (force * (1 - bend.length()))
     @velocities[node] = unbent + bend * (gale * 1.2 * shelter.openness) + shelter.lift
     @bends[node] = bend
   }

@@ -33,7 +33,9 @@ pub type World {
   pub readonly vividness: List<F32> = List.filled(Smell.all.size, 1),
 }
 
-pub fn World.new(seed: u32) -> World { World { valley: Valley(seed) } }
+pub fn World.new(seed: u32, out: Int = valley.team_count) -> World {
+  World { valley: Valley(seed, out: out) }
+}
 
 // The window's size is in the page's pixels.
 pub fn World.resize(edit self, window: Vec2) { @window = window.max(vec2(1, 1)) }
@@ -83,12 +85,15 @@ fn World.show_everything(edit self) {
 
 // The valley runs at `speed` times the real rate, but the view always moves at the same one.
 pub fn World.advance(edit self, seconds: F32, speed: Int = 1) {
+  was_calm = @valley.calm() > 0.2
   @lag -= seconds * F32(speed)
   while @lag < 0 {
     @valley.step()
     @lag += ticks.seconds
   }
 
+  // The view draws back by itself as the snow begins to clear.
+  if @valley.calm() > 0.2 and not was_calm { @show_everything() }
   @move_view(seconds)
 }
 
@@ -104,5 +109,5 @@ fn World.move_view(edit self, seconds: F32) {
 pub fn World.report(self) -> Report { Report(@valley, @followed) }
 
 pub fn World.scene(self) -> Scene {
-  Scene { lens: @lens(), time: @valley.time() - @lag, lag: @lag }
+  Scene { lens: @lens(), time: @valley.time() - @lag, lag: @lag, calm: @valley.calm() }
 }

@@ -2,10 +2,11 @@
 // on the GPU. The rocks show only as the places where there isn't any.
 import gpu
 import graphics { RenderPass }
-import shading { Quad, Rgb, Vec2, mix, noise, random, sin, smoothstep, srgb, vec2, white }
+import shading { Quad, Vec2, mix, noise, random, sin, smoothstep, srgb, vec2, white }
 import ../field
 import ../rock { Rock }
 import ../wind { Wind, gale }
+import ./lake
 import ./scene { Scene }
 
 const flake_count = 30_000
@@ -62,7 +63,10 @@ pub fn Blizzard.draw(self, edit pass: RenderPass, scene: Scene) {
       shape = smoothstep(0.5, 0.1, (pixel.uv - 0.5).length())
       presence = sin(flake.life * 3.14) * smoothstep(22, 60, flake.velocity.length())
       color = if flake.size < 0.25 { shaded_flake } else { white }
-      color.with_alpha(shape * presence * mix(0.8, 0.25, flake.wispiness()))
+      color.with_alpha(
+        shape * presence * mix(0.8, 0.25, flake.wispiness())
+          * mix(1, 0.1, smoothstep(0, 0.5, scene.calm))
+      )
     },
   )
 }
@@ -71,16 +75,24 @@ fn Flake.wispiness(self) -> F32 { smoothstep(0.93, 1, @size) }
 
 // The sheets of snow that hide the ground.
 pub fn draw_whiteout(edit pass: RenderPass, rocks: gpu.Buffer<Rock>, scene: Scene) {
-  pass.fill(
-    pixel => thin_snow.mix(white, smoothstep(0.15, 0.8, sheets(scene.place(pixel), scene.time)))
-  )
+  pass.fill_with_alpha(:alpha, pixel => {
+    at = scene.place(pixel)
+    snow = thin_snow.mix(white, smoothstep(0.15, 0.8, sheets(at, scene.time)))
+    snow.mix(lake.moonlit_snow, scene.clearness(at)).with_alpha(thickness(at, scene))
+  })
+
   pass.draw_quads(
     rocks,
     :alpha,
     rock => scene.lens.show(Quad.square(rock.center, rock.reach() + 40)),
-    (pixel, rock) => bare_ground.with_alpha(gap(rock, scene.place(pixel), scene.time)),
+    (pixel, rock) => bare_ground.with_alpha(
+      gap(rock, scene.place(pixel), scene.time) * thickness(scene.place(pixel), scene)
+    ),
   )
 }
+
+// A little white hides a lot of night, so the snow has to thin quickly for the fade to look even.
+fn thickness(at: Vec2, scene: Scene) -> F32 { (1 - scene.clearness(at)).powi(2) }
 
 // The gap is sharp where the snow parts, and frays out in the rock's lee.
 fn gap(rock: Rock, at: Vec2, time: F32) -> F32 {

@@ -6,6 +6,7 @@ import shading { Quad, Rgb, Rgba, Vec2, abs, direction, noise, sin, smoothstep, 
 import ../country { lodge_radius }
 import ../household { Household }
 import ../valley { Valley }
+import ./lake { moonlit_snow, shaded_snow }
 import ./scene { Scene }
 import ./strokes { distance_to_line }
 
@@ -33,7 +34,8 @@ pub fn Village.new(valley: Valley, scene: Scene) -> Village {
 
 fn Village.add(edit self, household: Household, at: Vec2, scene: Scene) {
   color = household.smell.color()
-  door = household.opened_at.map(time => smoothstep(4, 2.5, scene.time - time)) else 0
+  welcome = household.opened_at.map(time => smoothstep(4, 2.5, scene.time - time)) else 0
+  door = max(welcome, scene.calm * 0.6)
   @lodges.push(Lodge { at, color, door })
   for k in 0..household.kitchen.pots {
     @pots.push(Pot { at: at + direction(F32(k) * golden_angle) * (F32(k).sqrt() * 0.92), color })
@@ -88,7 +90,9 @@ fn Lodge.roof(self, at: Vec2, scene: Scene) -> Rgba {
   (out, ribs) = (at.length(), sin(at.y.atan2(at.x + 0.001) * 14))
   shade = smoothstep(-10, 16, at.x * 0.6 + at.y * 0.8) + ribs * 0.1 + noise(at * 0.6) * 0.2
   hearth = @color.mix(white, 0.6).mix(roof_shade * 0.7, smoothstep(-1, 0, out - smoke_hole))
-  roof = white.mix(roof_shade, max(shade, 0)).mix(hearth, scene.cover(out - smoke_hole))
+  by_night = moonlit_snow.mix(shaded_snow, shade * 0.7)
+  snow = white.mix(roof_shade, max(shade, 0)).mix(by_night, scene.clearness(@at))
+  roof = snow.mix(hearth, scene.cover(out - smoke_hole))
 
   // The door has two leaves, which swing outward.
   hinge = vec2(lodge_radius, 4)
@@ -112,5 +116,8 @@ fn Sleeper.color_at(self, at: Vec2, scene: Scene) -> Rgba {
   ears = (vec2(abs(at.x - 0.9), at.y) - vec2(0.42, -1.1)).length() - 0.24
   tail = scene.cover(abs(at.length() - 1.15) - 0.3) * smoothstep(0, 0.8, at.y + at.x * 0.3)
   coat = (@color * 0.72).mix(white, tail * 0.55).mix(@color * 0.35, scene.cover(min(head, ears)))
-  (@color * 0.72).mix(coat, scene.closeness()).with_alpha(scene.cover(min(body, min(head, ears))))
+  (@color * 0.72)
+    .mix(coat, scene.closeness())
+    .mix(white, scene.clearness(@at) * 0.3)
+    .with_alpha(scene.cover(min(body, min(head, ears))))
 }

@@ -9,6 +9,7 @@ import ../valley { TeamId, Valley }
 import ../world { World }
 import ./blizzard { Blizzard }
 import ./lodges { Village }
+import ./night { Night }
 import ./ribbons { Ribbon }
 import ./scene { Scene }
 import ./teams { Sketch }
@@ -22,6 +23,7 @@ pub type Picture {
   rocks: gpu.Buffer<Rock>,
   snow: Blizzard,
   ribbons: List<Ribbon> = [],
+  night: Night? = none,
   tick: Int? = none,
   time: F32,
 }
@@ -46,7 +48,8 @@ pub fn Picture.draw(edit self, canvas: HTMLCanvasElement, world: World) {
   wash = ribbons.render_wash(edit frame, @ribbons, world.vividness, scene)
   frame.render_to_screen(white, (edit pass) => {
     pass.camera = scene.lens.camera()
-    blizzard.draw_whiteout(edit pass, @rocks, scene)
+    if @night is some(night) { night.draw(edit pass, @rocks, scene) }
+    if scene.calm < 1 { blizzard.draw_whiteout(edit pass, @rocks, scene) }
     @snow.draw(edit pass, scene)
     village.draw_yards(edit pass, scene)
     pass.fill_with_alpha(:premultiplied, pixel => pixel.sample(wash, pixel.uv))
@@ -58,6 +61,7 @@ pub fn Picture.draw(edit self, canvas: HTMLCanvasElement, world: World) {
 
 fn Picture.catch_up(edit self, valley: Valley) {
   @tick = valley.tick
+  if @night is none and valley.calm() > 0 { @night = Night(valley) }
   @snow.follow(valley.wind)
   @ribbons = valley.households.map(household => Ribbon(household))
 }

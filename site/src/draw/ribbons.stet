@@ -2,7 +2,7 @@
 // ribbon of them read as one thing.
 import gpu
 import graphics { Frame, RenderPass, Texture }
-import shading { Quad, Rgb, smoothstep, transparent }
+import shading { Quad, Vec2, mix, smoothstep, transparent }
 import ../field
 import ../household { Household }
 import ../plume { Speck }
@@ -38,7 +38,7 @@ pub fn render_wash(
             Quad.square(place(speck, scene), radius + speck.age.sqrt() * 2.5)
           ),
           (pixel, speck) => color.with_alpha(
-            smoothstep(0.5, 0, (pixel.uv - 0.5).length()) * strength(speck) * ink
+            smoothstep(0.5, 0, (pixel.uv - 0.5).length()) * strength(speck, scene) * ink
               / (1 + speck.age * 0.2)
           ),
         )
@@ -57,17 +57,19 @@ pub fn Ribbon.draw(self, edit pass: RenderPass, vividness: F32, scene: Scene) {
       scene.lens.show(Quad.stroke(at - speck.velocity * (radius * 0.025), at, radius))
     },
     (pixel, speck) => color.with_alpha(
-      smoothstep(0.5, 0.25, (pixel.uv - 0.5).length()) * strength(speck) * vividness
+      smoothstep(0.5, 0.25, (pixel.uv - 0.5).length()) * strength(speck, scene) * vividness
     ),
   )
 }
 
-fn place(speck: Speck, scene: Scene) -> shading.Vec2 {
+fn place(speck: Speck, scene: Scene) -> Vec2 {
   speck.at - speck.velocity * min(scene.lag, speck.age)
 }
 
-// A speck fades before it's forgotten, so that none blinks out.
-fn strength(speck: Speck) -> F32 {
-  smoothstep(plume.lifetime, plume.lifetime - 4, speck.age)
-    * smoothstep(200, 0, speck.at.x - field.width)
+// A speck fades before it's forgotten, so that none blinks out. Once the wind has dropped, the
+// smells rise out of sight close to home.
+fn strength(speck: Speck, scene: Scene) -> F32 {
+  in_gale = smoothstep(plume.lifetime, plume.lifetime - 4, speck.age)
+  in_calm = smoothstep(14, 0, speck.age).powi(2) * 0.035
+  mix(in_gale, in_calm, scene.clearness(speck.at)) * smoothstep(200, 0, speck.at.x - field.width)
 }

@@ -13,8 +13,8 @@ pub fn fresh(trail: Trail, team: Team, color: Rgb, length: Int, scene: Scene) ->
   var ahead = team.joints_at(scene.lag)[4]
   for age in 0..min(length, trail.marks.size) {
     mark = trail.marks[trail.marks.size - 1 - age]
-    opacity = (1 - F32(age) / F32(length)) * mix(0.4, 0.9, mark.thrill)
-    radius = 0.2 + scene.boldness() * mix(0.7, 2, mark.thrill)
+    opacity = (1 - F32(age) / F32(length)) * mix(0.7, 1, mark.thrill)
+    radius = 0.2 + scene.boldness() * mix(1, 2.6, mark.thrill)
     lines.push(Stroke {
       from: ahead,
       to: mark.at,

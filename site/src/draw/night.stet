@@ -1,0 +1,73 @@
+// The view once the snow has cleared. Every journey lies on the ice in its household's color, with
+// a spark that runs along it to the door.
+import gpu
+import graphics { RenderPass }
+import shading { Quad, Rgb, Rgba, Vec2, exp, mix, modulo, random }
+import ../rock { Rock }
+import ../valley { Valley }
+import ./islands { Spruce }
+import ./lake
+import ./scene { Scene }
+import ./strokes { distance_to_line }
+
+// One piece of a track. `count` goes up by one with each piece along it.
+data Stitch { from: Vec2, to: Vec2, color: Rgb, thrill: F32, count: F32 }
+
+pub type Night { spruces: gpu.Buffer<Spruce>, journeys: gpu.Buffer<Stitch> }
+
+pub fn Night.new(valley: Valley) -> Night {
+  Night {
+    spruces: gpu.Buffer.of(islands.plant_spruces(valley.land)),
+    journeys: gpu.Buffer.of(stitch_journeys(valley)),
+  }
+}
+
+fn stitch_journeys(valley: Valley) -> List<Stitch> {
+  var stitches = List<Stitch>()
+  for household in valley.households {
+    color = household.smell.color()
+    for trail in household.trails {
+      start = random(stitches.size) * 1000
+      for k in 1..trail.marks.size {
+        (last, mark) = (trail.marks[k - 1], trail.marks[k])
+        stitches.push(Stitch {
+          from: last.at,
+          to: mark.at,
+          color,
+          thrill: mark.thrill,
+          count: start + F32(k),
+        })
+      }
+    }
+  }
+
+  stitches
+}
+
+pub fn Night.draw(self, edit pass: RenderPass, rocks: gpu.Buffer<Rock>, scene: Scene) {
+  pass.fill(pixel => lake.color_at(scene.place(pixel), scene))
+  pass.draw_quads(
+    @journeys,
+    :add,
+    stitch => scene.lens.show(Quad.stroke(stitch.from, stitch.to, 0.3 + scene.lens.pixel)),
+    (pixel, stitch) => stitch.color_at(scene.place(pixel), pixel.uv.x, scene),
+  )
+  pass.draw_quads(
+    rocks,
+    :alpha,
+    rock => scene.lens.show(Quad.square(rock.center, rock.reach() + 22)),
+    (pixel, rock) => islands.rock_color(rock, scene.place(pixel), scene),
+  )
+  pass.draw_quads(
+    @spruces,
+    :alpha,
+    tree => scene.lens.show(Quad.square(tree.at, tree.radius * 2.6)),
+    (pixel, tree) => tree.color_at(scene.place(pixel), scene),
+  )
+}
+
+fn Stitch.color_at(self, at: Vec2, along: F32, scene: Scene) -> Rgba {
+  spark = exp(modulo(scene.time * 6 - @count - along, 220) / -2.5)
+  line = scene.cover(distance_to_line(at, @from, @to) - 0.15 - scene.boldness())
+  @color.with_alpha(line * (mix(0.022, 0.2, @thrill) + spark * 0.8))
+}
