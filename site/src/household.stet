@@ -66,7 +66,7 @@ pub fn Household.drive_teams(edit self, land: Country, wind: Wind, time: F32) {
 
     air = wind.at(team.nose())
     whiff = catches[number].map(caught => {
-      speck = @plume.specks[caught]
+      speck = @plume.specks.at(caught)
       Whiff { side: team.side_of(speck.at, air), age: speck.age }
     })
 

@@ -4,19 +4,16 @@ import math { tau }
 import shading { Vec2, direction, random }
 import ./field
 import ./kitchen { Kitchen }
+import ./specks { Speck, Specks }
 import ./ticks
 import ./wind { Wind }
 
 pub const lifetime: F32 = 26
 pub const nose_reach: F32 = 1.7
 
-// Each speck corkscrews down the wind. `coil` is where it is in its turn, as seen from behind, and
-// `stray` is how far it leans off the wind for good.
-pub data Speck { at: Vec2, velocity: Vec2, coil: Vec2, stray: F32, age: F32 }
-
 // `owed` is the part of a speck that's left over from earlier ticks, in twentieths.
 pub type Plume {
-  pub readonly specks: List<Speck> = [],
+  pub readonly specks: Specks = Specks(),
   seed: Int,
   released: Int = 0,
   owed: Int = 0,
@@ -55,19 +52,23 @@ fn Plume.new_speck(self, door: Vec2, velocity: Vec2, pots: Int, time: F32) -> Sp
 pub fn Plume.drift(edit self, wind: Wind) {
   // A coil slowly unwinds, so that far-off ribbons stay apart.
   turn = direction(1.5 * ticks.seconds) * 0.992
-  for edit speck in @specks {
-    air = wind.at(speck.at)
-    speck.coil = speck.coil.rotate(turn)
-    speck.velocity = air + air.perpendicular() * (speck.coil.x + speck.stray)
-    speck.at += speck.velocity * ticks.seconds
-    speck.age += ticks.seconds
+  var kept: Size = 0
+  for position in 0..@specks.count() {
+    speck = @specks.at(position)
+    (air, coil) = (wind.at(speck.at), speck.coil.rotate(turn))
+    velocity = air + air.perpendicular() * (coil.x + speck.stray)
+    (at, age) = (speck.at + velocity * ticks.seconds, speck.age + ticks.seconds)
+    if age < lifetime and at.x < field.width + 200 {
+      @specks.set(kept, Speck { at, velocity, coil, stray: speck.stray, age })
+      kept += 1
+    }
   }
 
-  @specks.retain(speck => speck.age < lifetime and speck.at.x < field.width + 200)
+  @specks.truncate(kept)
 }
 
-pub fn is_within_reach(nose: Vec2, speck: Speck) -> Bool {
-  (speck.at - nose).length_squared() <= nose_reach * nose_reach
+inline fn is_within_reach(nose: Vec2, speck: Vec2) -> Bool {
+  (speck - nose).length_squared() <= nose_reach * nose_reach
 }
 
 // For each nose, gives the position in `specks` of one that touches it, if any does.
@@ -75,14 +76,15 @@ pub fn Plume.sniff(self, noses: [Vec2]) -> List<Int?> {
   claim result.size == noses.size
   claim every nose in 0..noses.size {
     if result[nose] is some(caught) {
-      0 <= caught < @specks.size and is_within_reach(noses[nose], @specks[caught])
+      0 <= caught < @specks.count() and is_within_reach(noses[nose], @specks.at(caught).at)
     }
   }
 
   strips = sort_into_strips(noses)
   var catches = List<Int?>.filled(noses.size, none)
-  for position, speck in @specks {
-    for nose in strips[strip_of(speck.at.x)] {
+  for position in 0..@specks.count() {
+    speck = @specks.at(position).at
+    for nose in strips[strip_of(speck.x)] {
       if is_within_reach(noses[nose], speck) { catches[nose] = position }
     }
   }

@@ -16,18 +16,21 @@ fn plume_after(seconds: Int, kitchen: Kitchen) -> Plume {
 test "specks stream downwind from the door, and more pots make more of them" {
   var kitchen = Kitchen()
   thin = plume_after(3, kitchen)
-  expect thin.specks.size == 3 * 137
-  expect thin.specks[0].at.x > 330
+  expect thin.specks.count() == 3 * 137
+  expect thin.specks.at(0).at.x > 330
   for team in 0..10 { kitchen.welcome(team) }
-  expect plume_after(3, kitchen).specks.size == 3 * 207
+  expect plume_after(3, kitchen).specks.count() == 3 * 207
 }
 
-test "specks don't pile up for ever" { expect plume_after(40, Kitchen()).specks.size <= 26 * 137 }
+test "specks don't pile up for ever" {
+  expect plume_after(40, Kitchen()).specks.count() <= 26 * 137
+}
 
 test "a nose catches a speck exactly when one touches it" {
   plume = plume_after(24, Kitchen())
-  noses = List.filled_by(300, k => plume.specks[k * 10].at + direction(F32(k)) * F32(k % 7))
+  all = plume.specks.list()
+  noses = List.filled_by(300, k => all[k * 10].at + direction(F32(k)) * F32(k % 7))
   caught = plume.sniff(noses).map(found => found is not none)
-  expect caught == noses.map(nose => plume.specks.any(speck => (speck.at - nose).length() <= 1.7))
+  expect caught == noses.map(nose => all.any(speck => (speck.at - nose).length() <= 1.7))
   expect caught.has(true) and caught.has(false)
 }

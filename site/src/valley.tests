@@ -1,4 +1,5 @@
 import shading { vec2 }
+import ./specks { Speck }
 
 fn valley_after(seed: u32, seconds: Int) -> Valley {
   var valley = Valley(seed)
@@ -20,10 +21,11 @@ test "a leader gets a whiff exactly when a speck of its own smell touches its no
     noses = valley.households.map(household => household.teams.map(team => team.nose()))
     valley.step()
     for place, household in valley.households {
-      neighbor = valley.households[(place + 1) % 8]
+      own = household.plume.specks.list()
+      neighbor = valley.households[(place + 1) % 8].plume.specks.list()
       for number, team in household.teams {
         has_whiff = team.mind.trust == team.mind.habit.memory
-        expect has_whiff == touches(household, noses[place][number])
+        expect has_whiff == touches(own, noses[place][number])
         if has_whiff {
           whiffs += 1
         } else if touches(neighbor, noses[place][number]) {
@@ -36,8 +38,8 @@ test "a leader gets a whiff exactly when a speck of its own smell touches its no
   expect whiffs > 20 and ignored > 20
 }
 
-fn touches(household: Household, nose: Vec2) -> Bool {
-  household.plume.specks.any(speck => (speck.at - nose).length() <= 1.7)
+fn touches(smell: [Speck], nose: Vec2) -> Bool {
+  smell.any(speck => (speck.at - nose).length() <= 1.7)
 }
 
 test "a team is let in only at its own door" {

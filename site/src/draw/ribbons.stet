@@ -2,17 +2,22 @@
 // ribbon of them read as one thing.
 import gpu
 import graphics { Frame, RenderPass, Texture }
-import shading { Quad, Vec2, mix, smoothstep, transparent }
+import shading { Quad, Vec2, Vec4, mix, smoothstep, transparent, vec2 }
 import ../field
 import ../household { Household }
-import ../plume { Speck }
+import ../plume
 import ../smell { Smell }
+import ../specks { Speck }
 import ./scene { Scene }
 
-pub type Ribbon { smell: Smell, specks: gpu.Buffer<Speck> }
+pub type Ribbon { smell: Smell, numbers: gpu.Buffer<F32>, count: Size }
+
+// `offset` runs from -1 to 1 each way across a speck's quad.
+data Dab { offset: Vec2, opacity: F32 }
 
 pub fn Ribbon.new(household: Household) -> Ribbon {
-  Ribbon { smell: household.smell, specks: gpu.Buffer.of(household.plume.specks) }
+  packed = household.plume.specks
+  Ribbon { smell: household.smell, numbers: gpu.Buffer.of(packed.numbers), count: packed.count() }
 }
 
 // The wash is blurry anyway, so it's drawn small.
@@ -22,44 +27,50 @@ pub fn render_wash(
   vividness: [F32],
   scene: Scene,
 ) -> Texture {
-  radius = 2 + scene.lens.pixel.sqrt() * 3
-  frame.render_to_texture(
-    frame.width.ceil_div(4),
-    frame.height.ceil_div(4),
-    transparent,
-    (edit pass) => {
-      pass.camera = scene.lens.camera()
-      for ribbon in ribbons {
-        (color, ink) = (ribbon.smell.color(), vividness[Int(ribbon.smell)] * 0.09)
-        pass.draw_quads(
-          ribbon.specks,
-          :alpha,
-          speck => scene.lens.show(
-            Quad.square(place(speck, scene), radius + speck.age.sqrt() * 2.5)
-          ),
-          (pixel, speck) => color.with_alpha(
-            smoothstep(0.5, 0, (pixel.uv - 0.5).length()) * strength(speck, scene) * ink
-              / (1 + speck.age * 0.2)
-          ),
-        )
-      }
+  (width, height) = (frame.width.ceil_div(4), frame.height.ceil_div(4))
+  frame.render_to_texture(width, height, transparent, (edit pass) => {
+    for k, ribbon in ribbons { ribbon.draw_wash(edit pass, vividness[k], scene) }
+  })
+}
+
+fn Ribbon.draw_wash(self, edit pass: RenderPass, vividness: F32, scene: Scene) {
+  (color, radius) = (@smell.color(), 2 + scene.lens.pixel.sqrt() * 3)
+  pass.draw(
+    :triangle_strip,
+    4,
+    @count,
+    :alpha,
+    (corner, position) => {
+      speck = specks.unpack(@numbers.items(), position)
+      blot = Quad.square(place(speck, scene), radius + speck.age.sqrt() * 2.5)
+      dab(blot, corner, strength(speck, scene) * vividness * 0.09 / (1 + speck.age * 0.2), scene)
     },
+    (_, ink, _) => color.with_alpha(smoothstep(1, 0, ink.offset.length()) * ink.opacity),
   )
 }
 
 pub fn Ribbon.draw(self, edit pass: RenderPass, vividness: F32, scene: Scene) {
   (color, radius) = (@smell.color(), scene.lens.pixel * 0.8 + 0.22)
-  pass.draw_quads(
-    @specks,
+  pass.draw(
+    :triangle_strip,
+    4,
+    @count,
     :alpha,
-    speck => {
+    (corner, position) => {
+      speck = specks.unpack(@numbers.items(), position)
       at = place(speck, scene)
-      scene.lens.show(Quad.stroke(at - speck.velocity * (radius * 0.025), at, radius))
+      streak = Quad.stroke(at - speck.velocity * (radius * 0.025), at, radius)
+      dab(streak, corner, strength(speck, scene) * vividness, scene)
     },
-    (pixel, speck) => color.with_alpha(
-      smoothstep(0.5, 0.25, (pixel.uv - 0.5).length()) * strength(speck, scene) * vividness
-    ),
+    (_, ink, _) => color.with_alpha(smoothstep(1, 0.5, ink.offset.length()) * ink.opacity),
   )
+}
+
+// One of a quad's four corners, as the GPU has to be given it.
+fn dab(quad: Quad, corner: Size, opacity: F32, scene: Scene) -> (Vec4, Dab) {
+  offset = vec2(F32(corner % 2), F32(corner / 2)) * 2 - 1
+  at = quad.center + quad.across * offset.x + quad.down * offset.y
+  (scene.lens.camera().project(scene.lens.turn(at)), Dab { offset, opacity })
 }
 
 fn place(speck: Speck, scene: Scene) -> Vec2 {
