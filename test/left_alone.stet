@@ -4,7 +4,7 @@ import /site/src/field
 import /site/src/ticks
 import /site/src/valley { Valley }
 
-const seeds: [u32; _] = [1, 2]
+const seeds: [u32; _] = [1, 2, 3]
 const most_minutes = 15
 
 fn main() -> u8 {
