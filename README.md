@@ -25,7 +25,7 @@
 - Left alone, every team gets home. test/left_alone.stet plays three storms to their ends, and checks once a second that no leader is on a rock or off the map. Nothing rescues a lost team, so this isn't promised of every seed.
 - A leader is told of a whiff exactly when a speck of its own household's smell touches its nose. The specks that are drawn are those same specks.
 - A team runs upwind on the scent, and across the wind off it. It steers only by its whiffs and how stale they were, the wind on its face and the slope under its paws. Within 18 paces of its own door, and on the scent, it's let in.
-- More pots really do put more specks in the air.
+- More pots really do put more specks in the air, and the specks go round the rocks.
 - The same seed gives the same country and storm, speck for speck.
 - A drag bends the wind nearby, and wears off. The snow clears only once everyone is home.
 - The picture has the smells, gaps, dogs, sleds, tracks, lodges, stragglers' rings and the night where they should be, and the page's counts and names are right. The northern lights, the loose flakes and the ring at a leader's nose have only been looked at.
@@ -34,6 +34,6 @@ It has only been run on a software GPU, so its frame rate on a real one hasn't b
 
 ## The code
 
-It's all in site/src. valley.stet is everything that happens, as plain values that move in ticks, and is the place to start. world.stet adds the clock, the camera and a person's wishes. draw/picture.stet draws a world, with a module for each thing in it, and app.stet is the page. Teams pass through one another, and a few specks blow over the smaller boulders.
+It's all in site/src. valley.stet is everything that happens, as plain values that move in ticks, and is the place to start. world.stet adds the clock, the camera and a person's wishes. draw/picture.stet draws a world, with a module for each thing in it, and app.stet is the page. Teams pass through one another.
 
 The page uses Stet's look, icons, tooltips, shortcuts and extra/gestures. It leaves extra/zoomable, which scales markup and takes a drag for panning, where here a drag bends the wind. It leaves toasts too, since 288 homecomings would bury the picture in them.

@@ -8,7 +8,7 @@ import ./smell { Smell }
 
 pub const lodge_radius: F32 = 15
 const ridge_count = 7
-const boulder_count = 30
+const boulder_count = 24
 
 // There's always this much open snow between two rocks, so they can't pen a team in.
 const narrowest_gap: F32 = 34
@@ -81,7 +81,7 @@ fn place_rocks(edit rng: Rng) -> List<Rock> {
 
 fn propose_rock(edit rng: Rng, is_ridge: Bool) -> Rock {
   half_length = if is_ridge { between(edit rng, 40, 85) } else { between(edit rng, 1, 6) }
-  radius = if is_ridge { between(edit rng, 20, 28) } else { between(edit rng, 9, 19) }
+  radius = if is_ridge { between(edit rng, 20, 28) } else { between(edit rng, 14, 22) }
   margin = half_length + radius + 65
   x = between(edit rng, 330 + margin, field.width - margin)
   y = between(edit rng, margin, field.height - margin)

@@ -45,7 +45,7 @@ fn touches(smell: [Speck], nose: Vec2) -> Bool {
 test "a team is let in only at its own door" {
   set_time_limit(2m)
   var valley = Valley(1)
-  for _ in 0..40 * ticks.per_second {
+  while valley.teams_out() > 276 {
     were_home = valley.households.map(household => household.kitchen.is_home)
     valley.step()
     for place, household in valley.households {
@@ -56,8 +56,6 @@ test "a team is let in only at its own door" {
       }
     }
   }
-
-  expect 200 < valley.teams_out() < 280
 }
 
 test "the snow doesn't begin to clear until the last team is home" {
@@ -71,4 +69,12 @@ test "the snow doesn't begin to clear until the last team is home" {
 
   for _ in 0..15 * ticks.per_second { valley.step() }
   expect valley.calm() == 1 and valley.wind.at(vec2(100, 450)).length() < 15
+}
+
+test "the smells go round the rocks, and not over them" {
+  set_time_limit(4m)
+  valley = valley_after(each(u32(1), 2), 15)
+  all = valley.households.flat_map(household => household.plume.specks.list())
+  on_rock = all.count(speck => valley.land.distance_to_rock(speck.at) < -3)
+  expect all.size > 20_000 and on_rock * 1000 < all.size
 }

@@ -105,7 +105,8 @@ fn shelter_at(land: Country, at: Vec2) -> Shelter {
     nearest = min(nearest, distance)
   }
 
-  lift = land.slope(at) * (if nearest < 30 { 14 } else { 0 })
+  slope = land.slope(at)
+  lift = slope / max(slope.length(), 1) * (if nearest < 30 { 22 } else { 0 })
   Shelter { at, source: source / total, openness: smoothstep(2, 30, nearest), lift }
 }
 
