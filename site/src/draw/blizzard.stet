@@ -62,7 +62,9 @@ pub fn Blizzard.draw(self, edit pass: RenderPass, scene: Scene) {
     (pixel, flake) => {
       shape = smoothstep(0.5, 0.1, (pixel.uv - 0.5).length())
       presence = sin(flake.life * 3.14) * smoothstep(22, 60, flake.velocity.length())
-      color = if flake.size < 0.25 { shaded_flake } else { white }
+
+      // From close up, too many gray flakes would be taken for specks.
+      color = if flake.size < mix(0.25, 0.06, scene.closeness()) { shaded_flake } else { white }
       color.with_alpha(
         shape * presence * mix(0.8, 0.25, flake.wispiness())
           * mix(1, 0.1, smoothstep(0, 0.5, scene.calm))
