@@ -22,7 +22,7 @@
 
 **Only tested:**
 
-- Left alone, every team gets home. test/left_alone.stet plays three storms to their ends, and checks once a second that no leader is on a rock or off the map. Nothing rescues a lost team, so this isn't promised of every seed.
+- Left alone, every team gets home. test/left_alone.stet plays three storms to their ends, and checks once a second that no leader is on a rock or off the map. slow/many_storms.stet does the same for 17 more, outside the gate. Nothing rescues a lost team, so this isn't promised of every seed.
 - A leader is told of a whiff exactly when a speck of its own household's smell touches its nose. The specks that are drawn are those same specks.
 - A team runs upwind on the scent, and across the wind off it. It steers only by its whiffs and how stale they were, the wind on its face and the slope under its paws. Within 18 paces of its own door, and on the scent, it's let in.
 - More pots really do put more specks in the air, and the specks go round the rocks.
