@@ -17,7 +17,7 @@
 - A kitchen has one pot, and one more for each team that's home. Welcoming a team changes no other team's place, and always raises the number of specks that the kitchen is to give off. That number never falls below 100 a second.
 - Whatever a leader has been through, it's on the scent exactly when it has been told of a whiff within the span of its memory.
 - A whiff starts the search again with a short cast. A lost leader turns at the end of each cast, or where its way is barred, and each cast is longer than the last, up to a limit.
-- Any speck that the search gives to a nose is a real speck of that plume, within reach of that nose.
+- Any speck that the search gives to a nose is a real speck of that plume, within reach of that nose. That the reach is measured rightly, and that the search misses no speck, are only tested.
 - A sled's track never holds more than 1,200 marks.
 
 **Only tested:**
@@ -28,7 +28,7 @@
 - More pots really do put more specks in the air, and the specks go round the rocks.
 - The same seed gives the same country and storm, speck for speck.
 - A drag bends the wind nearby, and wears off. The snow clears only once everyone is home.
-- The picture has the smells, gaps, dogs, sleds, tracks, lodges, stragglers' rings and the night where they should be, and the page's counts and names are right. The northern lights, the loose flakes and the ring at a leader's nose have only been looked at.
+- The picture has the smells, gaps, dogs, sleds, tracks, lodges, stragglers' rings and the night where they should be, and the page's counts and names are right. The northern lights, the loose flakes, the fading of other smells while a team is followed, and the ring at a leader's nose have only been looked at.
 
 It has only been run on a software GPU, so its frame rate on a real one hasn't been measured.
 
