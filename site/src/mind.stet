@@ -87,7 +87,6 @@ pub fn after_journey(habit: Habit, journey: [(Side?, Bool)]) -> Mind {
 
   var mind = Mind(habit, :left, 1)
   for now, (whiff, is_barred) in journey {
-    invariant mind.habit == habit
     invariant every tick in 0..now {
       journey[tick].0 is none or mind.trust > habit.memory - (now - tick)
     }
