@@ -2,6 +2,7 @@ import test_tabs { css, open_tab, wait }
 import ./country { Country }
 import ./draw/islands
 import ./helpers { develop, look, look_closely, open_storm, valley_after }
+import ./household { Household }
 import ./lens { Lens }
 import ./smell { Smell }
 
@@ -63,10 +64,23 @@ test "a lost team is gray, and one that's on the scent has its own household's c
   }
 }
 
+// A door stands open for two and a half seconds, and has shut by four. This gives none in between,
+// with some room for the few ticks that the page is ahead of a model.
+fn is_door_open(household: Household, time: F32) -> Bool? {
+  since = time - (household.opened_at else return false)
+  if since < 2 { true } else if since > 4 { false } else { none }
+}
+
+// Whether some door is wide open, and none is swinging shut.
+fn are_doors_clear(model: valley.Valley) -> Bool {
+  doors = model.households.map(household => is_door_open(household, model.time()))
+  doors.has(true) and not doors.has(none)
+}
+
 test "a homecoming opens its own door, and leaves a dog asleep in the yard" {
   set_time_limit(8m)
   var model = valley_after(0), elapsed = 0s
-  while model.teams_out() > 286 {
+  while model.teams_out() > 286 or not are_doors_clear(model) {
     model.step()
     elapsed += 50ms
   }
@@ -77,7 +91,8 @@ test "a homecoming opens its own door, and leaves a dog asleep in the yard" {
   for household in model.households {
     lodge = model.land.lodge(household.smell)
     has_opened = household.opened_at is not none
-    expect look(tab, lodge - vec2(24, 0)).is_snow() != has_opened
+    is_lit = not look(tab, lodge - vec2(24, 0)).is_snow()
+    expect is_door_open(household, model.time()) == is_lit
     bed = lodge + shading.direction(0.85) * 18.5
     expect look_closely(tab, bed).is_near(household.smell.color() * 0.72) == has_opened
     expect not look_closely(tab, lodge).is_snow() and look(tab, lodge - vec2(11, 0)).is_snow()
