@@ -20,3 +20,19 @@ test "the ground slopes away from a boulder, and is level in the open" {
   expect country.slope(boulder.center + outward * boulder.reach()).dot(outward) > 0.4
   expect country.slope(vec2(330, 450)) == Vec2.zero()
 }
+
+// The grid blurs the slope, most of all round a small boulder. team.tests has the other half of
+// this rule, which is that no leader can climb a slope of 0.7.
+test "the foot of every rock is too steep to climb" (seed: u32) {
+  set_time_limit(4m)
+  country = Country(seed)
+  for rock in country.rocks {
+    for spoke in 0..48 {
+      outward = direction(F32(spoke) * tau / 48)
+      var foot = rock.center
+      while rock.distance(foot) < -0.01 { foot -= outward * (rock.distance(foot) / 2) }
+      slope = country.slope(foot)
+      expect slope.length() > 0.74 and rock.distance(foot + slope) > 0.5
+    }
+  }
+}

@@ -120,7 +120,9 @@ fn Team.pull(edit self, slope: Vec2) {
   @speed = mix(@speed, if @mind.is_singing() { 0 } else { gait * F32(@mind.habit.pace) / 100 }, 0.2)
   @paces_run += @speed * ticks.seconds
   @before = @joints
-  slip = slope * (smoothstep(0.65, 0.85, slope.length()) * 1.5)
+
+  // The slip has to win by a slope of 0.7, since a small boulder's foot can be as gentle as 0.76.
+  slip = slope * (smoothstep(0.5, 0.7, slope.length()) * 1.5)
   @joints[0] += (@heading + slip) * (@speed * ticks.seconds)
   for k in 1..joint_count {
     @joints[k] = @joints[k - 1] + (@joints[k] - @joints[k - 1]).normalize_or_zero() * link

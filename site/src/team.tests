@@ -70,3 +70,17 @@ test "a team turns back at the valley's side" {
   for _ in 0..40 { team.run(Senses { ..nothing, bank: vec2(0, -0.2) }) }
   expect team.heading.y < -0.9
 }
+
+test "no leader gains ground on a slope of 0.7, whichever way it wants to go" {
+  (habit, side) = (each(mind.Habit.all), each(Side.all))
+  slope = vec2(0, -1) * each(F32(0.7), 0.8, 1.2)
+  for turn in 0..12 {
+    var team = Team(Mind(habit, side, 60), vec2(0, 0), vec2(0, 1))
+    for tick in 0..100 {
+      whiff: Whiff? = if tick == 30 { Whiff { side, age: 5 } } else { none }
+      climbed = team.joints[0].y
+      team.run(Senses { ..nothing, whiff, air: direction(F32(turn) * 0.5236) * 70, slope })
+      expect team.joints[0].y <= climbed
+    }
+  }
+}
