@@ -24,6 +24,7 @@ pub type Household {
   pub readonly trails: List<Trail> = List.filled(team_count, Trail()),
   pub readonly opened_at: F32? = none,
 }
+  claim @teams.size == team_count
 
 pub fn Household.new(seed: u32, smell: Smell, land: Country) -> Household {
   var rng = random.stream(seed, 2 + Int(smell)), teams = List<Team>()
@@ -55,9 +56,50 @@ pub fn Household.cook(edit self, land: Country, wind: Wind, time: F32) {
   @plume.leak(land.door(@smell), @kitchen, wind, time)
 }
 
+// A team after a tick in which its leader is told the truth: the side and age of the speck that it
+// has caught, the wind at its nose and the ground under it. No door comes into it.
+spec fn told_the_truth(team: Team, caught: Int?, plume: Plume, land: Country, wind: Wind) -> Team {
+  air = wind.at(team.nose())
+  whiff: Whiff? = if caught is some(position) and 0 <= position < plume.specks.count() {
+    speck = plume.specks.at(position)
+    Whiff { side: team.side_of(speck.at, air), age: speck.age }
+  } else {
+    none
+  }
+
+  var told = team
+  told.run(Senses {
+    whiff,
+    air,
+    slope: land.slope(team.joints[0]),
+    bank: country.bank(team.nose()),
+  })
+
+  told
+}
+
 pub fn Household.drive_teams(edit self, land: Country, wind: Wind, time: F32) {
-  catches = @plume.sniff(@teams.map(team => team.nose()))
+  spec was = old self
+  spec smelled = was.plume.sniff(was.noses())
+
+  // A team that's out is moved by what its leader really senses, and by nothing else.
+  claim every n in 0..team_count {
+    was.kitchen.is_home[n]
+      or identical(@teams[n], told_the_truth(was.teams[n], smelled[n], was.plume, land, wind))
+  }
+
+  catches = @plume.sniff(@noses())
   for number in 0..team_count {
+    invariant identical(@plume, was.plume) and @smell == was.smell
+    invariant every n in number..team_count {
+      identical(@teams[n], was.teams[n]) and @kitchen.is_home[n] == was.kitchen.is_home[n]
+    }
+
+    invariant every n in 0..number {
+      was.kitchen.is_home[n]
+        or identical(@teams[n], told_the_truth(was.teams[n], catches[n], was.plume, land, wind))
+    }
+
     edit team = @teams[number]
     if @kitchen.is_home[number] {
       team.go_indoors(land.lodge(@smell))
@@ -90,4 +132,11 @@ pub fn Household.mark_trails(edit self) {
       @trails[number].add(Mark { at: team.joints[4], thrill: team.thrill })
     }
   }
+}
+
+fn Household.noses(self) -> List<Vec2> {
+  claim result.size == team_count
+  claim every n in 0..team_count { identical(result[n], @teams[n].nose()) }
+
+  @teams.map(team => team.nose())
 }

@@ -1,4 +1,6 @@
 import shading { direction }
+import ./specks { Speck }
+import ./ticks
 
 // The salmon household, with its teams wherever a test wants them.
 fn household_of(land: Country, team_for: fn(Int) -> Team) -> Household {
@@ -33,4 +35,72 @@ test "a stroke can't run a headlong leader up onto a boulder" {
   }
 
   expect 0 < closest < 8
+}
+
+// The salmon household, once its smell has had this long to spread.
+fn household_after(seconds: Int, land: Country, wind: Wind) -> Household {
+  var household = Household(1, :salmon, land)
+  for tick in 0..seconds * ticks.per_second { household.cook(land, wind, ticks.to_seconds(tick)) }
+  household
+}
+
+// A lost team whose nose is at this place.
+fn team_nosing(place: Vec2, heading: Vec2, habit: Habit = :steady) -> Team {
+  mind = Mind(habit, :left, 100)
+  Team(mind, place - Team(mind, Vec2.zero(), heading).nose(), heading)
+}
+
+// Several specks may touch a nose at once, and the leader may be told of any one of them.
+fn fair_whiffs(nose: Vec2, air: Vec2, smell: [Speck]) -> List<Whiff?> {
+  var whiffs = List<Whiff?>()
+  for speck in smell {
+    if (speck.at - nose).length() > 1.7 { continue }
+    side: Side = if air.cross(speck.at - nose) > 0 { :left } else { :right }
+    whiffs.push(Whiff { side, age: speck.age })
+  }
+
+  if whiffs.is_empty() { [none] } else { whiffs }
+}
+
+test "a leader steers by the real wind, slope and specks, and is told nothing else" {
+  set_time_limit(2m)
+  land = Country(1)
+  wind = bent_wind(1, land, land.door(:salmon) + vec2(200, 0), 1)
+  var household = household_after(8, land, wind)
+
+  // Teams begin in the ribbon, at the feet of rocks, and on the valley's two sides.
+  household.teams = List.filled_by(team_count, k => {
+    rock = land.rocks[7 + k / 3]
+    place = match k % 3 {
+      0 => household.plume.specks.at(k * 20).at
+      1 => rock.center + direction(F32(k)) * (rock.reach() + 8)
+      else => vec2(F32(k) * 40, if k % 2 == 0 { 31 } else { 869 })
+    }
+
+    team_nosing(place, direction(F32(k) * 2), habit: Habit.all[k / 6])
+  })
+
+  var felt = List<Senses>()
+  for _ in 0..40 {
+    household.cook(land, wind, 8)
+    (before, smell) = (household.teams, household.plume.specks.list())
+    household.drive_teams(land, wind, 8)
+    for number, team in before {
+      (air, slope) = (wind.at(team.nose()), land.slope(team.joints[0]))
+      bank = country.bank(team.nose())
+      fair = fair_whiffs(team.nose(), air, smell).map(whiff => Senses { whiff, air, slope, bank })
+      matching = fair.filter(senses => after_tick(team, senses) == household.teams[number])
+      expect not matching.is_empty()
+      felt.append(matching)
+    }
+  }
+
+  for side in Side.all { expect felt.count(senses => senses.whiff?.side == side) > 5 }
+  expect felt.count(senses => senses.slope.x.abs() > 0.3) > 20
+  expect felt.any(senses => senses.bank.y > 0) and felt.any(senses => senses.bank.y < 0)
+}
+
+fn after_tick(take team: Team, senses: Senses) -> Team {
+  team.run(senses)
+  team
 }
