@@ -78,6 +78,10 @@ spec fn told_the_truth(team: Team, caught: Int?, plume: Plume, land: Country, wi
   told
 }
 
+spec fn has_followed_its_nose_to(door: Vec2, team: Team) -> Bool {
+  team.mind.is_on_scent() and (team.nose() - door).length() < 18
+}
+
 pub fn Household.drive_teams(edit self, land: Country, wind: Wind, time: F32) {
   spec was = old self
   spec smelled = was.plume.sniff(was.noses())
@@ -87,6 +91,14 @@ pub fn Household.drive_teams(edit self, land: Country, wind: Wind, time: F32) {
     was.kitchen.is_home[n]
       or identical(@teams[n], told_the_truth(was.teams[n], smelled[n], was.plume, land, wind))
   }
+
+  // A team is let in exactly when it's on the scent at its own door, and nobody is put out again.
+  claim every n in 0..team_count {
+    @kitchen.is_home[n]
+      == (was.kitchen.is_home[n] or has_followed_its_nose_to(land.door(@smell), @teams[n]))
+  }
+
+  claim identical(@plume, was.plume) and @smell == was.smell
 
   catches = @plume.sniff(@noses())
   for number in 0..team_count {
@@ -98,6 +110,11 @@ pub fn Household.drive_teams(edit self, land: Country, wind: Wind, time: F32) {
     invariant every n in 0..number {
       was.kitchen.is_home[n]
         or identical(@teams[n], told_the_truth(was.teams[n], catches[n], was.plume, land, wind))
+    }
+
+    invariant every n in 0..number {
+      @kitchen.is_home[n]
+        == (was.kitchen.is_home[n] or has_followed_its_nose_to(land.door(@smell), @teams[n]))
     }
 
     edit team = @teams[number]

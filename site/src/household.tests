@@ -44,9 +44,8 @@ fn household_after(seconds: Int, land: Country, wind: Wind) -> Household {
   household
 }
 
-// A lost team whose nose is at this place.
-fn team_nosing(place: Vec2, heading: Vec2, habit: Habit = :steady) -> Team {
-  mind = Mind(habit, :left, 100)
+// A team whose nose is at this place.
+fn team_nosing(place: Vec2, heading: Vec2, mind: Mind) -> Team {
   Team(mind, place - Team(mind, Vec2.zero(), heading).nose(), heading)
 }
 
@@ -77,7 +76,7 @@ test "a leader steers by the real wind, slope and specks, and is told nothing el
       else => vec2(F32(k) * 40, if k % 2 == 0 { 31 } else { 869 })
     }
 
-    team_nosing(place, direction(F32(k) * 2), habit: Habit.all[k / 6])
+    team_nosing(place, direction(F32(k) * 2), Mind(Habit.all[k / 6], :left, 100))
   })
 
   var felt = List<Senses>()
@@ -103,4 +102,42 @@ test "a leader steers by the real wind, slope and specks, and is told nothing el
 fn after_tick(take team: Team, senses: Senses) -> Team {
   team.run(senses)
   team
+}
+
+// A steady dog, which trusts a whiff for 36 ticks.
+fn mind_with_whiff(ticks_ago: Int) -> Mind {
+  var mind = Mind(:steady, :left, 100)
+  mind.tick(:left, false)
+  for _ in 0..ticks_ago { mind.tick(none, false) }
+  mind
+}
+
+test "a door opens only for its own team, within 18 paces and on the scent" {
+  (lost, fresh) = (Mind(:steady, :left, 100), mind_with_whiff(0))
+  (door, paces, mind, is_let_in) = each(
+    (Smell.salmon, F32(17.5), fresh, true),
+    (Smell.salmon, F32(18.5), fresh, false),
+    (Smell.salmon, F32(8), lost, false),
+    (Smell.salmon, F32(8), mind_with_whiff(34), true),
+    (Smell.salmon, F32(8), mind_with_whiff(35), false),
+    (Smell.wool, F32(8), fresh, false),
+  )
+
+  land = Country(1)
+  var household = Household(1, :salmon, land)
+  household.teams[7] = team_nosing(land.door(door) + vec2(paces, 0), vec2(-1, 0), mind)
+  household.drive_teams(land, Wind(1, land), 12)
+  expect household.kitchen.is_home == List.filled_by(team_count, k => k == 7 and is_let_in)
+  expect household.opened_at == if is_let_in { some(F32(12)) } else { none }
+}
+
+test "a team that's let in is hauled to the hearth, and stays home" {
+  land = Country(1)
+  wind = Wind(1, land)
+  var household = Household(1, :salmon, land)
+  household.teams[7] =
+    team_nosing(land.door(:salmon) + vec2(17, 0), vec2(-1, 0), mind_with_whiff(0))
+  for tick in 0..200 { household.drive_teams(land, wind, ticks.to_seconds(tick)) }
+  expect household.kitchen.is_home[7] and household.kitchen.pots == 2 and household.opened_at == 0
+  expect household.teams[7].joints.all(joint => (joint - land.lodge(:salmon)).length() < 8)
 }
