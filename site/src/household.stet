@@ -52,6 +52,12 @@ pub fn Household.keep_home(edit self, number: kitchen.TeamNumber, land: Country)
 }
 
 pub fn Household.cook(edit self, land: Country, wind: Wind, time: F32) {
+  spec teams_home = old @kitchen.is_home.count(is_in => is_in)
+
+  // The ribbon gets 137 specks a second, and 7 more for each of this household's homecomings.
+  claim @plume.cooked() == old @plume.cooked() + 137 + 7 * teams_home
+  claim identical(self, Household { ..old self, plume: @plume })
+
   @plume.drift(wind)
   @plume.leak(land.door(@smell), @kitchen, wind, time)
 }

@@ -141,3 +141,22 @@ test "a team that's let in is hauled to the hearth, and stays home" {
   expect household.kitchen.is_home[7] and household.kitchen.pots == 2 and household.opened_at == 0
   expect household.teams[7].joints.all(joint => (joint - land.lodge(:salmon)).length() < 8)
 }
+
+test "homecomings make a ribbon thicker and wider" {
+  land = Country(1)
+  wind = Wind(1, land)
+  at_door = team_nosing(land.door(:salmon) + vec2(8, 0), vec2(-1, 0), mind_with_whiff(0))
+  var counts = List<Int>(), girths = List<F32>()
+  for arrivals in [0, 1, 36] {
+    var household = Household(1, :salmon, land)
+    for number in 0..arrivals { household.teams[number] = at_door }
+    household.drive_teams(land, wind, 0)
+    for _ in 0..ticks.per_second { household.cook(land, wind, 0) }
+    smell = household.plume.specks.list()
+    counts.push(smell.size)
+    girths.push(smell[0].coil.length())
+  }
+
+  expect counts == [137, 144, 389]
+  expect girths[0] < girths[1] and girths[0] * 1.5 < girths[2]
+}

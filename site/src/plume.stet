@@ -18,14 +18,24 @@ pub type Plume {
   released: Int = 0,
   owed: Int = 0,
 }
+  claim @released >= 0 and 0 <= @owed < ticks.per_second
 
 pub fn Plume.new(seed: Int) -> Plume { Plume { seed } }
 
+// All that has ever been cooked for this plume, in twentieths of a speck.
+pub spec fn Plume.cooked(self) -> Int { @released * ticks.per_second + @owed }
+
 // Lets one tick's worth of cooking out of the door.
 pub fn Plume.leak(edit self, door: Vec2, kitchen: Kitchen, wind: Wind, time: F32) {
-  @owed += kitchen.specks_a_second()
-  while @owed >= ticks.per_second {
-    @owed -= ticks.per_second
+  claim @cooked() == old @cooked() + kitchen.specks_a_second()
+
+  // Every whole speck that's cooked goes into the air.
+  claim @specks.count() - old @specks.count()
+    == @cooked() / ticks.per_second - old @cooked() / ticks.per_second
+
+  due = @owed + kitchen.specks_a_second()
+  @owed = due % ticks.per_second
+  for _ in 0..due / ticks.per_second {
     @released += 1
     @specks.push(@new_speck(door, wind.at(door), kitchen.pots, time))
   }
@@ -50,6 +60,8 @@ fn Plume.new_speck(self, door: Vec2, velocity: Vec2, pots: Int, time: F32) -> Sp
 
 // Carries every speck down the wind for a tick, and forgets those that have faded or blown away.
 pub fn Plume.drift(edit self, wind: Wind) {
+  claim @cooked() == old @cooked() and @specks.count() <= old @specks.count()
+
   // A coil slowly unwinds, so that far-off ribbons stay apart.
   turn = direction(1.5 * ticks.seconds) * 0.992
   var kept: Size = 0

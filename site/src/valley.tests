@@ -78,3 +78,30 @@ test "the smells go round the rocks, and not over them" {
   on_rock = all.count(speck => valley.land.distance_to_rock(speck.at) < -3)
   expect all.size > 20_000 and on_rock * 1000 < all.size
 }
+
+test "each ribbon leaves its own door, with more specks for each of its own homecomings" {
+  set_time_limit(2m)
+  var valley = Valley(1, out: 100)
+  while valley.teams_out() > 98 { valley.step() }
+
+  var born = List.filled(8, 0), due = List.filled(8, 0)
+  for _ in 0..ticks.per_second {
+    for place, household in valley.households {
+      due[place] += 137 + 7 * household.kitchen.is_home.count(is_in => is_in)
+    }
+
+    valley.step()
+    for place, household in valley.households {
+      newest = household.plume.specks.list().filter(speck => speck.age < ticks.seconds)
+      expect newest.all(speck => (speck.at - valley.land.door(household.smell)).length() < 8)
+      born[place] += newest.size
+    }
+  }
+
+  // A part of a speck may be carried over from one tick to the next.
+  for place in 0..8 {
+    expect (born[place] * ticks.per_second - due[place]).abs() < ticks.per_second
+  }
+
+  expect born.all(count => count > 200) and Set.of(born).size > 3
+}
