@@ -58,6 +58,11 @@ pub fn Team.side_of(self, speck: Vec2, air: Vec2) -> Side {
 }
 
 pub fn Team.run(edit self, senses: Senses) {
+  // Only a whiff renews a leader's trust, which otherwise runs down.
+  claim @mind.habit == old @mind.habit
+  claim @mind.trust
+    == (if senses.whiff is none { max(old @mind.trust - 1, 0) } else { @mind.habit.memory })
+
   is_barred = crosswind(senses.air, @mind.side).dot(senses.bank) < 0
   is_found = senses.whiff is not none and not @mind.is_on_scent()
   @mind.tick(senses.whiff?.side, is_barred)
@@ -69,6 +74,21 @@ pub fn Team.run(edit self, senses: Senses) {
   // A stale speck has come a long way, and a warm one means that the door could be anywhere.
   @headway += @heading.dot(senses.air.normalize_or_zero()) * @speed * ticks.seconds
   if senses.whiff is some(whiff) { @headway = whiff.age * 35 - 30 }
+}
+
+spec fn after_running(team: Team, senses: Senses) -> Team {
+  var runner = team
+  runner.run(senses)
+  runner
+}
+
+// A leader can't tell where it is. Carry a team anywhere and give it the same senses, and it
+// thinks, turns and hurries just as it would have.
+pub proof fn steers_alike_anywhere(team: Team, elsewhere: Team, senses: Senses) {
+  spec here = after_running(team, senses)
+  spec there =
+    after_running(Team { ..team, joints: elsewhere.joints, before: elsewhere.before }, senses)
+  claim identical(there, Team { ..here, joints: there.joints, before: there.before })
 }
 
 // Once the door is open, the household hauls the whole chain in to the hearth.
