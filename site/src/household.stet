@@ -6,7 +6,7 @@ import ./country { Country, between }
 import ./field
 import ./kitchen { Kitchen, team_count }
 import ./mind { Habit, Mind, Side }
-import ./plume { Plume }
+import ./plume { Plume, touches }
 import ./smell { Smell }
 import ./team { Senses, Team, Whiff }
 import ./trail { Mark, Trail }
@@ -84,6 +84,12 @@ spec fn told_the_truth(team: Team, caught: Int?, plume: Plume, land: Country, wi
   told
 }
 
+spec fn has_fresh_whiff(team: Team) -> Bool { team.mind.trust == team.mind.habit.memory }
+
+spec fn is_in_the_smell(nose: Vec2, plume: Plume) -> Bool {
+  any position in 0..plume.specks.count() { touches(nose, plume.specks.at(position).at) }
+}
+
 spec fn has_followed_its_nose_to(door: Vec2, team: Team) -> Bool {
   team.mind.is_on_scent() and (team.nose() - door).length() < 18
 }
@@ -96,6 +102,13 @@ pub fn Household.drive_teams(edit self, land: Country, wind: Wind, time: F32) {
   claim every n in 0..team_count {
     was.kitchen.is_home[n]
       or identical(@teams[n], told_the_truth(was.teams[n], smelled[n], was.plume, land, wind))
+  }
+
+  // No leader smells what isn't there, or misses what is.
+  claim every n in 0..team_count {
+    if not was.kitchen.is_home[n] and 0 <= was.teams[n].nose().x <= field.width {
+      has_fresh_whiff(@teams[n]) == is_in_the_smell(was.teams[n].nose(), was.plume)
+    }
   }
 
   // A team is let in exactly when it's on the scent at its own door, and nobody is put out again.

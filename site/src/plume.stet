@@ -8,6 +8,8 @@ import ./specks { Speck, Specks }
 import ./ticks
 import ./wind { Wind }
 
+part proofs/plume
+
 pub const lifetime: F32 = 26
 pub const nose_reach: F32 = 1.7
 
@@ -83,20 +85,54 @@ inline fn is_within_reach(nose: Vec2, speck: Vec2) -> Bool {
   (speck - nose).length_squared() <= nose_reach * nose_reach
 }
 
+// The rule that `is_within_reach` has to follow, which is kept apart from it.
+pub spec fn touches(nose: Vec2, speck: Vec2) -> Bool {
+  (east, south) = (speck.x - nose.x, speck.y - nose.y)
+  east * east + south * south <= F32(1.7) * F32(1.7)
+}
+
 // For each nose, gives the position in `specks` of one that touches it, if any does.
 pub fn Plume.sniff(self, noses: [Vec2]) -> List<Int?> {
   claim result.size == noses.size
   claim every nose in 0..noses.size {
     if result[nose] is some(caught) {
-      0 <= caught < @specks.count() and is_within_reach(noses[nose], @specks.at(caught).at)
+      0 <= caught < @specks.count() and touches(noses[nose], @specks.at(caught).at)
+    }
+  }
+
+  // A nose that's on the map misses nothing.
+  claim every nose in 0..noses.size {
+    if result[nose] is none and 0 <= noses[nose].x <= field.width {
+      every missed in 0..@specks.count() { not touches(noses[nose], @specks.at(missed).at) }
     }
   }
 
   strips = sort_into_strips(noses)
   var catches = List<Int?>.filled(noses.size, none)
   for position in 0..@specks.count() {
+    invariant every nose in 0..noses.size {
+      if catches[nose] is none and 0 <= noses[nose].x <= field.width {
+        every missed in 0..position { not touches(noses[nose], @specks.at(missed).at) }
+      }
+    }
+
     speck = @specks.at(position).at
-    for nose in strips[strip_of(speck.x)] {
+    nearby = strips[strip_of(speck.x)]
+    prove every nose in 0..noses.size {
+      if touches(noses[nose], speck) and 0 <= noses[nose].x <= field.width { nearby.has(nose) }
+    } by {
+      touching_shares_a_strip(noses[nose], speck)
+    }
+
+    spec earlier = catches
+    for done, nose in nearby {
+      invariant every other in 0..noses.size {
+        if catches[other] is none {
+          earlier[other] is none
+            and not (nearby[..done].has(other) and touches(noses[other], speck))
+        }
+      }
+
       if is_within_reach(noses[nose], speck) { catches[nose] = position }
     }
   }
@@ -108,14 +144,24 @@ pub fn Plume.sniff(self, noses: [Vec2]) -> List<Int?> {
 // to the few noses that reach into its strip.
 const strip_count = 400
 
+// This is a little more than a nose's reach, so that rounding can't hide a speck in the next strip.
+const strip_reach: F32 = 2
+
 inline fn strip_of(x: F32) -> Int {
   (x * (strip_count / field.width)).to_int_clamped(0, strip_count - 1)
 }
 
 fn sort_into_strips(noses: [Vec2]) -> List<List<Int>> {
+  claim result.size == strip_count
+  claim every nose, at in noses {
+    every strip in strip_of(at.x - strip_reach)..=strip_of(at.x + strip_reach) {
+      result[strip].has(nose)
+    }
+  }
+
   var strips = List.filled(strip_count, List<Int>())
   for nose, at in noses {
-    for strip in strip_of(at.x - nose_reach)..=strip_of(at.x + nose_reach) {
+    for strip in strip_of(at.x - strip_reach)..=strip_of(at.x + strip_reach) {
       strips[strip].push(nose)
     }
   }
