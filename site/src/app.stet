@@ -7,11 +7,21 @@ import shading { vec2 }
 import widgets/tooltips { Tooltips }
 import ./controls
 import ./draw/picture { Picture }
+import ./household { Household }
+import ./kitchen { Kitchen }
 import ./panels { Heading, Kitchens, LeaderCard }
 import ./report { Report }
+import ./team { Team }
 import ./toolbar { Toolbar }
 import ./valley
 import ./world { World }
+
+// The rules of steering and of doors are claimed of `drive_teams`, so nothing may go round it once
+// a story has begun.
+claim never uses Team.new except [valley.Valley.new]
+claim never uses Team.run except [Household.drive_teams]
+claim never uses Team.go_indoors except [Household.drive_teams]
+claim never uses Kitchen.welcome except [Household.drive_teams, valley.Valley.new]
 
 // A hidden tab gets no frames, so a gap between two counts for no more than this many seconds.
 const longest_frame = 0.1

@@ -2,7 +2,6 @@ import test_tabs { css, open_tab, wait }
 import ./country { Country }
 import ./draw/islands
 import ./helpers { develop, look, look_closely, open_storm, valley_after }
-import ./household { Household }
 import ./lens { Lens }
 import ./smell { Smell }
 

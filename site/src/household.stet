@@ -163,6 +163,8 @@ pub fn Household.drive_teams(edit self, land: Country, wind: Wind, time: F32) {
 }
 
 pub fn Household.mark_trails(edit self) {
+  claim identical(self, Household { ..old self, trails: @trails })
+
   for number, team in @teams {
     if not @kitchen.is_home[number] {
       @trails[number].add(Mark { at: team.joints[4], thrill: team.thrill })

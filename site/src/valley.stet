@@ -29,6 +29,13 @@ pub type Valley {
   pub readonly tick: Int = 0,
   quiet_ticks: Int = 0,
 }
+  claim @quiet_ticks == 0 or are_all_home(@households)
+
+spec fn are_all_home(households: [Household]) -> Bool {
+  every household in households {
+    every is_in in household.kitchen.is_home { is_in }
+  }
+}
 
 // For a shorter story, only the `out` teams that are nearest to home begin in the storm.
 pub fn Valley.new(seed: u32, out: Int = team_count) -> Valley {
@@ -48,9 +55,17 @@ pub fn Valley.new(seed: u32, out: Int = team_count) -> Valley {
 pub fn Valley.time(self) -> F32 { ticks.to_seconds(@tick) }
 
 // This is 0 until everyone is home, and then rises to 1 as the snow clears.
-pub fn Valley.calm(self) -> F32 { saturate(ticks.to_seconds(@quiet_ticks) / clearing_seconds) }
+pub fn Valley.calm(self) -> F32 {
+  claim result == 0 or are_all_home(@households)
 
-pub fn Valley.teams_out(self) -> Int { @households.sum(household => household.kitchen.teams_out()) }
+  saturate(ticks.to_seconds(@quiet_ticks) / clearing_seconds)
+}
+
+pub fn Valley.teams_out(self) -> Int {
+  claim (result == 0) == are_all_home(@households)
+
+  @households.sum(household => household.kitchen.teams_out())
+}
 
 pub fn Valley.team(self, id: TeamId) -> read Team { @households[Int(id.smell)].teams[id.number] }
 
@@ -72,6 +87,13 @@ pub fn Valley.distance_from_home(self, id: TeamId) -> F32 {
 }
 
 pub fn Valley.step(edit self) {
+  claim @tick == old @tick + 1 and identical(@land, old @land)
+
+  // The leaders feel the very ground and wind that are drawn.
+  claim every Household.drive_teams(_, land, wind) returned _ {
+    identical(land, @land) and identical(wind, @wind)
+  }
+
   if @teams_out() == 0 { @quiet_ticks += 1 }
   @blow()
   time = @time()
@@ -81,7 +103,12 @@ pub fn Valley.step(edit self) {
   }
 }
 
-pub fn Valley.bend_wind(edit self, at: Vec2, stroke: Vec2) { @wind.bend(at, stroke) }
+pub fn Valley.bend_wind(edit self, at: Vec2, stroke: Vec2) {
+  // A drag can't push a team or a speck, except by way of the wind.
+  claim identical(self, Valley { ..old self, wind: @wind })
+
+  @wind.bend(at, stroke)
+}
 
 fn Valley.blow(edit self) {
   @tick += 1
