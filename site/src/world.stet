@@ -38,7 +38,11 @@ pub fn World.new(seed: u32, out: Int = valley.team_count) -> World {
 }
 
 // The window's size is in the page's pixels.
-pub fn World.resize(edit self, window: Vec2) { @window = window.max(vec2(1, 1)) }
+pub fn World.resize(edit self, window: Vec2) {
+  claim identical(@valley, old @valley)
+
+  @window = window.max(vec2(1, 1))
+}
 
 fn World.lens(self) -> Lens { @camera.lens(@window) }
 
@@ -47,6 +51,9 @@ fn World.place_at(self, pixel: Vec2) -> Vec2 { @lens().place_at(pixel / @window)
 fn World.paces(self, pixels: Vec2) -> Vec2 { @lens().turn(pixels) * @lens().pixel }
 
 pub fn World.grant(edit self, wish: Wish) {
+  // Watching changes nothing.
+  claim wish is :bend(_, _) or identical(@valley, old @valley)
+
   match wish {
     // A stroke is as strong as it's long on the screen, so the wind still bends from close up.
     :bend(at, stroke) => @valley.bend_wind(@place_at(at), @lens().turn(stroke))
@@ -83,11 +90,28 @@ fn World.show_everything(edit self) {
   @camera.aim(lens.middle)
 }
 
+// What becomes of a valley that nobody watches.
+spec fn after_ticks(start: Valley, count: Int) -> Valley? {
+  if count <= 0 { start } else { after_tick(try after_ticks(start, count - 1)) }
+}
+
+// Only claims call this. To them its result is none if the tick doesn't return.
+fn after_tick(take later: Valley) -> Valley? {
+  later.step()
+  later
+}
+
 // The valley runs at `speed` times the real rate, but the view always moves at the same one.
 pub fn World.advance(edit self, seconds: F32, speed: Int = 1) {
+  // A frame only decides how many ticks pass, and never what happens in them.
+  claim identical(some(@valley), after_ticks(old @valley, @valley.tick - old @valley.tick))
+
   was_calm = @valley.calm() > 0.2
   @lag -= seconds * F32(speed)
   while @lag < 0 {
+    invariant @valley.tick >= old @valley.tick
+    invariant identical(some(@valley), after_ticks(old @valley, @valley.tick - old @valley.tick))
+
     @valley.step()
     @lag += ticks.seconds
   }
