@@ -1,14 +1,9 @@
 // Plays more storms than the gate has time for: `stet run slow/many_storms.stet --release`.
-import ../test/left_alone { fault_in_storm }
+import ../test/storms { Hand }
 
 fn main() -> u8 {
-  var faults: u8 = 0
-  for seed in 4..=20 {
-    if fault_in_storm(u32(seed)) is some(fault) {
-      Console.print("Storm {seed}: {fault}")
-      faults += 1
-    }
-  }
-
-  faults
+  hands = Hand.all.filter(hand => hand != :still)
+  left_alone = List.filled_by(17, k => (u32(4 + k), Hand.still))
+  dragged = List.filled_by(16, k => (u32(4 + k), hands[k % hands.size]))
+  storms.play_all(left_alone + dragged)
 }

@@ -1,3 +1,4 @@
+import math { tau }
 import shading { direction }
 import ./specks { Speck }
 import ./ticks
@@ -159,4 +160,37 @@ test "homecomings make a ribbon thicker and wider" {
 
   expect counts == [137, 144, 389]
   expect girths[0] < girths[1] and girths[0] * 1.5 < girths[2]
+}
+
+test "leaders keep off the rocks and on the map, whichever way the wind is bent" (
+  seed: u32,
+  turn: u8,
+) {
+  set_time_limit(4m)
+  land = Country(seed)
+  var wind = Wind(seed, land)
+  (middle, inset) = (vec2(800, 450), vec2(760, 410))
+
+  // Eight teams charge at the map's sides and corners, and the rest at rocks.
+  var household = household_of(land, k => {
+    outward = direction(F32(k) * tau / 8)
+    var mind = Mind(:headlong, Side.all[Int(turn) % 2], 200)
+    mind.tick(mind.side, false)
+    if k < 8 {
+      return Team(mind, middle + outward.map(part => part.round()) * inset, outward)
+    }
+
+    rock = land.rocks[k % land.rocks.size]
+    Team(mind, rock.center + outward * (rock.reach() + 12), outward * -1)
+  })
+
+  for team in household.teams { wind.bend(team.nose(), direction(F32(turn)) * 45) }
+  wind.blow_until(1)
+  for _ in 0..100 {
+    household.drive_teams(land, wind, 1)
+    for k, team in household.teams {
+      at = team.joints[0]
+      expect 0 < at.x < 1600 and 0 < at.y < 900 and land.rocks[k % land.rocks.size].distance(at) > 0
+    }
+  }
 }
