@@ -27,6 +27,10 @@ pub type Household {
   claim @teams.size == team_count
 
 pub fn Household.new(seed: u32, smell: Smell, land: Country) -> Household {
+  // Every team begins out and lost.
+  claim every is_in in result.kitchen.is_home { not is_in }
+  claim every team in result.teams { not team.mind.is_on_scent() }
+
   var rng = random.stream(seed, 2 + Int(smell)), teams = List<Team>()
   while teams.size < team_count {
     at = vec2(between(edit rng, 480, field.width - 60), between(edit rng, 60, field.height - 60))

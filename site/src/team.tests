@@ -84,3 +84,19 @@ test "no leader gains ground on a slope of 0.7, whichever way it wants to go" {
     }
   }
 }
+
+// Home is always to the west, so a leader with a compass would pass every test in a west wind.
+test "a leader takes its bearings from the wind, whichever way that blows" {
+  (habit, side, downwind) = (each(mind.Habit.all), each(Side.all), direction(F32(each(0..8)) * 0.8))
+  across = downwind.perpendicular() * (if side == :left { 1 } else { -1 })
+  gale = Senses { ..nothing, air: downwind * 70 }
+  var team = Team(Mind(habit, side, 400), vec2(0, 0), downwind)
+  for _ in 0..150 { team.run(gale) }
+  expect team.heading.dot(across) > 0.999
+
+  for _ in 0..30 { team.run(Senses { ..gale, whiff: Whiff { side, age: 1.5 } }) }
+  expect team.heading.dot(downwind) < -0.97 and 0.18 < team.heading.dot(across) < 0.21
+
+  for _ in 0..habit.memory + 18 { team.run(gale) }
+  expect team.heading.dot(across) > 0.85
+}
