@@ -105,3 +105,12 @@ test "each ribbon leaves its own door, with more specks for each of its own home
 
   expect born.all(count => count > 200) and Set.of(born).size > 3
 }
+
+test "a short story leaves out the teams that are nearest to home" {
+  set_time_limit(2m)
+  (whole, out) = (Valley(1), each(0, 5, 288, 4_294_967_295))
+  short = Valley(1, out: out)
+  expect short.teams_out() == min(out, 288) and short.ids_out().size == short.teams_out()
+  farthest = short.ids_out().map(id => whole.distance_from_home(id)).max() else 0
+  expect whole.ids_out().all(id => short.is_home(id) == (whole.distance_from_home(id) > farthest))
+}

@@ -14,7 +14,7 @@ const lost_gray = srgb(0x8791a0)
 const ring_seconds: F32 = 0.7
 
 // A ring grows to `reach` and fades, as `spread` runs from 0 to 1.
-data Ring { at: Vec2, color: Rgb, spread: F32, reach: F32 = 11 }
+pub data Ring { at: Vec2, color: Rgb, spread: F32, reach: F32 = 11 }
 
 // The parts of all the teams in one frame, sorted so that each kind is one draw.
 pub type Sketch {
@@ -22,7 +22,7 @@ pub type Sketch {
   lines: List<Stroke> = [],
   dogs: List<Dog> = [],
   sleds: List<Sled> = [],
-  rings: List<Ring> = [],
+  pub readonly rings: List<Ring> = [],
 }
 
 pub fn Sketch.new() -> Sketch { Sketch {} }
