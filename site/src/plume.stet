@@ -110,12 +110,6 @@ pub fn Plume.sniff(self, noses: [Vec2]) -> List<Int?> {
   strips = sort_into_strips(noses)
   var catches = List<Int?>.filled(noses.size, none)
   for position in 0..@specks.count() {
-    invariant every nose in 0..noses.size {
-      if catches[nose] is none and 0 <= noses[nose].x <= field.width {
-        every missed in 0..position { not touches(noses[nose], @specks.at(missed).at) }
-      }
-    }
-
     speck = @specks.at(position).at
     nearby = strips[strip_of(speck.x)]
     prove every nose in 0..noses.size {

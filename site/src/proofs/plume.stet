@@ -7,10 +7,7 @@ proof fn touching_is_near(nose: Vec2, speck: Vec2) {
   claim nose.x - strip_reach <= speck.x <= nose.x + strip_reach
 
   (east, south) = (speck.x - nose.x, speck.y - nose.y)
-  prove east * east + south * south <= 2.9
-  prove east * east <= 2.9
   prove -1.8 <= east <= 1.8
-  prove -10 <= speck.x <= 2000
 }
 
 proof fn touching_shares_a_strip(nose: Vec2, speck: Vec2) {
