@@ -36,3 +36,24 @@ test "the foot of every rock is too steep to climb" (seed: u32) {
     }
   }
 }
+
+// A leader feels both of these, so a tilt in the open would be a way to tell it where home is.
+test "all the open snow is level, and only the north and south sides are banks" {
+  country = Country(each(1, 2))
+  var open = 0
+  for at in field.filled_by(node => node + vec2(3, 4)) {
+    rise = if at.y < 32 { (32 - at.y) / 16 } else if at.y > 868 { (868 - at.y) / 16 } else { 0 }
+    expect bank(at) == vec2(0, rise)
+
+    is_by_lodge = country.lodges.any(lodge => (at - lodge).length() < 45)
+    if 40 < at.x < 1560
+        and 40 < at.y < 860
+        and not is_by_lodge
+        and country.distance_to_rock(at) > 32 {
+      expect country.slope(at) == Vec2.zero()
+      open += 1
+    }
+  }
+
+  expect open > 7000
+}
