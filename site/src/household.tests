@@ -35,6 +35,7 @@ test "a stroke can't run a headlong leader up onto a boulder" {
     closest = min(closest, rock.distance(household.teams[0].joints[0]))
   }
 
+  // If a change to the steering keeps a leader 8 paces off, its case no longer tries the slope.
   expect 0 < closest < 8
 }
 

@@ -114,3 +114,22 @@ test "a short story leaves out the teams that are nearest to home" {
   farthest = short.ids_out().map(id => whole.distance_from_home(id)).max() else 0
   expect whole.ids_out().all(id => short.is_home(id) == (whole.distance_from_home(id) > farthest))
 }
+
+// The claims about steering, doors and cooking are all on those two methods.
+test "a tick does nothing to a team or a speck but cook and drive, once each" {
+  set_time_limit(2m)
+  var valley = Valley(1, out: each(288, 3))
+  valley.bend_wind(vec2(600, 450), vec2(0, 45))
+  for _ in 0..40 {
+    var apart = copy valley.households
+    valley.step()
+    for place in 0..8 {
+      edit alone = apart[place]
+      alone.cook(valley.land, valley.wind, valley.time())
+      alone.drive_teams(valley.land, valley.wind, valley.time())
+      real = valley.households[place]
+      is_the_same = real.teams == alone.teams and real.plume == alone.plume
+      expect is_the_same and real.kitchen == alone.kitchen and real.smell == Smell.all[place]
+    }
+  }
+}
