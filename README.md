@@ -12,22 +12,30 @@
 
 ## Its rules
 
-**Proved** (kitchen.stet, mind.stet, plume.stet and trail.stet):
+**Proved,** for every call that returns. Each rule says where its proof stops.
 
-- A kitchen has one pot, and one more for each team that's home. Welcoming a team changes no other team's place, and always raises the number of specks that the kitchen is to give off. That number never falls below 100 a second.
-- Whatever a leader has been through, it's on the scent exactly when it has been told of a whiff within the span of its memory.
-- A whiff starts the search again with a short cast. A lost leader turns at the end of each cast, or where its way is barred, and each cast is longer than the last, up to a limit.
-- Any speck that the search gives to a nose is a real speck of that plume, within reach of that nose. That the reach is measured rightly, and that the search misses no speck, are only tested.
-- A sled's track never holds more than 1,200 marks.
+- **Smelling.** A leader that's out and on the map gets a whiff exactly when a speck of its own household's smell is within 1.7 paces of its nose. Every team begins lost. Whatever a leader has been through, it's on the scent exactly when it has had a whiff within the span of its memory. How the specks are packed, and that those same specks are drawn, are only tested.
+- **Steering.** A leader is given the real side and age of a speck that it has caught, the valley's wind at its nose and the ground under it, and nothing else. It can't tell where it is: given the same senses, it steers the same way anywhere. What it does with its senses is only tested, and so are working out a speck's side, the wind and the slope.
+- **Casting.** A whiff starts the search again with a short cast. A lost leader turns at the end of each cast, or when it's told that its way is barred, and each cast is longer than the last, up to a limit. That the sled follows is only tested.
+- **Doors.** A team is let in exactly when it's on the scent and within 18 paces of its own door, and it isn't put out again. Where the doors stand is only tested.
+- **Pots.** A kitchen has one pot, and one more for each team that's home. Each tick's cooking puts specks in the air at 137 a second, and 7 more for each of that household's homecomings. Where they start, where they blow and how long they last are only tested.
+- **The snow** doesn't begin to clear until everyone is home. That it then does is only tested.
+- **Watching.** A frame's length and the speed decide only how many ticks pass, and never what happens in them. Following, zooming and resizing leave the valley exactly as it was, and bending the wind changes nothing but the wind. That the right number of ticks pass is only tested.
+- **A sled's track** never holds more than 1,200 marks.
+
+The rules of smelling, steering, doors and pots are proved of `Household.cook` and `Household.drive_teams`. The compiler checks that once a story has begun, nothing else on the page calls the functions that make, run, haul in or welcome a team. That a tick calls each of those two once, and has no other way to move a team or a speck, is only tested.
+
+**Checked as it runs:** the indexes and sums that the compiler couldn't prove safe. It isn't proved that the page never panics.
 
 **Only tested:**
 
-- Left alone, every team gets home. test/left_alone.stet plays three storms to their ends, and checks once a second that no leader is on a rock or off the map. slow/many_storms.stet does the same for 17 more, outside the gate. Nothing rescues a lost team, so this isn't promised of every seed.
-- A leader is told of a whiff exactly when a speck of its own household's smell touches its nose. The specks that are drawn are those same specks.
-- A team runs upwind on the scent, and across the wind off it. It steers only by its whiffs and how stale they were, the wind on its face and the slope under its paws. Within 18 paces of its own door, and on the scent, it's let in.
-- More pots really do put more specks in the air, and the specks go round the rocks.
-- The same seed gives the same country and storm, speck for speck.
-- A drag bends the wind nearby, and wears off. The snow clears only once everyone is home.
+- Left alone, every team gets home, even after the wind has been dragged about for two minutes. The scripts in test/ play three untouched storms and three dragged ones to their ends, and slow/many_storms.stet plays 17 and 16 more, outside the gate. Nothing rescues a lost team, so this isn't promised of every seed.
+- No leader stands on a rock or off the map, however the wind is bent. That's checked on every tick of those storms, and with leaders that charge at the rocks and the map's sides in generated countries. The dogs and the sled behind a leader may cut a rock's corner.
+- A team runs upwind on the scent, and across the wind off it, whichever way that blows. The open snow is level, so it gives no hint of home.
+- Each ribbon leaves its own door, widens with its pots, and goes round the rocks.
+- The same seed gives the same country and storm, speck for speck. That's compared at 10 to 144 frames a second, hurried, paused, and while following and zooming.
+- A drag bends the wind under the pointer, in any view, and wears off. The wheel zooms, and a drag with Shift moves the view. A pinch hasn't been tested.
+- A short story leaves out the nearest teams, and just the last sixteen are circled.
 - The picture has the smells, gaps, dogs, sleds, tracks, lodges, stragglers' rings and the night where they should be, and the page's counts and names are right. The northern lights, the loose flakes, the fading of other smells while a team is followed, and the ring at a leader's nose have only been looked at.
 
 It has only been run on a software GPU, so its frame rate on a real one hasn't been measured.
