@@ -205,6 +205,19 @@ test "the storm waits while the GPU is away, and is drawn again when it's back" 
   expect look(tab, vec2(40, 450)).is_snow()
 }
 
+test "the storm goes on when the GPU has come and gone behind a hidden tab" {
+  set_time_limit(8m)
+  tab = open_storm()
+  wait(200ms)
+  tab.hide()
+  tab.lose_gpu(missing_for: 1s)
+  wait(10s)
+  tab.show()
+  tab.press("f")
+  wait(200ms)
+  expect tab.count(css("aside")) == 1
+}
+
 test "a browser with no GPU is told so" {
   expect open_tab("/").is_visible("This page needs a browser that has WebGPU.")
 }
