@@ -218,6 +218,48 @@ test "the storm goes on when the GPU has come and gone behind a hidden tab" {
   expect tab.count(css("aside")) == 1
 }
 
+type Upset = hide | show | lose_gpu | find_gpu
+
+// Every way for a spell with no frames to meet a spell with no GPU, and two of those inside one.
+const interruptions: List<List<Upset>> = [
+  [:hide, :show, :lose_gpu, :find_gpu],
+  [:hide, :lose_gpu, :show, :find_gpu],
+  [:hide, :lose_gpu, :find_gpu, :show],
+  [:lose_gpu, :hide, :show, :find_gpu],
+  [:lose_gpu, :hide, :find_gpu, :show],
+  [:lose_gpu, :find_gpu, :hide, :show],
+  [:hide, :lose_gpu, :find_gpu, :lose_gpu, :find_gpu, :show],
+]
+
+test "a paused storm is kept and drawn again, however it's interrupted" {
+  set_time_limit(8m)
+  tab = open_storm()
+  tab.press("p")
+  tab.press("f")
+  wait(200ms)
+  leader = tab.texts(css("aside h2"))
+  for upsets in interruptions {
+    for upset in upsets {
+      match upset {
+        :hide => tab.hide()
+        :show => tab.show()
+        :lose_gpu => tab.lose_gpu(missing_for: 1s)
+        :find_gpu => wait(2s)
+      }
+
+      wait(200ms)
+    }
+
+    expect leader.size == 1 and tab.texts(css("aside h2")) == leader
+  }
+
+  tab.press("escape")
+  wait(3s)
+  develop(tab)
+  expect tab.count(css("aside")) == 0 and look(tab, vec2(40, 450)).is_snow()
+  expect not look_closely(tab, Country(1).door(:wool) + vec2(3, 0)).is_snow()
+}
+
 test "a browser with no GPU is told so" {
   expect open_tab("/").is_visible("This page needs a browser that has WebGPU.")
 }
