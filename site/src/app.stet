@@ -30,6 +30,10 @@ var screen: HTMLCanvasElement? = none
 var has_gpu: Bool? = none
 var news: Report? = none
 
+// A picture is lost with its GPU. These are counted, since a hidden tab has no frame in which to
+// see that one has gone before the next has come.
+var gpus_lost = 0
+
 live seed = read_number(router.query("seed") else "") else 1
 live out = read_number(router.query("out") else "") else valley.team_count
 
@@ -42,6 +46,7 @@ task find_gpu {
     if @has_gpu == true {
       await gpu.lost()
       @has_gpu = none
+      @gpus_lost += 1
     }
 
     await sleep(2s)
@@ -53,17 +58,15 @@ task play {
   run while @screen is some(canvas)
   restart on @seed, @out
 
-  var world = World(@seed, out: @out), picture: Picture? = none
+  var world = World(@seed, out: @out), picture: Picture? = none, losses_seen = @gpus_lost
   var last_frame = await Window.next_frame()
   loop {
     now = await Window.next_frame()
     seconds = F32(min((now - last_frame) / 1000.0, longest_frame))
     last_frame = now
     wishes = controls.take_wishes()
-    if @has_gpu != true {
-      picture = none
-      continue
-    }
+    if losses_seen != @gpus_lost { (picture, losses_seen) = (none, @gpus_lost) }
+    if @has_gpu != true { continue }
 
     (width, height) = Window.size()
     world.resize(vec2(F32(width), F32(height)))
