@@ -1,7 +1,9 @@
 import test_tabs { css, wait }
-import ./helpers { open_storm, valley_after }
+import ./country { Country }
+import ./helpers { develop, look, open_storm, valley_after }
 import ./lens
 import ./names
+import ./smell { Smell }
 
 with test_tabs
 
@@ -35,4 +37,25 @@ test "the wheel zooms, and a drag with Shift moves the view" {
   tab.pointer_up()
   wait(200ms)
   expect tab.texts(css("aside h2")) == [names.leader(id.smell, id.number)]
+}
+
+// With one finger throughout, this is the stroke in app.tests that carries a smell north.
+test "the finger that's left after a pinch doesn't bend the wind" {
+  set_time_limit(8m)
+  land = Country(1)
+  door =
+    Smell.all.map(smell => land.door(smell)).min_by(at => at.y) else panic("there are no doors")
+  (canvas, x) = (css("canvas"), F64(door.x) * 0.6)
+  tab = open_storm(has_touch: true)
+  wait(200ms)
+  tab.finger_down(canvas, x, 260.0)
+  tab.finger_down(canvas, x + 200.0, 260.0, finger: 2)
+  tab.finger_move(canvas, x + 100.0, 260.0, finger: 2)
+  tab.finger_up(finger: 2)
+  tab.finger_move(canvas, x, 20.0)
+  tab.finger_up()
+  wait(2s)
+  develop(tab)
+  north_of_village = List.filled_by(50, k => door + vec2(F32(k) * 2 - 20, -110))
+  expect north_of_village.all(place => look(tab, place).is_snow())
 }

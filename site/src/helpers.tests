@@ -12,9 +12,10 @@ pub const window = vec2(960, 540)
 pub data Seen { r: Int, g: Int, b: Int }
 
 // Opens the page with its drawing turned off, since that's slow.
-pub fn open_storm(address: Str = "/", size: Vec2 = window) -> BrowserTab {
+pub fn open_storm(address: Str = "/", size: Vec2 = window, has_touch: Bool = false) -> BrowserTab {
   tab = open_blank_tab()
   tab.add_gpu()
+  if has_touch { tab.add_touch_screen() }
   tab.resize(size.x.to_int_clamped(1, 4000), size.y.to_int_clamped(1, 4000))
   tab.set_frame_rate(10)
   tab.visit(address)
