@@ -1,10 +1,9 @@
 // What a person does on the page, which is kept as a list of wishes until the next frame.
-import shading { Vec2, vec2 }
-import extra/gestures { Motion, Pointers }
+import ./hand { Hand }
 import ./world { Wish }
 
 var wishes: List<Wish> = []
-var pointers = Pointers()
+var fingers = Hand()
 
 pub fn ask(wish: Wish) { @wishes.push(wish) }
 
@@ -12,33 +11,19 @@ pub fn take_wishes() -> List<Wish> {
   if @wishes.is_empty() { [] } else { replace(edit @wishes, []) }
 }
 
-pub fn press(event: PointerEvent) {
-  if event.button == 0 { @pointers.press(event) }
-}
+pub fn press(event: PointerEvent) { @fingers.press(event) }
 
-// One pointer bends the wind. Two fingers, or a drag with Shift held, move the view.
 pub fn move(event: PointerEvent) {
-  motion = @pointers.move(event) else return
-  if motion.pointer_count == 1 and not event.shift {
-    ask(:bend(pixels(motion.x, motion.y), pixels(motion.dx, motion.dy)))
-  } else {
-    move_view(motion)
-  }
+  if @fingers.move(event) is some(wish) { ask(wish) }
 }
 
 pub fn lift(event: PointerEvent) {
-  if @pointers.lift(event) { ask(:pick(pixels(event.x, event.y))) }
+  if @fingers.lift(event) is some(wish) { ask(wish) }
 }
 
-pub fn cancel(event: PointerEvent) { @pointers.cancel(event) }
+pub fn cancel(event: PointerEvent) { @fingers.cancel(event) }
 
 pub fn turn_wheel(event: PointerEvent) {
   event.prevent_default()
-  move_view(gestures.wheel(event, always_zooms: true))
+  ask(hand.turn_wheel(event))
 }
-
-fn move_view(motion: Motion) {
-  ask(:zoom(pixels(motion.x, motion.y), F32(motion.scale), pixels(motion.dx, motion.dy)))
-}
-
-fn pixels(x: F64, y: F64) -> Vec2 { vec2(F32(x), F32(y)) }

@@ -1,3 +1,4 @@
+import shading { vec2 }
 import test_tabs { css, wait }
 import ./country { Country }
 import ./helpers { develop, look, open_storm, valley_after }

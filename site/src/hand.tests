@@ -1,0 +1,48 @@
+type Finger = thumb | index | middle
+
+// A step that can't happen, such as lifting a finger that isn't down, is left out.
+type Step = press(Finger) | move(Finger) | move_with_shift(Finger) | lift(Finger) | cancel(Finger)
+
+fn touch(finger: Finger, x: Int, shift: Bool = false) -> PointerEvent {
+  PointerEvent { id: Int(finger), touch: true, x: F64(x), y: F64(Int(finger) * 100), shift }
+}
+
+// A gesture lasts from the first press until every finger is up.
+test "a gesture bends the wind only while it has been one finger with no Shift" (
+  steps: List<Step>,
+) {
+  var hand = Hand(), down = Set<Finger>(), is_plain_drag = true
+  for k, step in steps {
+    x = k * 50
+    match step {
+      :press(finger) if not down.has(finger) => {
+        is_plain_drag = down.is_empty()
+        down.add(finger)
+        hand.press(touch(finger, x))
+      }
+      :move(finger) | :move_with_shift(finger) if down.has(finger) => {
+        shift = step is :move_with_shift(_)
+        if shift { is_plain_drag = false }
+        wish = hand.move(touch(finger, x, shift: shift))
+        expect if is_plain_drag { wish is some(:bend(_, _)) } else { wish is some(:zoom(_, _, _)) }
+      }
+      :lift(finger) if down.has(finger) => {
+        _ = down.swap_remove(finger)
+        expect hand.lift(touch(finger, x)) is not some(:bend(_, _))
+      }
+      :cancel(finger) if down.has(finger) => {
+        _ = down.swap_remove(finger)
+        hand.cancel(touch(finger, x))
+      }
+      else => continue
+    }
+  }
+}
+
+test "a pinch zooms about the place between the fingers" {
+  var hand = Hand()
+  hand.press(PointerEvent { id: 1, touch: true, x: 400, y: 200 })
+  hand.press(PointerEvent { id: 2, touch: true, x: 500, y: 200 })
+  wish = hand.move(PointerEvent { id: 2, touch: true, x: 700, y: 200 })
+  expect wish == Wish.zoom(vec2(550, 200), 3, vec2(100, 0))
+}
