@@ -3,22 +3,24 @@ import shading { Vec2, vec2 }
 import extra/gestures { Motion, Pointers }
 import ./world { Wish }
 
-pub type Hand { pointers: Pointers = Pointers() }
+// Fingers leave the glass one at a time, and Shift may be let go before the button. So a gesture
+// that `is_moving_view` goes on doing that until every pointer is up.
+pub type Hand { pointers: Pointers = Pointers(), is_moving_view: Bool = false }
 
 pub fn Hand.new() -> Hand { Hand {} }
 
 pub fn Hand.press(edit self, event: PointerEvent) {
-  if event.button == 0 { @pointers.press(event) }
+  if event.button != 0 { return }
+  @pointers.press(event)
+  @is_moving_view = @pointers.count() > 1
 }
 
 // One pointer bends the wind. Two fingers, or a drag with Shift held, move the view.
 pub fn Hand.move(edit self, event: PointerEvent) -> Wish? {
   motion = try @pointers.move(event)
-  if motion.pointer_count == 1 and not event.shift {
-    Wish.bend(pixels(motion.x, motion.y), pixels(motion.dx, motion.dy))
-  } else {
-    move_view(motion)
-  }
+  if event.shift { @is_moving_view = true }
+  if @is_moving_view { return move_view(motion) }
+  Wish.bend(pixels(motion.x, motion.y), pixels(motion.dx, motion.dy))
 }
 
 pub fn Hand.lift(edit self, event: PointerEvent) -> Wish? {
