@@ -39,3 +39,13 @@ test "keys follow a straggler and let it go, and the buttons fit on a phone" {
   wait(200ms)
   expect tab.count(css("aside")) == 0
 }
+
+test "holding P down pauses the storm, and leaves it paused" {
+  set_time_limit(8m)
+  tab = open_storm()
+  wait(200ms)
+  tab.key_down("p")
+  tab.key_repeat("p")
+  tab.key_up("p")
+  expect tab.attribute("Pause", "aria-pressed") == "true"
+}
