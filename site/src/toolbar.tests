@@ -49,3 +49,23 @@ test "holding P down pauses the storm, and leaves it paused" {
   tab.key_up("p")
   expect tab.attribute("Pause", "aria-pressed") == "true"
 }
+
+test "every command's key does no more when it's held than when it's pressed" {
+  set_time_limit(8m)
+  tab = open_storm()
+  wait(200ms)
+  for command in commands {
+    tab.key_down(command.keys)
+    wait(200ms)
+    pressed = tab.screen()
+    for _ in 0..2 {
+      tab.key_repeat(command.keys)
+      wait(200ms)
+      expect tab.screen() == pressed
+    }
+
+    tab.key_up(command.keys)
+  }
+
+  expect tab.address() != "/" and tab.attribute("Hurry", "aria-pressed") == "true"
+}
