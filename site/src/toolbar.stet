@@ -22,7 +22,7 @@ var is_hurried = false
 pub live speed = if @is_paused { 0 } else if @is_hurried { 4 } else { 1 }
 
 pub fn press_key(event: KeyEvent) {
-  if @listener.press(event, commands) is some(chosen) { perform(chosen) }
+  if @listener.press(event, commands) is some(chosen) and not event.repeat { perform(chosen) }
 }
 
 fn perform(chosen: Action) {
