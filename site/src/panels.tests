@@ -1,5 +1,5 @@
 import shading
-import test_tabs { css, wait }
+import test_tabs { BoundingBox, css, wait }
 import ./helpers { open_storm, valley_after }
 import ./names
 
@@ -49,4 +49,13 @@ test "a kitchen's button introduces its farthest leader, and a tap any other" {
   tab.pointer_up()
   wait(100ms)
   expect tab.texts(css("aside h2")) == ["Ember"]
+}
+
+test "on a phone that's on its side, the leader's card doesn't cover the leader" {
+  set_time_limit(8m)
+  tab = open_storm(size: shading.vec2(667, 375))
+  tab.press("f")
+  wait(200ms)
+  leader = BoundingBox { x: 333, y: 187, width: 1, height: 1 }
+  expect not tab.bounding_box(css("aside")).overlaps(leader)
 }
