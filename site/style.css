@@ -14,6 +14,7 @@ h1 { font: italic 400 1.9rem/1.2 var(--font-heading); }
 h2 { font: 400 1.5rem/1.2 var(--font-heading); }
 
 header { position: fixed; top: 1.1rem; left: 1.4rem; right: 1.4rem; text-shadow: 0 0 0.5rem white, 0 0 0.15rem white; pointer-events: none; }
+header > * { width: fit-content; }
 .count { font-variant-numeric: tabular-nums; }
 .hint, .habit, .kitchens small { color: var(--faint-ink); }
 .hint { font-size: 0.85rem; }

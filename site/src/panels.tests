@@ -1,13 +1,16 @@
-import shading
+import shading { Vec2, vec2 }
 import test_tabs { BoundingBox, css, wait }
 import ./helpers { open_storm, valley_after }
+import ./lens { Lens }
+import ./mind { Habit }
 import ./names
+import ./team { link }
 
 with test_tabs
 
 test "the page counts the teams that are out, and the pots on each stove" {
   set_time_limit(8m)
-  tab = open_storm(size: shading.vec2(1280, 720))
+  tab = open_storm(size: vec2(1280, 720))
   wait(300ms)
   expect tab.texts(css(".count")) == ["288 of 288 teams still out"]
   expect tab.texts(css(".kitchens small")) == List.filled(8, "36 out, 1 pot")
@@ -53,9 +56,50 @@ test "a kitchen's button introduces its farthest leader, and a tap any other" {
 
 test "on a phone that's on its side, the leader's card doesn't cover the leader" {
   set_time_limit(8m)
-  tab = open_storm(size: shading.vec2(667, 375))
+  tab = open_storm(size: vec2(667, 375))
   tab.press("f")
   wait(200ms)
   leader = BoundingBox { x: 333, y: 187, width: 1, height: 1 }
   expect not tab.bounding_box(css("aside")).overlaps(leader)
+}
+
+// The square that a followed team keeps within, whichever way it's facing.
+fn room_for_team(window: Vec2) -> BoundingBox {
+  reach = F64(link * 5 / Lens(window, zoom: 7).pixel)
+  (x, y) = (F64(window.x) / 2, F64(window.y) / 2)
+  BoundingBox { x: x - reach, y: y - reach, width: reach * 2, height: reach * 2 }
+}
+
+// The sizes run from the smallest phone's, and lie on both sides of each limit in style.css.
+test "in any window, the panels fit, and cover neither one another nor a followed team" {
+  set_time_limit(8m)
+  tab = open_storm()
+  wait(200ms)
+  tab.click(css("button", showing: "spruce tea"))
+  wait(200ms)
+
+  // No habit takes more words than this one.
+  expect tab.texts(css(".habit")) == [Habit.headlong.description]
+
+  var crowded = List<(Int, Int)>()
+  for long in [568, 640, 700, 701, 844, 1150, 1151, 1920] {
+    for short in [320, 375, 480, 481, 568, 700, 701, 1080].filter(side => side <= long) {
+      for (width, height) in [(long, short), (short, long)] {
+        tab.resize(width, height)
+        panels = tab.bounding_boxes(css("header > *, aside, .kitchens, .tools"))
+        if not is_tidy(panels, vec2(F32(width), F32(height))) { crowded.push((width, height)) }
+      }
+    }
+  }
+
+  expect crowded == []
+}
+
+fn is_tidy(panels: [BoundingBox], window: Vec2) -> Bool {
+  panels.size == 6 and panels.all(box => {
+    0 <= box.x <= F64(window.x) - box.width
+      and 0 <= box.y <= F64(window.y) - box.height
+      and panels.count(other => other.overlaps(box)) == 1
+      and not box.overlaps(room_for_team(window))
+  })
 }
