@@ -13,7 +13,11 @@ h1, h2, p { margin: 0; }
 h1 { font: italic 400 1.9rem/1.2 var(--font-heading); }
 h2 { font: 400 1.5rem/1.2 var(--font-heading); }
 
-header { position: fixed; top: 1.1rem; left: 1.4rem; right: 1.4rem; text-shadow: 0 0 0.5rem white, 0 0 0.15rem white; pointer-events: none; }
+/* The panels share a grid, so none covers another. Its middle is left for a followed team. */
+main { position: fixed; inset: 0; display: grid; grid-template: "heading card" auto ". ." 1fr "footer footer" auto / 1fr auto; align-items: start; }
+header, aside, footer { position: relative; pointer-events: none; }
+
+header { grid-area: heading; margin: 1.1rem 0.5rem 0 1.4rem; text-shadow: 0 0 0.5rem white, 0 0 0.15rem white; }
 header > * { width: fit-content; }
 .count { font-variant-numeric: tabular-nums; }
 .hint, .habit, .kitchens small { color: var(--faint-ink); }
@@ -23,9 +27,9 @@ header > * { width: fit-content; }
 .no-gpu { position: fixed; inset: 45% 1rem auto; text-align: center; }
 
 aside, .kitchens, .tools { border-radius: 0.7rem; background: var(--paper); }
-aside { position: fixed; top: 1.1rem; right: 1.1rem; width: 20.5rem; padding: 0.8rem 1rem; pointer-events: none; }
+aside { grid-area: card; margin: 1.1rem 1.1rem 0 0; width: 20.5rem; padding: 0.8rem 1rem; }
 
-footer { position: fixed; inset: auto 0.8rem 0.7rem; display: flex; gap: 0.5rem; align-items: end; justify-content: space-between; pointer-events: none; }
+footer { grid-area: footer; margin: 0 0.8rem 0.7rem; display: flex; gap: 0.5rem; align-items: end; justify-content: space-between; }
 footer > * { pointer-events: auto; }
 .kitchens { display: flex; flex-wrap: wrap; margin: 0; padding: 0.15rem; list-style: none; }
 .kitchens li { margin: 0; }
@@ -41,11 +45,17 @@ footer button:enabled:hover, .tools [aria-pressed="true"] { background: rgb(120 
 }
 
 @media (max-width: 700px), (max-height: 480px) {
-  header { top: 0.5rem; left: 0.8rem; }
-  h1 { font-size: 1.25rem; }
-  aside { top: auto; bottom: 8rem; right: 0.8rem; max-width: calc(100% - 1.6rem); padding: 0.5rem 0.8rem; }
+  header { margin: 0.5rem 0.3rem 0 0.8rem; }
+  h1, h2 { font-size: 1.25rem; }
+  aside { margin: 0.5rem 0.5rem 0 0; width: 16.5rem; padding: 0.4rem 0.6rem; font-size: 0.8rem; }
+  .habit { margin-bottom: 0; }
   footer { flex-wrap: wrap; justify-content: center; gap: 0.3rem; }
   .kitchens button { padding: 0.25rem; text-align: center; }
   .kitchens .smell { position: absolute; width: 1px; overflow: hidden; clip-path: inset(50%); }
   .kitchens .dot, .kitchens small { margin: 0; font-size: 0.65rem; }
+}
+
+@media (max-width: 700px) and (orientation: portrait) {
+  main { grid-template: "heading" auto "." 1fr "card" auto "footer" auto / 1fr; }
+  aside { margin: 0 auto 0.3rem; }
 }
