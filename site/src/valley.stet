@@ -103,9 +103,13 @@ pub fn Valley.step(edit self) {
   }
 }
 
+pub spec fn differ_only_in_wind(before: Valley, after: Valley) -> Bool {
+  identical(after, Valley { ..before, wind: after.wind })
+}
+
 pub fn Valley.bend_wind(edit self, at: Vec2, stroke: Vec2) {
   // A drag can't push a team or a speck, except by way of the wind.
-  claim identical(self, Valley { ..old self, wind: @wind })
+  claim differ_only_in_wind(old self, self)
 
   @wind.bend(at, stroke)
 }

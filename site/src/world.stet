@@ -53,6 +53,7 @@ fn World.paces(self, pixels: Vec2) -> Vec2 { @lens().turn(pixels) * @lens().pixe
 pub fn World.grant(edit self, wish: Wish) {
   // Watching changes nothing.
   claim wish is :bend(_, _) or identical(@valley, old @valley)
+  claim valley.differ_only_in_wind(old @valley, @valley)
 
   match wish {
     // A stroke is as strong as it's long on the screen, so the wind still bends from close up.
