@@ -57,6 +57,11 @@ pub fn Mind.tick(edit self, whiff: Side?, is_barred: Bool) {
   // The search begins again after each whiff, with a short cast to the side that it came from.
   claim if whiff is some(side) { @side == side and @cast == @habit.first_cast and @run == 0 }
 
+  // That cast is still to come when its trust runs out.
+  claim if whiff is none and old @trust > 0 {
+    @side == old @side and @cast == old @cast and @run == old @run
+  }
+
   // A lost dog can't run one way for ever, or keep to one strip of snow.
   claim if is_casting and must_turn {
     @side != old @side and @run == 0 and (@cast > old @cast or @cast == longest_cast)

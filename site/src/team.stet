@@ -57,7 +57,18 @@ pub fn Team.side_of(self, speck: Vec2, air: Vec2) -> Side {
   if (speck - @nose()).dot(crosswind(air, :left)) > 0 { :left } else { :right }
 }
 
+spec fn after_thinking(mind: Mind, senses: Senses, is_barred: Bool) -> Mind {
+  var later = mind
+  later.tick(senses.whiff?.side, is_barred)
+  later
+}
+
 pub fn Team.run(edit self, senses: Senses) {
+  // A leader's mind moves on by one tick, so it keeps the rules of casting.
+  claim any is_barred: Bool {
+    identical(@mind, after_thinking(old @mind, senses, is_barred))
+  }
+
   // Only a whiff renews a leader's trust, which otherwise runs down.
   claim @mind.habit == old @mind.habit
   claim @mind.trust
