@@ -23,3 +23,23 @@ test "the color runs back along the harness, and each tail goes up as it arrives
     }
   }
 }
+
+// Every claim about smelling and doors takes `Team.nose` on trust.
+test "a leader smells with the nose that's drawn" {
+  heading = shading.direction(F32(each(0..6)))
+  runner = Team(Mind(:steady, :left, 100), vec2(800, 450), heading)
+  scene = Scene { lens: Lens(vec2(1600, 900), zoom: 12), time: 0, lag: 0 }
+  var sketch = Sketch()
+  sketch.add(runner, white, scene)
+  leader = sketch.dogs[0]
+  expect color_of(leader, runner.nose() - heading * 0.05, scene).a > 0.9
+  expect color_of(leader, runner.nose() + heading * 0.3, scene).a == 0
+}
+
+fn color_of(dog: Dog, place: Vec2, scene: Scene) -> shading.Rgba {
+  quad = dog.quad()
+  offset = place - quad.center
+  (along, across) = (offset.dot(quad.across), offset.dot(quad.down))
+  uv = vec2(along / quad.across.length_squared(), across / quad.down.length_squared()) / 2 + 0.5
+  dog.color_at(uv, scene)
+}
