@@ -6,21 +6,29 @@
 
 - **Drag** to bend the wind, and carry a smell to a straggler. The last sixteen are circled in the color that they need.
 - **Tap a team** to meet its leader and follow it to its door. A kitchen's button follows its farthest team, and F the farthest of all. Escape lets go.
-- **Scroll or pinch** to zoom. Two fingers, or a drag with Shift held, move the view.
+- **Scroll or pinch** to zoom. Two fingers, or a drag with Shift held, move the view, unless it's following a team.
 - P pauses, H hurries, and N starts another storm. Each has a button too.
 - `/?seed=7` chooses the country and its storm. `/?out=5` leaves only the five nearest teams out, for a short story.
+
+## Questions for the owner
+
+The spec settles none of these, so each is as it was built.
+
+- **Should the keyboard be able to bend the wind?** It takes a pointer to do that, to zoom or move the view by hand, or to follow any team but a kitchen's farthest. The arrow keys could bend the wind at the middle of the view, and + and - could zoom.
+- **Should a leader catch a speck that blows through its nose between two ticks?** A speck moves about 3.7 paces in a tick, so some three in ten of those that pass within reach are missed, and from close up you may see one go by. Sniffing along each speck's path would catch them, and would change every seed's journeys.
+- **May a sled cross a rock?** Only the leader feels the ground. In most storms the dogs or the sled behind some leader run onto a rock for a moment, by up to 7 paces in the storms that were measured. Likewise, about one team in twelve is hauled in through the wall beside its door. Each dog would need its own footing.
 
 ## Its rules
 
 **Proved,** for every call that returns. Each rule says where its proof stops.
 
-- **Smelling.** A leader that's out and on the map gets a whiff exactly when a speck of its own household's smell is within 1.7 paces of its nose. Every team begins lost. Whatever a leader has been through, it's on the scent exactly when it has had a whiff within the span of its memory. How the specks are packed, and that those same specks are drawn, are only tested.
+- **Smelling.** At each tick, of which there are 20 a second, a leader that's out and on the map gets a whiff exactly when a speck of its own household's smell is within 1.7 paces of its nose. Every team begins lost. Whatever a leader has been through, it's on the scent exactly when it has had a whiff within the span of its memory. How the specks are packed, and that those same specks and that same nose are drawn, are only tested.
 - **Steering.** A leader is given the real side and age of a speck that it has caught, the valley's wind at its nose and the ground under it, and nothing else. It can't tell where it is: given the same senses, it steers the same way anywhere. What it does with its senses is only tested, and so are working out a speck's side, the wind and the slope.
-- **Casting.** A whiff starts the search again with a short cast. A lost leader turns at the end of each cast, or when it's told that its way is barred, and each cast is longer than the last, up to a limit. That the sled follows is only tested.
+- **Casting.** A whiff starts the search again with a short cast. A lost leader turns at the end of each cast, or when it's told that its way is barred, and each cast is longer than the last, up to a limit. When its way counts as barred, and that the sled follows, are only tested.
 - **Doors.** A team is let in exactly when it's on the scent and within 18 paces of its own door, and it isn't put out again. Where the doors stand is only tested.
 - **Pots.** A kitchen has one pot, and one more for each team that's home. Each tick's cooking puts specks in the air at 137 a second, and 7 more for each of that household's homecomings. Where they start, where they blow and how long they last are only tested.
 - **The snow** doesn't begin to clear until everyone is home. That it then does is only tested.
-- **Watching.** A frame's length and the speed decide only how many ticks pass, and never what happens in them. Following, zooming and resizing leave the valley exactly as it was, and bending the wind changes nothing but the wind. That the right number of ticks pass is only tested.
+- **Watching.** A frame's length and the speed decide only how many ticks pass, and never what happens in them. Following, zooming and resizing leave the valley exactly as it was, and bending the wind changes nothing but the wind. That the right number of ticks pass is only tested, and so is telling a drag from a pinch.
 - **A sled's track** never holds more than 1,200 marks.
 
 The rules of smelling, steering, doors and pots are proved of `Household.cook` and `Household.drive_teams`. The compiler checks that once a story has begun, nothing else on the page calls the functions that make, run, haul in or welcome a team. That a tick calls each of those two once, and has no other way to move a team or a speck, is only tested.
@@ -30,11 +38,13 @@ The rules of smelling, steering, doors and pots are proved of `Household.cook` a
 **Only tested:**
 
 - Left alone, every team gets home, even after the wind has been dragged about for two minutes. The scripts in test/ play three untouched storms and three dragged ones to their ends, and slow/many_storms.stet plays 17 and 16 more, outside the gate. Nothing rescues a lost team, so this isn't promised of every seed.
-- No leader stands on a rock or off the map, however the wind is bent. That's checked on every tick of those storms, and with leaders that charge at the rocks and the map's sides in generated countries. The dogs and the sled behind a leader may cut a rock's corner.
+- No leader stands on a rock or off the map, however the wind is bent. That's checked on every tick of those storms, and with leaders that charge at the rocks and the map's sides in generated countries. It doesn't cover the dogs and the sled behind a leader.
 - A team runs upwind on the scent, and across the wind off it, whichever way that blows. The open snow is level, so it gives no hint of home.
 - Each ribbon leaves its own door, widens with its pots, and goes round the rocks.
 - The same seed gives the same country and storm, speck for speck. That's compared at 10 to 144 frames a second, hurried, paused, and while following and zooming.
-- A drag bends the wind under the pointer, in any view, and wears off. The wheel zooms, and a drag with Shift moves the view. A pinch hasn't been tested.
+- A drag bends the wind under the pointer, in any view, and wears off. The wheel and a pinch zoom, and a drag with Shift moves the view. Once a gesture has had a second finger or Shift, it doesn't bend the wind until every finger is up. A key that's held acts once.
+- If the browser takes its GPU away, the storm waits and is then drawn again, even if the tab was hidden meanwhile.
+- In windows from 320 by 568 up, either way round, the panels fit, and cover neither one another nor a followed team.
 - A short story leaves out the nearest teams, and just the last sixteen are circled.
 - The picture has the smells, gaps, dogs, sleds, tracks, lodges, stragglers' rings and the night where they should be, and the page's counts and names are right. The northern lights, the loose flakes, the fading of other smells while a team is followed, and the ring at a leader's nose have only been looked at.
 
@@ -42,6 +52,6 @@ It has only been run on a software GPU, so its frame rate on a real one hasn't b
 
 ## The code
 
-It's all in site/src. valley.stet is everything that happens, as plain values that move in ticks, and is the place to start. world.stet adds the clock, the camera and a person's wishes. draw/picture.stet draws a world, with a module for each thing in it, and app.stet is the page. Teams pass through one another.
+It's all in site/src. valley.stet is everything that happens, as plain values that move in ticks, and is the place to start. world.stet adds the clock, the camera and a person's wishes, and hand.stet turns gestures into wishes. draw/picture.stet draws a world, with a module for each thing in it, and app.stet is the page. Teams pass through one another.
 
 The page uses Stet's look, icons, tooltips, shortcuts and extra/gestures. It leaves extra/zoomable, which scales markup and takes a drag for panning, where here a drag bends the wind. It leaves toasts too, since 288 homecomings would bury the picture in them.
