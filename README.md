@@ -6,17 +6,12 @@
 
 - **Drag** to bend the wind, and carry a smell to a straggler. The last sixteen are circled in the color that they need.
 - **Tap a team** to meet its leader and follow it to its door. A kitchen's button follows its farthest team, and F the farthest of all. Escape lets go.
-- **Scroll or pinch** to zoom. Two fingers, or a drag with Shift held, move the view, unless it's following a team.
+- **Scroll or pinch** to zoom. Two fingers, or a drag with Shift held, move the view, unless it's following a team. A finger that moves before a second one lands is a drag until then.
+- **Hold an arrow key** to bend the wind toward that side of the screen, at the middle of the view, as a steady drag there would. Two arrows give the diagonal, and opposite ones cancel. It stops when the key is let go or the page loses the focus.
+- **With Shift,** the arrows move the view, unless it's following a team. An arrow that has had Shift doesn't bend the wind until it's pressed afresh.
+- `+` (or `=`) and `-` zoom about the middle of the view, and T follows the team that's out and nearest to it. With Ctrl, Alt or Cmd, these keys and the arrows are left to the browser.
 - P pauses, H hurries, and N starts another storm. Each has a button too.
 - `/?seed=7` chooses the country and its storm. `/?out=5` leaves only the five nearest teams out, for a short story.
-
-## Questions for the owner
-
-The spec settles none of these, so each is as it was built.
-
-- **Should the keyboard be able to bend the wind?** It takes a pointer to do that, to zoom or move the view by hand, or to follow any team but a kitchen's farthest. The arrow keys could bend the wind at the middle of the view, and + and - could zoom.
-- **Should a leader catch a speck that blows through its nose between two ticks?** A speck moves about 3.7 paces in a tick, so some three in ten of those that pass within reach are missed, and from close up you may see one go by. Sniffing along each speck's path would catch them, and would change every seed's journeys.
-- **May a sled cross a rock?** Only the leader feels the ground. In most storms the dogs or the sled behind some leader run onto a rock for a moment, by up to 7 paces in the storms that were measured. Likewise, about one team in twelve is hauled in through the wall beside its door. Each dog would need its own footing.
 
 ## Its rules
 
