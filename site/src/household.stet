@@ -1,7 +1,7 @@
 // One household: its kitchen, the smell that leaks from it, and the teams that are hunting for that
 // smell. Its teams are only ever offered its own plume, so they can't follow a neighbor's.
 import random
-import shading { Vec2, vec2 }
+import shading { Vec2, smoothstep, vec2 }
 import ./country { Country, between }
 import ./field
 import ./kitchen { Kitchen, team_count }
@@ -53,6 +53,11 @@ pub fn Household.new(seed: u32, smell: Smell, land: Country) -> Household {
 pub fn Household.keep_home(edit self, number: kitchen.TeamNumber, land: Country) {
   @teams[number] = Team(@teams[number].mind, land.lodge(@smell), Vec2.zero())
   @kitchen.welcome(number)
+}
+
+// This is 1 while the door stands wide open, and 0 once it has swung shut.
+pub fn Household.door_openness(self, time: F32) -> F32 {
+  @opened_at.map(opened => smoothstep(4, 2.5, time - opened)) else 0
 }
 
 pub fn Household.cook(edit self, land: Country, wind: Wind, time: F32) {

@@ -195,3 +195,66 @@ test "leaders keep off the rocks and on the map, whichever way the wind is bent"
     }
   }
 }
+
+// Where the joints of a team were on each tick, from its first whiff in a wind that's bent there.
+fn journey(land: Country, at: Vec2, heading: F32, side: Side, wind: Wind) -> List<Vec2> {
+  var mind = Mind(:musical, side, 30), places = List<Vec2>()
+  mind.tick(side, false)
+  var household = household_of(land, _ => Team(mind, at, direction(heading)))
+  for _ in 0..300 {
+    household.drive_teams(land, wind, 1)
+    places.extend(household.teams[0].joints)
+  }
+
+  places
+}
+
+test "a sled that's turned round beside a boulder keeps off it" {
+  land = Country(1)
+  rock = land.rocks[7]
+  places = journey(land, rock.center + vec2(-4, 24), 0, :right, bent_wind(1, land, rock.center, 0))
+  closest = places.map(at => rock.distance(at)).min() else panic("it has run")
+  expect 0 < closest < 4
+}
+
+test "a team that's still out keeps from under a roof" {
+  land = Country(1)
+  lodge = land.lodge(:salmon)
+  places = journey(land, lodge + vec2(0, 24), 3, :left, bent_wind(1, land, lodge, 3))
+  closest = places.map(at => (at - lodge).length() - 15).min() else panic("it has run")
+  expect 0 < closest < 4
+}
+
+// Each joint's place from the middle of the lodge, and the door's openness, as it came under the
+// roof.
+fn entries(nose: Vec2, heading: Vec2) -> List<(Vec2, F32)> {
+  land = Country(1)
+  (wind, lodge) = (Wind(1, land), land.lodge(:salmon))
+  var household = Household(1, :salmon, land), found = List<(Vec2, F32)>()
+  household.teams[7] = team_nosing(lodge + nose, heading, mind_with_whiff(0))
+  for tick in 0..200 {
+    (before, time) = (household.teams[7].joints, ticks.to_seconds(tick))
+    household.drive_teams(land, wind, time)
+    expect household.kitchen.is_home[7]
+    for k, joint in household.teams[7].joints {
+      if (joint - lodge).length() < 15 <= (before[k] - lodge).length() {
+        found.push((joint - lodge, household.door_openness(time)))
+      }
+    }
+  }
+
+  found
+}
+
+// This is 16 paces from the door, and 4 from the wall.
+const north_of_door = vec2(11.2, -15.5)
+
+test "a team that's let in beside the wall goes round it, and all of it enters by the doorway" {
+  found = entries(north_of_door, each(vec2(0, 1), vec2(-0.8, 0.6), vec2(1, 0), vec2(-1, 0)))
+  expect found.size == 5 and found.all(((at, _)) => at.x > 0 and at.y.abs() < 4 - 1.35)
+}
+
+test "a door is still wide open as the stern passes" {
+  (nose, heading) = each((north_of_door, vec2(-1, 0)), (vec2(33, 0), vec2(-1, 0)))
+  expect entries(nose, heading).map(((_, openness)) => openness) == List.filled(5, F32(1))
+}

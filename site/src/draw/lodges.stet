@@ -34,8 +34,7 @@ pub fn Village.new(valley: Valley, scene: Scene) -> Village {
 
 fn Village.add(edit self, household: Household, at: Vec2, scene: Scene) {
   color = household.smell.color()
-  welcome = household.opened_at.map(time => smoothstep(4, 2.5, scene.time - time)) else 0
-  door = max(welcome, scene.calm * 0.6)
+  door = max(household.door_openness(scene.time), scene.calm * 0.6)
   @lodges.push(Lodge { at, color, door })
   for k in 0..household.kitchen.pots {
     @pots.push(Pot { at: at + direction(F32(k) * golden_angle) * (F32(k).sqrt() * 0.92), color })
