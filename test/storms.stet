@@ -1,17 +1,21 @@
-// Plays whole storms, for the scripts here and in slow/. Every team has to get home, and no leader
-// may stand on a rock or off the map for even one tick.
+// Plays whole storms, for the scripts here and in slow/. Every team has to get home and
+// indoors, and watch.stet mustn't find fault with any of them for even one tick.
 import math { tau }
 import parallel
 import random { Rng }
 import shading { Vec2, direction, vec2 }
-import /site/src/country { Country, between }
+import /site/src/country { between }
 import /site/src/field
 import /site/src/ticks
 import /site/src/valley { Valley }
 import /site/src/wind { Wind }
+import ./watch
 
 const dragging_seconds = 120
 const most_minutes = 15
+
+// This is how long the last team has to get indoors.
+const closing_seconds = 10
 
 // What a person does to the wind at the start of a storm, before leaving it alone.
 pub type Hand = still | scribbling | westward | northward | southward
@@ -41,14 +45,8 @@ fn play(seed: u32, hand: Hand) -> Outcome {
 
     drag = if seconds < dragging_seconds { hand.drag(edit rng) } else { [] }
     for (at, stroke) in drag { valley.bend_wind(at, stroke) }
-    for _ in 0..ticks.per_second {
-      valley.step()
-      if has_trespasser(valley) {
-        return Outcome { seconds, fault: "a leader is off the open snow" }
-      }
-    }
-
-    if valley.teams_out() == 0 { return Outcome { seconds, fault: none } }
+    if play_watched(edit valley, 1) is some(fault) { return Outcome { seconds, fault } }
+    if valley.teams_out() == 0 { return Outcome { seconds, fault: see_indoors(edit valley) } }
   }
 
   Outcome { seconds: most_minutes * 60, fault: "{valley.teams_out()} teams are still out" }
@@ -77,17 +75,27 @@ fn is_widely_bent(valley: Valley, seed: u32) -> Bool {
   changes.count(change => change > 30) * 5 > changes.size
 }
 
-fn has_trespasser(valley: Valley) -> Bool {
-  valley.households.any(
-    household => household.teams.any(team => not is_open_snow(valley.land, team.joints[0]))
-  )
+// Stops at the first fault, and says what it is.
+fn play_watched(edit valley: Valley, seconds: Int) -> Text? {
+  for _ in 0..seconds * ticks.per_second {
+    before = valley.households.map(household => household.teams)
+    valley.step()
+    for place, household in valley.households {
+      fault = watch.find_fault(before[place], household, valley.land, valley.time())
+      if fault is not none { return fault }
+    }
+  }
+
+  none
 }
 
-// Most rocks are too far off to be worth measuring.
-fn is_open_snow(land: Country, at: Vec2) -> Bool {
-  0 < at.x < field.width
-    and 0 < at.y < field.height
-    and land.rocks.all(
-      rock => (at - rock.center).length() > rock.reach() * 2 or rock.distance(at) > 0
-    )
+fn see_indoors(edit valley: Valley) -> Text? {
+  if play_watched(edit valley, closing_seconds) is some(fault) { return fault }
+  for household in valley.households {
+    if not household.teams.all(team => watch.is_indoors(team, valley.land, household.smell)) {
+      return "a {household.smell.name} team is home, but not indoors"
+    }
+  }
+
+  none
 }

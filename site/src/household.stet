@@ -8,6 +8,7 @@ import ./kitchen { Kitchen, team_count }
 import ./mind { Habit, Mind, Side }
 import ./plume { Plume, touches }
 import ./smell { Smell }
+import ./solids
 import ./team { Senses, Team, Whiff }
 import ./trail { Mark, Trail }
 import ./wind { Wind }
@@ -103,6 +104,10 @@ spec fn has_followed_its_nose_to(door: Vec2, team: Team) -> Bool {
   team.mind.is_on_scent() and (team.nose() - door).length() < 18
 }
 
+spec fn Household.door_open_to(self, number: Int) -> Smell? {
+  if @kitchen.is_home.get(number) == true { some(@smell) } else { none }
+}
+
 pub fn Household.drive_teams(edit self, land: Country, wind: Wind, time: F32) {
   spec was = old self
   spec smelled = was.plume.sniff(was.noses())
@@ -126,6 +131,11 @@ pub fn Household.drive_teams(edit self, land: Country, wind: Wind, time: F32) {
       == (was.kitchen.is_home[n] or has_followed_its_nose_to(land.door(@smell), @teams[n]))
   }
 
+  // Nothing runs onto a rock or through a wall, and a door is only for a team that's been let in.
+  claim every n in 0..team_count {
+    solids.are_respected(land, was.teams[n], @teams[n], was.door_open_to(n))
+  }
+
   claim identical(@plume, was.plume) and @smell == was.smell
 
   catches = @plume.sniff(@noses())
@@ -143,6 +153,10 @@ pub fn Household.drive_teams(edit self, land: Country, wind: Wind, time: F32) {
     invariant every n in 0..number {
       @kitchen.is_home[n]
         == (was.kitchen.is_home[n] or has_followed_its_nose_to(land.door(@smell), @teams[n]))
+    }
+
+    invariant every n in 0..number {
+      solids.are_respected(land, was.teams[n], @teams[n], was.door_open_to(n))
     }
 
     edit team = @teams[number]

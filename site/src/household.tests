@@ -1,5 +1,6 @@
 import math { tau }
 import shading { direction }
+import /test/watch
 import ./specks { Speck }
 import ./ticks
 
@@ -257,4 +258,45 @@ test "a team that's let in beside the wall goes round it, and all of it enters b
 test "a door is still wide open as the stern passes" {
   (nose, heading) = each((north_of_door, vec2(-1, 0)), (vec2(33, 0), vec2(-1, 0)))
   expect entries(nose, heading).map(((_, openness)) => openness) == List.filled(5, F32(1))
+}
+
+// Teams set out at an obstacle from all round it, and the wind there is wrenched about. They're
+// given whiffs out of thin air, so that they surge, turn and tangle, and are let in from any side.
+test "no team touches a rock or a wall, jumps, stretches or sticks, however it's driven" (
+  seed: u32,
+  is_at_lodge: Bool,
+) {
+  set_time_limit(4m)
+  land = Country(seed)
+  var rng = random.new(seed), wind = Wind(seed, land)
+  rock = land.rocks[rng.below(land.rocks.size)]
+  (center, reach) = if is_at_lodge {
+    (land.lodge(:salmon), F32(17))
+  } else {
+    (rock.center, rock.reach())
+  }
+
+  var household = household_of(land, k => {
+    outward = direction(F32(k) * tau / team_count)
+    mind = Mind(Habit.all[k % 6], Side.all[k / 6 % 2], 20)
+    Team(mind, center + outward * (reach + 7), outward * -1)
+  })
+
+  for tick in 0..300 {
+    time = ticks.to_seconds(tick)
+    if tick % 50 == 0 {
+      wind.bend(center, direction(between(edit rng, 0, tau)) * 45)
+      wind.blow_until(time)
+    }
+
+    household.plume = Plume(tick)
+    if rng.chance(0.6) {
+      nose = household.teams[rng.below(team_count)].nose()
+      household.plume.leak(nose, household.kitchen, wind, time)
+    }
+
+    before = household.teams
+    household.drive_teams(land, wind, time)
+    expect watch.find_fault(before, household, land, time) is none
+  }
 }

@@ -16,3 +16,10 @@ pub fn Rock.distance(self, at: Vec2) -> F32 {
 
 // No part of the rock is farther than this from its center.
 pub fn Rock.reach(self) -> F32 { @half_length * 1.02 + @radius * 1.1 }
+
+pub fn Rock.covers(self, at: Vec2) -> Bool {
+  // Most places are too far off to be worth measuring.
+  @center.x - @reach() <= at.x <= @center.x + @reach()
+    and (at.y - @center.y).abs() <= @reach()
+    and @distance(at) <= 0
+}

@@ -10,6 +10,10 @@ pub const joint_count = 5
 pub const link: F32 = 5.4
 const muzzle: F32 = 2.4
 
+// The middles of a team's five dogs, and the two ends of its sled.
+pub const place_count = 7
+pub type Places = [Vec2; place_count]
+
 // These are in paces a second, and radians a second.
 const casting_speed: F32 = 15
 const surging_speed: F32 = 22
@@ -46,6 +50,17 @@ pub fn Team.new(mind: Mind, at: Vec2, heading: Vec2) -> Team {
 pub fn Team.nose(self) -> Vec2 { @joints[0] + @heading * muzzle }
 
 pub fn Team.middle(self) -> Vec2 { @joints[2] }
+
+pub fn Team.places(self) -> Places {
+  [leader, first, second, bow, stern] = @joints
+  (near, far) = (abreast(leader, first), abreast(first, second))
+  [leader, first - near, first + near, second - far, second + far, bow, stern]
+}
+
+// The way from a joint to one of the two dogs that run on either side of it.
+pub fn abreast(ahead: Vec2, joint: Vec2) -> Vec2 {
+  (ahead - joint).normalize_or_zero().perpendicular() * 1.35
+}
 
 // Where the joints were this many seconds ago, which has to be within the last tick.
 pub fn Team.joints_at(self, lag: F32) -> List<Vec2> {

@@ -3,7 +3,7 @@
 import gpu
 import graphics { RenderPass }
 import shading { Quad, Rgb, Vec2, abs, fract, saturate, smoothstep, srgb, white }
-import ../team { Team, joint_count }
+import ../team { Team, abreast, joint_count }
 import ../ticks
 import ./dog { Dog }
 import ./scene { Scene }
@@ -94,7 +94,7 @@ fn Sketch.add_dogs(edit self, team: Team, joints: [Vec2], color: Rgb) {
     heading = (joints[rank - 1] - joints[rank]).normalize_or_zero()
     (coat, tail) = (tint(team, color, F32(rank)), news(team, F32(rank)))
     for side in [F32(-1), 1] {
-      at = joints[rank] + heading.perpendicular() * (side * 1.35)
+      at = joints[rank] + abreast(joints[rank - 1], joints[rank]) * side
       @dogs.push(Dog { at, heading, coat, stride: stride + F32(rank) * 2 + side, tail })
       @lines.push(Stroke {
         from: at,

@@ -36,6 +36,19 @@ test "a leader smells with the nose that's drawn" {
   expect color_of(leader, runner.nose() + heading * 0.3, scene).a == 0
 }
 
+// The claim about rocks and walls takes `Team.places` on trust.
+test "the places that are kept off the rocks are where the dogs and the sled are drawn" {
+  level = vec2(0, 0)
+  var runner = Team(Mind(:steady, :left, 100), vec2(800, 450), vec2(0, -1)), sketch = Sketch()
+  for _ in 0..25 { runner.run(Senses { whiff: none, air: vec2(70, 0), slope: level, bank: level }) }
+  sketch.add(runner, white, Scene { lens: Lens(vec2(160, 90)), time: 0, lag: 0 })
+  sled = sketch.sleds[0]
+  ends = [F32(2.7), -2.7].map(along => sled.at + sled.heading * along)
+  drawn = sketch.dogs.map(dog => dog.at) + ends
+  expect drawn.size == runner.places().size
+  for k, at in runner.places() { expect (at - drawn[k]).length() < 0.001 }
+}
+
 fn color_of(dog: Dog, place: Vec2, scene: Scene) -> shading.Rgba {
   quad = dog.quad()
   offset = place - quad.center
