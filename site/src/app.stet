@@ -21,6 +21,8 @@ import ./world { World }
 claim never uses Team.new except [valley.Valley.new]
 claim never uses Team.run except [Household.drive_teams]
 claim never uses Team.go_indoors except [Household.drive_teams]
+claim never uses Team.give_way except [Household.drive_teams]
+claim never uses Team.moved_back except [Household.drive_teams]
 claim never uses Kitchen.welcome except [Household.drive_teams, valley.Valley.new]
 
 // A hidden tab gets no frames, so a gap between two counts for no more than this many seconds.

@@ -7,6 +7,10 @@ import ./rock { Rock }
 import ./smell { Smell }
 
 pub const lodge_radius: F32 = 15
+
+// Where a lodge's southern doorpost stands in its wall, from its middle. The other mirrors it.
+pub const doorpost = vec2((lodge_radius * lodge_radius - 4 * 4).sqrt(), 4)
+
 const ridge_count = 7
 const boulder_count = 24
 
@@ -93,9 +97,7 @@ fn way_out(obstacles: [Rock], at: Vec2) -> Vec2 {
   var sum = Vec2.zero()
   for rock in obstacles {
     if (at - rock.center).length() > rock.reach() + feeling_range { continue }
-    here = rock.distance(at)
-    rise = vec2(rock.distance(at + vec2(1, 0)), rock.distance(at + vec2(0, 1))) - here
-    sum += rise.normalize_or_zero() * max(1 - here / feeling_range, 0)
+    sum += rock.outward(at) * max(1 - rock.distance(at) / feeling_range, 0)
   }
 
   sum

@@ -57,3 +57,14 @@ test "all the open snow is level, and only the north and south sides are banks" 
 
   expect open > 7000
 }
+
+// `Rock.covers` doesn't measure a place that's out of reach, and the claim about rocks trusts it.
+test "a rock covers just the places inside its outline" (seed: u32) {
+  var rng = random.new(seed)
+  rock = propose_rock(edit rng, seed % 2 == 0)
+  for _ in 0..2000 {
+    at = rock.center
+      + direction(between(edit rng, 0, tau)) * between(edit rng, 0, rock.reach() * 1.5)
+    expect rock.covers(at) == (rock.distance(at) <= 0)
+  }
+}

@@ -4,6 +4,7 @@ import random
 import shading { Vec2, smoothstep, vec2 }
 import ./country { Country, between }
 import ./field
+import ./footing
 import ./kitchen { Kitchen, team_count }
 import ./mind { Habit, Mind, Side }
 import ./plume { Plume, touches }
@@ -28,9 +29,10 @@ pub type Household {
   claim @teams.size == team_count
 
 pub fn Household.new(seed: u32, smell: Smell, land: Country) -> Household {
-  // Every team begins out and lost.
+  // Every team begins out, lost and off the rocks.
   claim every is_in in result.kitchen.is_home { not is_in }
   claim every team in result.teams { not team.mind.is_on_scent() }
+  claim every team in result.teams { solids.is_off_rocks(land, team.places()) }
 
   var rng = random.stream(seed, 2 + Int(smell)), teams = List<Team>()
   while teams.size < team_count {
@@ -42,9 +44,8 @@ pub fn Household.new(seed: u32, smell: Smell, land: Country) -> Household {
       (Side.right, vec2(0, -1))
     }
 
-    teams.push(
-      Team(Mind(Habit.all[rng.below(Habit.all.size)], side, 30 + rng.below(150)), at, heading)
-    )
+    team = Team(Mind(Habit.all[rng.below(Habit.all.size)], side, 30 + rng.below(150)), at, heading)
+    if not solids.hits_rock(land, team.places()) { teams.push(team) }
   }
 
   Household { smell, kitchen: Kitchen(), plume: Plume(rng.below(1_000_000_000)), teams }
@@ -73,7 +74,8 @@ pub fn Household.cook(edit self, land: Country, wind: Wind, time: F32) {
 }
 
 // A team after a tick in which its leader is told the truth: the side and age of the speck that it
-// has caught, the wind at its nose and the ground under it. No door comes into it.
+// has caught, the wind at its nose and the ground under it. No door comes into it. The rest of the
+// team is then swung clear of the rocks and walls.
 spec fn told_the_truth(team: Team, caught: Int?, plume: Plume, land: Country, wind: Wind) -> Team {
   air = wind.at(team.nose())
   whiff: Whiff? = if caught is some(position) and 0 <= position < plume.specks.count() {
@@ -91,6 +93,7 @@ spec fn told_the_truth(team: Team, caught: Int?, plume: Plume, land: Country, wi
     bank: country.bank(team.nose()),
   })
 
+  footing.keep_clear(edit told, land)
   told
 }
 
@@ -161,7 +164,7 @@ pub fn Household.drive_teams(edit self, land: Country, wind: Wind, time: F32) {
 
     edit team = @teams[number]
     if @kitchen.is_home[number] {
-      team.go_indoors(land.lodge(@smell))
+      footing.haul_in(edit team, land, @smell)
       continue
     }
 
@@ -178,6 +181,7 @@ pub fn Household.drive_teams(edit self, land: Country, wind: Wind, time: F32) {
       bank: country.bank(team.nose()),
     })
 
+    footing.keep_clear(edit team, land)
     if team.mind.is_on_scent() and (team.nose() - land.door(@smell)).length() < doorstep {
       @kitchen.welcome(number)
       @opened_at = time

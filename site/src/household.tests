@@ -91,7 +91,7 @@ test "a leader steers by the real wind, slope and specks, and is told nothing el
       (air, slope) = (wind.at(team.nose()), land.slope(team.joints[0]))
       bank = country.bank(team.nose())
       fair = fair_whiffs(team.nose(), air, smell).map(whiff => Senses { whiff, air, slope, bank })
-      matching = fair.filter(senses => after_tick(team, senses) == household.teams[number])
+      matching = fair.filter(senses => after_tick(team, senses, land) == household.teams[number])
       expect not matching.is_empty()
       felt.append(matching)
     }
@@ -102,8 +102,9 @@ test "a leader steers by the real wind, slope and specks, and is told nothing el
   expect felt.any(senses => senses.bank.y > 0) and felt.any(senses => senses.bank.y < 0)
 }
 
-fn after_tick(take team: Team, senses: Senses) -> Team {
+fn after_tick(take team: Team, senses: Senses, land: Country) -> Team {
   team.run(senses)
+  footing.keep_clear(edit team, land)
   team
 }
 
@@ -251,7 +252,7 @@ fn entries(nose: Vec2, heading: Vec2) -> List<(Vec2, F32)> {
 const north_of_door = vec2(11.2, -15.5)
 
 test "a team that's let in beside the wall goes round it, and all of it enters by the doorway" {
-  found = entries(north_of_door, each(vec2(0, 1), vec2(-0.8, 0.6), vec2(1, 0), vec2(-1, 0)))
+  found = entries(north_of_door, each(vec2(0, 1), vec2(-0.8, 0.6), vec2(0.8, 0.6), vec2(-1, 0)))
   expect found.size == 5 and found.all(((at, _)) => at.x > 0 and at.y.abs() < 4 - 1.35)
 }
 

@@ -14,6 +14,12 @@ pub fn Rock.distance(self, at: Vec2) -> F32 {
   vec2(along - on_crest, across - bend).length() - @radius * taper * lumps
 }
 
+// The way that leads straight away from the rock.
+pub fn Rock.outward(self, at: Vec2) -> Vec2 {
+  rise = vec2(@distance(at + vec2(1, 0)), @distance(at + vec2(0, 1))) - @distance(at)
+  rise.normalize_or_zero()
+}
+
 // No part of the rock is farther than this from its center.
 pub fn Rock.reach(self) -> F32 { @half_length * 1.02 + @radius * 1.1 }
 

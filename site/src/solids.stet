@@ -1,6 +1,6 @@
 // Which moves the rocks and the lodges' walls leave open to a team.
 import shading { Vec2 }
-import ./country { Country }
+import ./country { Country, doorpost, lodge_radius }
 import ./smell { Smell }
 import ./team { Places, Team, place_count }
 
@@ -15,7 +15,7 @@ spec fn is_allowed(land: Country, from: Places, to: Places, open_door: Smell?) -
     and (every smell in Smell.all { spares_wall(land.lodge(smell), from, to, smell == open_door) })
 }
 
-spec fn is_off_rocks(land: Country, places: Places) -> Bool {
+pub spec fn is_off_rocks(land: Country, places: Places) -> Bool {
   every rock in land.rocks {
     every at in places { not rock.covers(at) }
   }
@@ -28,3 +28,50 @@ spec fn spares_wall(lodge: Vec2, from: Places, to: Places, is_open: Bool) -> Boo
       or (is_open and before.x > 0 and after.x > 0 and before.y.abs() < 4 and after.y.abs() < 4)
   }
 }
+
+// A team is short, so most rocks and lodges can be passed over as too far east or west of it.
+pub fn allow(land: Country, from: Places, to: Places, open_door: Smell?) -> Bool {
+  claim result == is_allowed(land, from, to, open_door)
+
+  not hits_rock(land, to)
+    and not Smell.all.any(smell => hits_wall(land.lodge(smell), from, to, smell == open_door))
+}
+
+pub fn hits_rock(land: Country, places: Places) -> Bool {
+  claim result != is_off_rocks(land, places)
+
+  (west, east) = extent(places)
+  land.rocks.any(rock => {
+    is_far = rock.center.x + rock.reach() < west or rock.center.x - rock.reach() > east
+    not is_far and places.any(at => rock.covers(at))
+  })
+}
+
+fn extent(places: Places) -> (F32, F32) {
+  claim every at in places { not (at.x < result.0 or at.x > result.1) }
+
+  var west = F32.infinity(), east = -F32.infinity()
+  for at in places {
+    if at.x < west { west = at.x }
+    if at.x > east { east = at.x }
+  }
+
+  (west, east)
+}
+
+fn hits_wall(lodge: Vec2, from: Places, to: Places, is_open: Bool) -> Bool {
+  claim result != spares_wall(lodge, from, to, is_open)
+
+  for k in 0..place_count {
+    (before, after) = (from[k] - lodge, to[k] - lodge)
+    if is_under_roof(before) == is_under_roof(after) { continue }
+    if not (is_open and is_between_posts(before) and is_between_posts(after)) { return true }
+  }
+
+  false
+}
+
+// These take a place from the middle of a lodge.
+fn is_under_roof(at: Vec2) -> Bool { at.length_squared() < lodge_radius * lodge_radius }
+
+fn is_between_posts(at: Vec2) -> Bool { at.x > 0 and at.y.abs() < doorpost.y }

@@ -8,6 +8,7 @@ import ./ticks
 // A team is a chain: the leader, two pairs of dogs, the sled's bow and its stern.
 pub const joint_count = 5
 pub const link: F32 = 5.4
+const slackest_link: F32 = 2
 const muzzle: F32 = 2.4
 
 // The middles of a team's five dogs, and the two ends of its sled.
@@ -60,6 +61,13 @@ pub fn Team.places(self) -> Places {
 // The way from a joint to one of the two dogs that run on either side of it.
 pub fn abreast(ahead: Vec2, joint: Vec2) -> Vec2 {
   (ahead - joint).normalize_or_zero().perpendicular() * 1.35
+}
+
+// The team as it is, but standing where it stood before its last move.
+pub fn Team.moved_back(self) -> Team { Team { ..self, joints: @before } }
+
+pub spec fn differ_only_in_place(one: Team, other: Team) -> Bool {
+  identical(one, Team { ..other, joints: one.joints })
 }
 
 // Where the joints were this many seconds ago, which has to be within the last tick.
@@ -117,18 +125,37 @@ pub proof fn steers_alike_anywhere(team: Team, elsewhere: Team, senses: Senses) 
   claim identical(there, Team { ..here, joints: there.joints, before: there.before })
 }
 
-// Once the door is open, the household hauls the whole chain in to the hearth.
-pub fn Team.go_indoors(edit self, hearth: Vec2) {
+// Once the door is open, the leader walks toward `aim`, and slows to turn. The first `through`
+// joints are under the roof, where the household hauls them there and lets the harness go slack.
+pub fn Team.go_indoors(edit self, aim: Vec2, through: Int) {
   @before = @joints
   stride = casting_speed * ticks.seconds
   for k in 0..joint_count {
-    gap = (if k == 0 { hearth } else { @joints[k - 1] }) - @joints[k]
-    if gap.length() > stride * 2 { @joints[k] += gap.normalize_or_zero() * stride }
+    gap = (if k == 0 { aim } else { @joints[k - 1] }) - @joints[k]
+    if k < through {
+      if gap.length() > stride * 2 { @joints[k] += gap.normalize_or_zero() * stride }
+    } else if k == 0 {
+      @turn_toward(gap)
+      ease = smoothstep(-0.5, 1, @heading.dot(gap.normalize_or_zero()))
+      @speed = mix(@speed, casting_speed * mix(0.3, 1, ease), 0.3)
+      @joints[0] += @heading * (@speed * ticks.seconds)
+    } else {
+      @trail(k)
+    }
   }
 
   @paces_run += (@joints[0] - @before[0]).length()
   @since_found += ticks.seconds
   @thrill = saturate(@thrill + ticks.seconds)
+}
+
+// Moves each joint from `from` on by its shove, as far as the harness lets it.
+pub fn Team.give_way(edit self, shoves: [Vec2; joint_count], from: Int) {
+  if from == 0 { @joints[0] += shoves[0] }
+  for k in max(from, 1)..joint_count {
+    @joints[k] += shoves[k]
+    @hitch(k, slackest_link)
+  }
 }
 
 // On the scent, a dog runs upwind and edges toward the side that it smelled. Off it, it runs across
@@ -170,7 +197,16 @@ fn Team.pull(edit self, slope: Vec2) {
   // The slip has to win by a slope of 0.7, since a small boulder's foot can be as gentle as 0.76.
   slip = slope * (smoothstep(0.5, 0.7, slope.length()) * 1.5)
   @joints[0] += (@heading + slip) * (@speed * ticks.seconds)
-  for k in 1..joint_count {
-    @joints[k] = @joints[k - 1] + (@joints[k] - @joints[k - 1]).normalize_or_zero() * link
-  }
+  for k in 1..joint_count { @trail(k) }
+}
+
+// A link that has gone slack against a rock or a wall takes a few ticks to open out again.
+fn Team.trail(edit self, k: Int) {
+  @hitch(k, min((@before[k] - @before[k - 1]).length() + 0.5, link))
+}
+
+// Keeps a joint between `shortest` and a whole link from the one ahead of it.
+fn Team.hitch(edit self, k: Int, shortest: F32) {
+  gap = @joints[k] - @joints[k - 1]
+  @joints[k] = @joints[k - 1] + gap.normalize_or_zero() * clamp(gap.length(), shortest, link)
 }

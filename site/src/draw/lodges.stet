@@ -3,7 +3,7 @@
 import gpu
 import graphics { RenderPass }
 import shading { Quad, Rgb, Rgba, Vec2, abs, direction, noise, sin, smoothstep, srgb, vec2, white }
-import ../country { lodge_radius }
+import ../country { doorpost, lodge_radius }
 import ../household { Household }
 import ../valley { Valley }
 import ./lake { moonlit_snow, shaded_snow }
@@ -94,8 +94,8 @@ fn Lodge.roof(self, at: Vec2, scene: Scene) -> Rgba {
   roof = snow.mix(hearth, scene.cover(out - smoke_hole))
 
   // The door has two leaves, which swing outward.
-  hinge = vec2(lodge_radius, 4)
-  edge = hinge + direction(@door * 2 - 1.57) * 4
+  hinge = vec2(lodge_radius, doorpost.y)
+  edge = hinge + direction(@door * 2 - 1.57) * doorpost.y
   leaves = distance_to_line(vec2(at.x, abs(at.y)), hinge, edge) - 0.6
   roof.mix(@color * 0.6, scene.cover(leaves))
     .with_alpha(scene.cover(min(out - lodge_radius - ribs * 0.2, leaves)))
