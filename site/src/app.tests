@@ -63,11 +63,17 @@ test "a lost team is gray, and one that's on the scent has its own household's c
   }
 }
 
-// A door stands open for two and a half seconds, and has shut by four. This gives none in between,
-// with some room for the few ticks that the page is ahead of a model.
+// A door stands open for two and a half seconds, and has shut by four unless a sled has held it.
+// This gives none in between, with some room for the few ticks that the page is ahead of a model.
 fn is_door_open(household: Household, time: F32) -> Bool? {
   since = time - (household.opened_at else return false)
-  if since < 2 { true } else if since > 4 { false } else { none }
+  if since < 2 {
+    true
+  } else if since > 4 and household.door_openness(time) == 0 {
+    false
+  } else {
+    none
+  }
 }
 
 // Whether some door is wide open, and none is swinging shut.

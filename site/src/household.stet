@@ -17,7 +17,8 @@ import ./wind { Wind }
 // The door opens for a team that follows the scent this close to it.
 pub const doorstep: F32 = 18
 
-// `opened_at` is the time of the latest homecoming.
+// `opened_at` is the time of the latest homecoming, and `held_at` is when a sled was last on its
+// way in.
 pub type Household {
   pub readonly smell: Smell,
   pub readonly kitchen: Kitchen,
@@ -25,6 +26,7 @@ pub type Household {
   pub readonly teams: List<Team>,
   pub readonly trails: List<Trail> = List.filled(team_count, Trail()),
   pub readonly opened_at: F32? = none,
+  held_at: F32? = none,
 }
   claim @teams.size == team_count
 
@@ -57,9 +59,11 @@ pub fn Household.keep_home(edit self, number: kitchen.TeamNumber, land: Country)
   @kitchen.welcome(number)
 }
 
-// This is 1 while the door stands wide open, and 0 once it has swung shut.
+// This is 1 while the door stands wide open, and 0 once it has swung shut. It stands open for two
+// and a half seconds, or until the sled is through if that's later.
 pub fn Household.door_openness(self, time: F32) -> F32 {
-  @opened_at.map(opened => smoothstep(4, 2.5, time - opened)) else 0
+  welcome = @opened_at.map(opened => smoothstep(4, 2.5, time - opened)) else 0
+  max(welcome, @held_at.map(held => smoothstep(1.5, 0, time - held)) else 0)
 }
 
 pub fn Household.cook(edit self, land: Country, wind: Wind, time: F32) {
@@ -164,6 +168,7 @@ pub fn Household.drive_teams(edit self, land: Country, wind: Wind, time: F32) {
 
     edit team = @teams[number]
     if @kitchen.is_home[number] {
+      if not footing.is_through(team.joints[4], land.lodge(@smell)) { @held_at = time }
       footing.haul_in(edit team, land, @smell)
       continue
     }

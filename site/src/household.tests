@@ -301,3 +301,18 @@ test "no team touches a rock or a wall, jumps, stretches or sticks, however it's
     expect watch.find_fault(before, household, land, time) is none
   }
 }
+
+test "a door shuts within two seconds of the last sled's coming through" {
+  land = Country(1)
+  (wind, lodge) = (Wind(1, land), land.lodge(:salmon))
+  var household = Household(1, :salmon, land), tick = 0
+  household.teams[7] = team_nosing(lodge + north_of_door, vec2(-1, 0), mind_with_whiff(0))
+  while (household.teams[7].joints[4] - lodge).length() > 15 and tick < 200 {
+    household.drive_teams(land, wind, ticks.to_seconds(tick))
+    tick += 1
+  }
+
+  expect tick > 60 and household.door_openness(ticks.to_seconds(tick)) > 0.99
+  for later in tick..tick + 40 { household.drive_teams(land, wind, ticks.to_seconds(later)) }
+  expect household.door_openness(ticks.to_seconds(tick + 40)) == 0
+}
