@@ -116,6 +116,24 @@ fn mind_with_whiff(ticks_ago: Int) -> Mind {
   mind
 }
 
+// Whether a lost leader is on the scent once its household's only speck has gone between two
+// places, which are measured from its nose.
+fn is_roused(from: Vec2, to: Vec2) -> Bool {
+  (land, nose) = (Country(1), vec2(330, 450))
+  var household = household_of(land, _ => team_nosing(nose, vec2(0, 1), Mind(:steady, :left, 100)))
+  household.plume = plume.lone_speck(nose + from, nose + to)
+  household.drive_teams(land, Wind(1, land), 1)
+  household.teams[0].mind.is_on_scent()
+}
+
+test "a speck that blows through a nose between two ticks is smelled, and a near miss isn't" {
+  expect is_roused(vec2(-1.85, 0), vec2(1.85, 0))
+  expect is_roused(vec2(-1.85, 1.6), vec2(1.85, 1.6))
+  expect not is_roused(vec2(-1.85, 1.8), vec2(1.85, 1.8))
+  expect not is_roused(vec2(-5.5, 0), vec2(-1.8, 0))
+  expect not is_roused(vec2(1.8, 0), vec2(5.5, 0))
+}
+
 test "a door opens only for its own team, within 18 paces and on the scent" {
   (lost, fresh) = (Mind(:steady, :left, 100), mind_with_whiff(0))
   (door, paces, mind, is_let_in) = each(

@@ -13,6 +13,14 @@ fn plume_after(seconds: Int, kitchen: Kitchen) -> Plume {
   plume
 }
 
+// One old speck, which has gone straight from one place to another in the last tick.
+pub fn lone_speck(from: Vec2, to: Vec2) -> Plume {
+  var plume = Plume(1)
+  velocity = (to - from) / ticks.seconds
+  plume.specks.push(Speck { at: to, velocity, coil: Vec2.zero(), stray: 0, age: 5 })
+  plume
+}
+
 test "specks stream downwind from the door, and more pots make more of them" {
   var kitchen = Kitchen()
   thin = plume_after(3, kitchen)
