@@ -7,7 +7,7 @@ import ./field
 import ./footing
 import ./kitchen { Kitchen, team_count }
 import ./mind { Habit, Mind, Side }
-import ./plume { Plume, touches }
+import ./plume { Plume, closest_pass, touches }
 import ./smell { Smell }
 import ./solids
 import ./team { Senses, Team, Whiff }
@@ -84,7 +84,7 @@ spec fn told_the_truth(team: Team, caught: Int?, plume: Plume, land: Country, wi
   air = wind.at(team.nose())
   whiff: Whiff? = if caught is some(position) and 0 <= position < plume.specks.count() {
     speck = plume.specks.at(position)
-    Whiff { side: team.side_of(speck.at, air), age: speck.age }
+    Whiff { side: team.side_of(closest_pass(team.nose(), speck), air), age: speck.age }
   } else {
     none
   }
@@ -104,7 +104,7 @@ spec fn told_the_truth(team: Team, caught: Int?, plume: Plume, land: Country, wi
 spec fn has_fresh_whiff(team: Team) -> Bool { team.mind.trust == team.mind.habit.memory }
 
 spec fn is_in_the_smell(nose: Vec2, plume: Plume) -> Bool {
-  any position in 0..plume.specks.count() { touches(nose, plume.specks.at(position).at) }
+  any position in 0..plume.specks.count() { touches(nose, plume.specks.at(position)) }
 }
 
 spec fn has_followed_its_nose_to(door: Vec2, team: Team) -> Bool {

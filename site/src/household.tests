@@ -56,8 +56,8 @@ fn team_nosing(place: Vec2, heading: Vec2, mind: Mind) -> Team {
 fn fair_whiffs(nose: Vec2, air: Vec2, smell: [Speck]) -> List<Whiff?> {
   var whiffs = List<Whiff?>()
   for speck in smell {
-    if (speck.at - nose).length() > 1.7 { continue }
-    side: Side = if air.cross(speck.at - nose) > 0 { :left } else { :right }
+    nearest = plume.brush(speck, nose) else continue
+    side: Side = if air.cross(nearest) > 0 { :left } else { :right }
     whiffs.push(Whiff { side, age: speck.age })
   }
 
@@ -116,12 +116,17 @@ fn mind_with_whiff(ticks_ago: Int) -> Mind {
   mind
 }
 
+// A household whose leaders are all lost, with their noses in one place.
+pub fn lost_at(nose: Vec2, smell: Smell, land: Country, air: Plume) -> Household {
+  lost = household_of(land, _ => team_nosing(nose, vec2(0, 1), Mind(:steady, :left, 100)))
+  Household { ..lost, smell, plume: air }
+}
+
 // Whether a lost leader is on the scent once its household's only speck has gone between two
 // places, which are measured from its nose.
 fn is_roused(from: Vec2, to: Vec2) -> Bool {
   (land, nose) = (Country(1), vec2(330, 450))
-  var household = household_of(land, _ => team_nosing(nose, vec2(0, 1), Mind(:steady, :left, 100)))
-  household.plume = plume.lone_speck(nose + from, nose + to)
+  var household = lost_at(nose, :salmon, land, plume.lone_speck(nose + from, nose + to))
   household.drive_teams(land, Wind(1, land), 1)
   household.teams[0].mind.is_on_scent()
 }

@@ -85,25 +85,40 @@ inline fn is_within_reach(nose: Vec2, speck: Vec2) -> Bool {
   (speck - nose).length_squared() <= nose_reach * nose_reach
 }
 
-// The rule that `is_within_reach` has to follow, which is kept apart from it.
-pub spec fn touches(nose: Vec2, speck: Vec2) -> Bool {
-  (east, south) = (speck.x - nose.x, speck.y - nose.y)
+// The rule that sniffing has to follow, which is kept apart from it.
+pub spec fn touches(nose: Vec2, speck: Speck) -> Bool {
+  is_at_nose(nose, closest_pass(nose, speck))
+}
+
+spec fn is_at_nose(nose: Vec2, place: Vec2) -> Bool {
+  (east, south) = (place.x - nose.x, place.y - nose.y)
   east * east + south * south <= F32(1.7) * F32(1.7)
 }
 
-// For each nose, gives the position in `specks` of one that touches it, if any does.
+// A speck has flown straight for the last twentieth of a second, or since it left its door. It was
+// nearest to a nose when it drew level with it, or else at one end of that path.
+pub spec fn closest_pass(nose: Vec2, speck: Speck) -> Vec2 {
+  (speed, flight) = (speck.velocity, if speck.age < 0.05 { speck.age } else { F32(0.05) })
+  past = (speck.at.x - nose.x) * speed.x + (speck.at.y - nose.y) * speed.y
+  since_level = past / (speed.x * speed.x + speed.y * speed.y)
+  ago: F32 = if since_level > flight { flight } else if since_level > 0 { since_level } else { 0 }
+  Vec2 { x: speck.at.x - speed.x * ago, y: speck.at.y - speed.y * ago }
+}
+
+// For each nose, gives the position in `specks` of one that has touched it in this tick, if any
+// has.
 pub fn Plume.sniff(self, noses: [Vec2]) -> List<Int?> {
   claim result.size == noses.size
   claim every nose in 0..noses.size {
     if result[nose] is some(caught) {
-      0 <= caught < @specks.count() and touches(noses[nose], @specks.at(caught).at)
+      0 <= caught < @specks.count() and touches(noses[nose], @specks.at(caught))
     }
   }
 
   // A nose that's on the map misses nothing.
   claim every nose in 0..noses.size {
     if result[nose] is none and 0 <= noses[nose].x <= field.width {
-      every missed in 0..@specks.count() { not touches(noses[nose], @specks.at(missed).at) }
+      every missed in 0..@specks.count() { not touches(noses[nose], @specks.at(missed)) }
     }
   }
 
@@ -113,7 +128,7 @@ pub fn Plume.sniff(self, noses: [Vec2]) -> List<Int?> {
     speck = @specks.at(position).at
     nearby = strips[strip_of(speck.x)]
     prove every nose in 0..noses.size {
-      if touches(noses[nose], speck) and 0 <= noses[nose].x <= field.width { nearby.has(nose) }
+      if is_at_nose(noses[nose], speck) and 0 <= noses[nose].x <= field.width { nearby.has(nose) }
     } by {
       touching_shares_a_strip(noses[nose], speck)
     }
@@ -123,7 +138,7 @@ pub fn Plume.sniff(self, noses: [Vec2]) -> List<Int?> {
       invariant every other in 0..noses.size {
         if catches[other] is none {
           earlier[other] is none
-            and not (nearby[..done].has(other) and touches(noses[other], speck))
+            and not (nearby[..done].has(other) and is_at_nose(noses[other], speck))
         }
       }
 

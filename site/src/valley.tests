@@ -1,4 +1,6 @@
 import shading { vec2 }
+import ./household { lost_at }
+import ./plume
 import ./specks { Speck }
 
 fn valley_after(seed: u32, seconds: Int) -> Valley {
@@ -39,7 +41,20 @@ test "a leader gets a whiff exactly when a speck of its own smell touches its no
 }
 
 fn touches(smell: [Speck], nose: Vec2) -> Bool {
-  smell.any(speck => (speck.at - nose).length() <= 1.7)
+  smell.any(speck => plume.brush(speck, nose) is not none)
+}
+
+test "a salmon speck that blows through two noses rouses the salmon leader alone" {
+  var valley = Valley(1)
+  (nose, land) = (vec2(330, 450), copy valley.land)
+  start = nose - valley.wind.at(nose) * (ticks.seconds / 2)
+  expect (start - nose).length() > 1.72
+  valley.households[Int(Smell.salmon)] =
+    lost_at(nose, :salmon, land, plume.lone_speck(start, start))
+  valley.households[Int(Smell.woodsmoke)] = lost_at(nose, :woodsmoke, land, plume.Plume(1))
+  valley.step()
+  expect valley.team(TeamId { smell: :salmon, number: 0 }).mind.is_on_scent()
+  expect not valley.team(TeamId { smell: :woodsmoke, number: 0 }).mind.is_on_scent()
 }
 
 test "a team is let in only at its own door" {

@@ -2,7 +2,7 @@
 part of plume
 
 proof fn touching_is_near(nose: Vec2, speck: Vec2) {
-  require touches(nose, speck), 0 <= nose.x <= field.width
+  require is_at_nose(nose, speck), 0 <= nose.x <= field.width
 
   claim nose.x - strip_reach <= speck.x <= nose.x + strip_reach
 
@@ -11,11 +11,11 @@ proof fn touching_is_near(nose: Vec2, speck: Vec2) {
 }
 
 proof fn touching_shares_a_strip(nose: Vec2, speck: Vec2) {
-  claim if touches(nose, speck) and 0 <= nose.x <= field.width {
+  claim if is_at_nose(nose, speck) and 0 <= nose.x <= field.width {
     strip_of(nose.x - strip_reach) <= strip_of(speck.x) <= strip_of(nose.x + strip_reach)
   }
 
-  if touches(nose, speck) and 0 <= nose.x <= field.width {
+  if is_at_nose(nose, speck) and 0 <= nose.x <= field.width {
     touching_is_near(nose, speck)
     strips_are_in_order(nose.x - strip_reach, speck.x)
     strips_are_in_order(speck.x, nose.x + strip_reach)
