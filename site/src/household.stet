@@ -176,7 +176,7 @@ pub fn Household.drive_teams(edit self, land: Country, wind: Wind, time: F32) {
     air = wind.at(team.nose())
     whiff = catches[number].map(caught => {
       speck = @plume.specks.at(caught)
-      Whiff { side: team.side_of(speck.at, air), age: speck.age }
+      Whiff { side: team.side_of(speck.nearest_to(team.nose()), air), age: speck.age }
     })
 
     team.run(Senses {

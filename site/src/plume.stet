@@ -81,8 +81,10 @@ pub fn Plume.drift(edit self, wind: Wind) {
   @specks.truncate(kept)
 }
 
-inline fn is_within_reach(nose: Vec2, speck: Vec2) -> Bool {
-  (speck - nose).length_squared() <= nose_reach * nose_reach
+inline fn is_within_reach(nose: Vec2, speck: Speck) -> Bool {
+  claim result == touches(nose, speck)
+
+  (speck.nearest_to(nose) - nose).length_squared() <= nose_reach * nose_reach
 }
 
 // The rule that sniffing has to follow, which is kept apart from it.
@@ -101,7 +103,8 @@ pub spec fn closest_pass(nose: Vec2, speck: Speck) -> Vec2 {
   (speed, flight) = (speck.velocity, if speck.age < 0.05 { speck.age } else { F32(0.05) })
   past = (speck.at.x - nose.x) * speed.x + (speck.at.y - nose.y) * speed.y
   since_level = past / (speed.x * speed.x + speed.y * speed.y)
-  ago: F32 = if since_level > flight { flight } else if since_level > 0 { since_level } else { 0 }
+  since: F32 = if since_level > 0 { since_level } else { 0 }
+  ago = if since > flight { flight } else { since }
   Vec2 { x: speck.at.x - speed.x * ago, y: speck.at.y - speed.y * ago }
 }
 
@@ -125,24 +128,37 @@ pub fn Plume.sniff(self, noses: [Vec2]) -> List<Int?> {
   strips = sort_into_strips(noses)
   var catches = List<Int?>.filled(noses.size, none)
   for position in 0..@specks.count() {
-    speck = @specks.at(position).at
-    nearby = strips[strip_of(speck.x)]
-    prove every nose in 0..noses.size {
-      if is_at_nose(noses[nose], speck) and 0 <= noses[nose].x <= field.width { nearby.has(nose) }
-    } by {
-      touching_shares_a_strip(noses[nose], speck)
-    }
-
+    speck = @specks.at(position)
+    (first, last) = strips_crossed(speck)
     spec earlier = catches
-    for done, nose in nearby {
-      invariant every other in 0..noses.size {
-        if catches[other] is none {
-          earlier[other] is none
-            and not (nearby[..done].has(other) and is_at_nose(noses[other], speck))
+    for strip in first..=last {
+      invariant every nose in 0..noses.size {
+        if catches[nose] is none {
+          earlier[nose] is none
+            and not (touches(noses[nose], speck)
+              and (any done in first..strip { strips[done].has(nose) }))
         }
       }
 
-      if is_within_reach(noses[nose], speck) { catches[nose] = position }
+      spec before_strip = catches
+      for done, nose in strips[strip] {
+        invariant every other in 0..noses.size {
+          if catches[other] is none {
+            before_strip[other] is none
+              and not (strips[strip][..done].has(other) and touches(noses[other], speck))
+          }
+        }
+
+        if is_within_reach(noses[nose], speck) { catches[nose] = position }
+      }
+    }
+
+    prove every nose in 0..noses.size {
+      if touches(noses[nose], speck) and 0 <= noses[nose].x <= field.width {
+        catches[nose] is not none
+      }
+    } by {
+      touching_shares_a_strip(noses[nose], speck)
     }
   }
 
@@ -150,7 +166,7 @@ pub fn Plume.sniff(self, noses: [Vec2]) -> List<Int?> {
 }
 
 // The country is cut into narrow strips from north to south, so that a speck only has to be held up
-// to the few noses that reach into its strip.
+// to the few noses that reach into the strips that it has crossed.
 const strip_count = 400
 
 // This is a little more than a nose's reach, so that rounding can't hide a speck in the next strip.
@@ -158,6 +174,11 @@ const strip_reach: F32 = 2
 
 inline fn strip_of(x: F32) -> Int {
   (x * (strip_count / field.width)).to_int_clamped(0, strip_count - 1)
+}
+
+inline fn strips_crossed(speck: Speck) -> (Int, Int) {
+  (start, end) = (strip_of(speck.ago(speck.flight()).x), strip_of(speck.at.x))
+  (min(start, end), max(start, end))
 }
 
 fn sort_into_strips(noses: [Vec2]) -> List<List<Int>> {

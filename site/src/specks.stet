@@ -1,10 +1,26 @@
 // A list of specks that's packed as plain numbers. A browser keeps those in one block of memory,
 // which is far quicker to step, and to send to the GPU, than tens of thousands of records.
 import shading { Vec2, vec2 }
+import ./ticks
 
 // Each speck corkscrews down the wind. `coil` is where it is in its turn, as seen from behind, and
 // `stray` is how far it leans off the wind for good.
 pub data Speck { at: Vec2, velocity: Vec2, coil: Vec2, stray: F32, age: F32 }
+
+// For how many of the last tick's seconds it has flown, which for a new speck is since its door.
+pub inline fn Speck.flight(self) -> F32 { if @age < ticks.seconds { @age } else { ticks.seconds } }
+
+// Where it was this many seconds ago, within that flight.
+pub inline fn Speck.ago(self, seconds: F32) -> Vec2 { @at - @velocity * seconds }
+
+// Where it was in that flight when it was nearest to a place.
+pub inline fn Speck.nearest_to(self, place: Vec2) -> Vec2 {
+  since_level = (@at - place).dot(@velocity) / @velocity.length_squared()
+
+  // A speck that's standing still gives NaN, which fails this test.
+  since: F32 = if since_level > 0 { since_level } else { 0 }
+  @ago(if since > @flight() { @flight() } else { since })
+}
 
 const numbers_each = 8
 
