@@ -1,5 +1,6 @@
 // Watches teams from one tick to the next, for anything that would look wrong to someone who's
-// following them. It does its own measuring, so that it shares no slip with the code that it checks.
+// following them. It does its own measuring, so that it shares no slip with the code that it
+// checks.
 import shading { Vec2 }
 import /site/src/country { Country }
 import /site/src/field

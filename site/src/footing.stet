@@ -20,7 +20,7 @@ pub fn keep_clear(edit team: Team, land: Country) {
 
   var shoves = [Vec2.zero(); joint_count]
   for k in 1..joint_count { shoves[k] = shove_at(team.joints[k], land, none) }
-  team.give_way(shoves, 1)
+  if shoves.any(push => push != Vec2.zero()) { team.give_way(shoves, 1) }
   stop_if_blocked(edit team, land, none)
 }
 
@@ -59,7 +59,7 @@ fn shove_at(joint: Vec2, land: Country, open_door: Smell?) -> Vec2 {
   var sum = Vec2.zero()
 
   // Most teams are on level snow, with nothing near.
-  if land.slope(joint) == Vec2.zero() { return sum }
+  if land.slope(joint).length_squared() < 0.1 { return sum }
   for rock in land.rocks {
     if (joint - rock.center).length() < rock.reach() + elbow_room {
       sum += shove(rock.outward(joint), rock.distance(joint))

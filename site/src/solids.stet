@@ -33,8 +33,19 @@ spec fn spares_wall(lodge: Vec2, from: Places, to: Places, is_open: Bool) -> Boo
 pub fn allow(land: Country, from: Places, to: Places, open_door: Smell?) -> Bool {
   claim result == is_allowed(land, from, to, open_door)
 
+  (west_before, west_after) = (extent(from).0, extent(to).0)
+  for smell in Smell.all {
+    lodge = land.lodge(smell)
+    if west_before - lodge.x > lodge_radius and west_after - lodge.x > lodge_radius {
+      proof is_east_of(lodge, from, west_before)
+      proof is_east_of(lodge, to, west_after)
+      continue
+    }
+
+    if hits_wall(lodge, from, to, smell == open_door) { return false }
+  }
+
   not hits_rock(land, to)
-    and not Smell.all.any(smell => hits_wall(land.lodge(smell), from, to, smell == open_door))
 }
 
 pub fn hits_rock(land: Country, places: Places) -> Bool {
@@ -75,3 +86,19 @@ fn hits_wall(lodge: Vec2, from: Places, to: Places, is_open: Bool) -> Bool {
 fn is_under_roof(at: Vec2) -> Bool { at.length_squared() < lodge_radius * lodge_radius }
 
 fn is_between_posts(at: Vec2) -> Bool { at.x > 0 and at.y.abs() < doorpost.y }
+
+proof fn is_east_of(lodge: Vec2, places: Places, west: F32) {
+  require west - lodge.x > lodge_radius, (every at in places { not at.x < west })
+
+  claim every k in 0..place_count { not is_under_roof(places[k] - lodge) }
+
+  prove every k in 0..place_count { not is_under_roof(places[k] - lodge) } by {
+    is_clear_of_roof(places[k] - lodge, west - lodge.x)
+  }
+}
+
+proof fn is_clear_of_roof(at: Vec2, least: F32) {
+  require least > lodge_radius, not at.x < least
+
+  claim not is_under_roof(at)
+}

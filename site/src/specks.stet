@@ -8,7 +8,9 @@ import ./ticks
 pub data Speck { at: Vec2, velocity: Vec2, coil: Vec2, stray: F32, age: F32 }
 
 // For how many of the last tick's seconds it has flown, which for a new speck is since its door.
-pub inline fn Speck.flight(self) -> F32 { if @age < ticks.seconds { @age } else { ticks.seconds } }
+pub inline fn Speck.flight(self) -> F32 {
+  if @age < ticks.seconds { @age } else { ticks.seconds }
+}
 
 // Where it was this many seconds ago, within that flight.
 pub inline fn Speck.ago(self, seconds: F32) -> Vec2 { @at - @velocity * seconds }

@@ -40,7 +40,10 @@ test "a leader smells with the nose that's drawn" {
 test "the places that are kept off the rocks are where the dogs and the sled are drawn" {
   level = vec2(0, 0)
   var runner = Team(Mind(:steady, :left, 100), vec2(800, 450), vec2(0, -1)), sketch = Sketch()
-  for _ in 0..25 { runner.run(Senses { whiff: none, air: vec2(70, 0), slope: level, bank: level }) }
+  for _ in 0..25 {
+    runner.run(Senses { whiff: none, air: vec2(70, 0), slope: level, bank: level })
+  }
+
   sketch.add(runner, white, Scene { lens: Lens(vec2(160, 90)), time: 0, lag: 0 })
   sled = sketch.sleds[0]
   ends = [F32(2.7), -2.7].map(along => sled.at + sled.heading * along)
