@@ -66,7 +66,7 @@ task play {
     now = await Window.next_frame()
     seconds = F32(min((now - last_frame) / 1000.0, longest_frame))
     last_frame = now
-    wishes = controls.take_wishes()
+    wishes = controls.take_wishes(seconds)
     if losses_seen != @gpus_lost { (picture, losses_seen) = (none, @gpus_lost) }
     if @has_gpu != true { continue }
 
@@ -86,7 +86,11 @@ task play {
 view Page() {
   <main
     class={if @news?.is_night == true { "dark" } else { "light" }}
-    on.keydown={toolbar.press_key(event)}
+    on.keydown={
+      controls.press_key(event)
+      toolbar.press_key(event)
+    }
+    on.keyup={controls.release_key(event)}
   >
     <canvas
       role="img"

@@ -1,13 +1,25 @@
 // What a person does on the page, which is kept as a list of wishes until the next frame.
+import ./arrows { Arrows }
 import ./hand { Hand }
 import ./world { Wish }
 
 var wishes: List<Wish> = []
 var fingers = Hand()
+var keys = Arrows()
+
+// A key that's let go in another window, or under the browser's menu, is never reported.
+task let_go_of_keys {
+  loop {
+    await Window.wait_for(["blur", "contextmenu"])
+    @keys = Arrows()
+  }
+}
 
 pub fn ask(wish: Wish) { @wishes.push(wish) }
 
-pub fn take_wishes() -> List<Wish> {
+// `seconds` is how long the frame has lasted.
+pub fn take_wishes(seconds: F32) -> List<Wish> {
+  if @keys.wish(seconds) is some(wish) { ask(wish) }
   if @wishes.is_empty() { [] } else { replace(edit @wishes, []) }
 }
 
@@ -27,3 +39,9 @@ pub fn turn_wheel(event: PointerEvent) {
   event.prevent_default()
   ask(hand.turn_wheel(event))
 }
+
+pub fn press_key(event: KeyEvent) {
+  if @keys.press(event) { event.prevent_default() }
+}
+
+pub fn release_key(event: KeyEvent) { @keys.release(event) }

@@ -60,3 +60,43 @@ test "the finger that's left after a pinch doesn't bend the wind" {
   north_of_village = List.filled_by(50, k => door + vec2(F32(k) * 2 - 20, -110))
   expect north_of_village.all(place => look(tab, place).is_snow())
 }
+
+fn is_reddened(seen: helpers.Seen) -> Bool { seen.r > seen.b + 10 }
+
+// The cranberries' smell doesn't get west of their lodge unless the wind there is bent.
+test "the left arrow blows a smell west, until it's let go or the page loses the focus" {
+  set_time_limit(8m)
+  tab = open_storm()
+  tab.press("p")
+  for _ in 0..10 { tab.scroll_by(css("canvas"), 0, -1000) }
+  wait(3s)
+
+  // At the closest zoom, this moves the view 611 paces, to the village.
+  tab.key_down("shift")
+  tab.key_down("left")
+  wait(11s)
+  tab.key_up("left")
+  tab.key_up("shift")
+  wait(2s)
+  tab.press("p")
+  view = lens.Lens(helpers.window, center: vec2(189, 450), zoom: 12)
+  upwind = List.filled_by(20, k => vec2(172, F32(k) + 414))
+  for loses_focus in [true, false] {
+    tab.key_down("left")
+    wait(3s)
+    develop(tab)
+    expect upwind.any(place => is_reddened(look(tab, place, view)))
+
+    if loses_focus {
+      tab.hide()
+      tab.show()
+    } else {
+      tab.key_up("left")
+    }
+
+    wait(14s)
+    develop(tab)
+    expect not upwind.any(place => is_reddened(look(tab, place, view)))
+    if loses_focus { tab.key_up("left") }
+  }
+}

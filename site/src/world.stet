@@ -17,6 +17,8 @@ const tap_reach: F32 = 30
 // Something that a person asks for. Places and distances are in the window's pixels.
 pub type Wish =
   | bend(at: Vec2, stroke: Vec2)
+  | bend_middle(stroke: Vec2)
+  | slide(pixels: Vec2)
   | zoom(about: Vec2, scale: F32, shift: Vec2)
   | pick(at: Vec2)
   | follow_straggler(household: Smell?)
@@ -52,12 +54,14 @@ fn World.paces(self, pixels: Vec2) -> Vec2 { @lens().turn(pixels) * @lens().pixe
 
 pub fn World.grant(edit self, wish: Wish) {
   // Watching changes nothing.
-  claim wish is :bend(_, _) or identical(@valley, old @valley)
+  claim wish is :bend(_, _) | :bend_middle(_) or identical(@valley, old @valley)
   claim valley.differ_only_in_wind(old @valley, @valley)
 
   match wish {
     // A stroke is as strong as it's long on the screen, so the wind still bends from close up.
     :bend(at, stroke) => @valley.bend_wind(@place_at(at), @lens().turn(stroke))
+    :bend_middle(stroke) => @valley.bend_wind(@lens().center, @lens().turn(stroke))
+    :slide(pixels) => @camera.zoom_about(@lens().center, 1, @paces(pixels) * -1)
     :zoom(about, scale, shift) => @camera.zoom_about(@place_at(about), scale, @paces(shift))
     :pick(at) => @pick(@place_at(at))
     :follow_straggler(household) => @follow_straggler(household)
