@@ -134,3 +134,26 @@ test "with Shift, the arrows move the view that way, unless it's following a tea
   is_the_same = followed == untouched
   expect is_the_same
 }
+
+test "zooming, moving the view and following by keyboard leave the valley as it would have been" {
+  set_time_limit(2m)
+  var world = World(1), untouched = World(1), arrows = Arrows()
+  for _ in 0..3 { world.grant(:zoom_middle(1.5)) }
+  _ = arrows.press(key("Shift", shift: true))
+  _ = arrows.press(key("ArrowRight", shift: true))
+  play(edit world, arrows, 1, 30)
+  arrows.release(key("Shift"))
+  _ = arrows.press(KeyEvent { key: "ArrowRight", repeat: true })
+  play(edit world, arrows, 1, 30)
+  arrows.release(key("ArrowRight"))
+  world.grant(:follow_nearest)
+
+  view = world.scene().lens
+  expect view.size.x < 500 and view.center.x > 900 and view.center.y == 450
+  gaps = world.valley.ids_out().map(id => (world.valley.team(id).middle() - view.center).length())
+  id = world.followed else panic("it's following a team")
+  expect (world.valley.team(id).middle() - view.center).length() == gaps.min()
+  play(edit untouched, Arrows(), 2, 30)
+  is_the_same = world.valley == untouched.valley
+  expect is_the_same
+}

@@ -1,18 +1,31 @@
-// The commands, each of which has a button and a key.
+// The commands, each of which has a key, and most of them a button.
 import icons { Icon }
 import router
 import widgets/shortcuts { Command, Listener }
 import ./controls
 
-type Action = follow | overview | pause | hurry | new_storm
+type Action = follow | overview | pause | hurry | new_storm | zoom_in | zoom_out | follow_nearest
 
-const commands: List<Command<Action>> = [
+const zoom_step: F32 = 1.5
+
+const buttons: List<Command<Action>> = [
   Command { id: :follow, label: "Follow a straggler", keys: "f" },
   Command { id: :overview, label: "See the whole valley", keys: "escape" },
   Command { id: :pause, label: "Pause", keys: "p" },
   Command { id: :hurry, label: "Hurry", keys: "h" },
   Command { id: :new_storm, label: "Another storm", keys: "n" },
 ]
+
+// A pointer has its own ways to do these. Some keyboards need Shift for +, and some don't.
+const keys_only: List<Command<Action>> = [
+  Command { id: :zoom_in, label: "Zoom in", keys: "plus" },
+  Command { id: :zoom_in, label: "Zoom in", keys: "shift+plus" },
+  Command { id: :zoom_in, label: "Zoom in", keys: "=" },
+  Command { id: :zoom_out, label: "Zoom out", keys: "-" },
+  Command { id: :follow_nearest, label: "Follow the nearest team", keys: "t" },
+]
+
+const commands: List<Command<Action>> = keys_only + buttons
 
 var listener = Listener()
 var is_paused = false
@@ -29,6 +42,9 @@ fn perform(chosen: Action) {
   match chosen {
     :follow => controls.ask(:follow_straggler(none))
     :overview => controls.ask(:overview)
+    :zoom_in => controls.ask(:zoom_middle(zoom_step))
+    :zoom_out => controls.ask(:zoom_middle(1 / zoom_step))
+    :follow_nearest => controls.ask(:follow_nearest)
     :pause => @is_paused = not @is_paused
     :hurry => @is_hurried = not @is_hurried
     :new_storm => {
@@ -40,7 +56,7 @@ fn perform(chosen: Action) {
 
 pub view Toolbar() {
   <div class="tools" role="group" aria-label="Commands">
-    for command in commands key command.id {
+    for command in buttons key command.id {
       is_on: Bool? = match command.id {
         :pause => @is_paused
         :hurry => @is_hurried
@@ -61,6 +77,7 @@ pub view Toolbar() {
           :pause => <Icon name={icons.pause}/>
           :hurry => <Icon name={icons.fast_forward}/>
           :new_storm => <Icon name={icons.snowflake}/>
+          :zoom_in | :zoom_out | :follow_nearest => {}
         }
       </button>
     }

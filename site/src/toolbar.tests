@@ -1,6 +1,7 @@
 import shading { vec2 }
 import test_tabs { css, wait }
 import ./helpers { open_storm, valley_after }
+import ./names
 
 with test_tabs
 
@@ -55,17 +56,59 @@ test "every command's key does no more when it's held than when it's pressed" {
   tab = open_storm()
   wait(200ms)
   for command in commands {
-    tab.key_down(command.keys)
+    key = if command.keys.ends_with("plus") { "+" } else { command.keys }
+    tab.key_down(key)
     wait(200ms)
     pressed = tab.screen()
     for _ in 0..2 {
-      tab.key_repeat(command.keys)
+      tab.key_repeat(key)
       wait(200ms)
       expect tab.screen() == pressed
     }
 
-    tab.key_up(command.keys)
+    tab.key_up(key)
   }
 
   expect tab.address() != "/" and tab.attribute("Hurry", "aria-pressed") == "true"
+}
+
+// The name of the leader that T should pick, in a storm that was paused as it opened.
+fn leader_nearest_to(place: shading.Vec2) -> Text {
+  model = valley_after(0)
+  id = model.ids_out().min_by(id => (model.team(id).middle() - place).length())
+    else panic("everyone is out")
+  names.leader(id.smell, id.number)
+}
+
+// A second of Shift and an arrow is 400 pixels, so where T lands tells how far in the view is.
+test "+, = and - zoom once a press, and T follows the team that's nearest to the middle" {
+  set_time_limit(8m)
+  tab = open_storm()
+  tab.press("p")
+  for key in ["+", "=", "+", "-", "ctrl++", "alt+=", "meta+-"] { tab.press(key) }
+  tab.key_down("=")
+  tab.key_repeat("=")
+  tab.key_up("=")
+  wait(3s)
+  tab.key_down("shift")
+  tab.key_down("right")
+  wait(1s)
+  tab.key_up("shift")
+  wait(1s)
+  tab.key_up("right")
+  wait(3s)
+  for key in ["ctrl+t", "alt+t", "meta+t"] { tab.press(key) }
+  wait(200ms)
+  expect tab.count(css("aside")) == 0
+
+  tab.press("t")
+  wait(200ms)
+  leaders =
+    [2, 3, 4].map(steps => leader_nearest_to(vec2(800 + 400 / 0.6 / F32(1.5).powi(steps), 450)))
+  expect Set.of(leaders).size == 3 and tab.texts(css("aside h2")) == [leaders[1]]
+}
+
+test "+ zooms in, whether or not the keyboard needs Shift for it" {
+  pressed = shortcuts.keys_of(KeyEvent { key: "+", shift: each(true, false) })
+  expect commands.first_where(command => command.keys == pressed)?.id == Action.zoom_in
 }

@@ -20,7 +20,9 @@ pub type Wish =
   | bend_middle(stroke: Vec2)
   | slide(pixels: Vec2)
   | zoom(about: Vec2, scale: F32, shift: Vec2)
+  | zoom_middle(scale: F32)
   | pick(at: Vec2)
+  | follow_nearest
   | follow_straggler(household: Smell?)
   | overview
 
@@ -63,7 +65,11 @@ pub fn World.grant(edit self, wish: Wish) {
     :bend_middle(stroke) => @valley.bend_wind(@lens().center, @lens().turn(stroke))
     :slide(pixels) => @camera.zoom_about(@lens().center, 1, @paces(pixels) * -1)
     :zoom(about, scale, shift) => @camera.zoom_about(@place_at(about), scale, @paces(shift))
+    :zoom_middle(scale) => @camera.zoom_about(@lens().center, scale, Vec2.zero())
     :pick(at) => @pick(@place_at(at))
+    :follow_nearest => {
+      if @nearest_out(@lens().center) is some(nearest) { @follow(nearest) }
+    }
     :follow_straggler(household) => @follow_straggler(household)
     :overview => @show_everything()
   }
@@ -71,12 +77,19 @@ pub fn World.grant(edit self, wish: Wish) {
 
 fn World.pick(edit self, place: Vec2) {
   reach = tap_reach * @lens().pixel + team.link * 2
-  nearby = @valley.ids_out().filter(id => (@valley.team(id).middle() - place).length() < reach)
-  if nearby.min_by(id => (@valley.team(id).middle() - place).length()) is some(nearest) {
+  if @nearest_out(place) is some(nearest) and @distance(nearest, place) < reach {
     @follow(nearest)
   } else if @followed is not none {
     @show_everything()
   }
+}
+
+fn World.nearest_out(self, place: Vec2) -> TeamId? {
+  @valley.ids_out().min_by(id => @distance(id, place))
+}
+
+fn World.distance(self, id: TeamId, place: Vec2) -> F32 {
+  (@valley.team(id).middle() - place).length()
 }
 
 fn World.follow_straggler(edit self, household: Smell?) {

@@ -106,3 +106,34 @@ test "a drag bends the wind under the pointer, and the way that it goes, in any 
   is_the_same = world.valley.wind == northward
   expect is_the_same
 }
+
+test "the keys zoom about the middle of the view, within the wheel's limits" {
+  var world = wide_world()
+  world.grant(:zoom(vec2(200, 150), 3, Vec2.zero()))
+  world.advance(100, speed: 0)
+  before = world.lens()
+  world.grant(:zoom_middle(1.5))
+  world.advance(100, speed: 0)
+  expect (world.lens().center - before.center).length() < 0.01 and before.center.x < 600
+  expect (before.pixel / world.lens().pixel - 1.5).abs() < 0.001
+
+  for (scale, width) in [(F32(1.5), F32(1600) / 12), (0.6, 1600)] {
+    for _ in 0..20 { world.grant(:zoom_middle(scale)) }
+    world.advance(100, speed: 0)
+    expect (world.lens().size.x - width).abs() < 0.01
+  }
+}
+
+test "the nearest team to the middle is followed however far off it is, unless it's home" {
+  var world = World(1, out: 1)
+  last = world.valley.ids_out()[0]
+  world.grant(:zoom(vec2(0, 450), 12, Vec2.zero()))
+  world.advance(100, speed: 0)
+  world.grant(:follow_nearest)
+  expect world.followed == last and world.lens().center.x < 200
+
+  var finished = World(1, out: 0)
+  finished.grant(:follow_nearest)
+  is_the_same = finished == World(1, out: 0)
+  expect is_the_same
+}
