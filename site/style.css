@@ -22,6 +22,7 @@ header > * { width: fit-content; }
 .count { font-variant-numeric: tabular-nums; }
 .hint, .habit, .kitchens small { color: var(--faint-ink); }
 .hint { font-size: 0.85rem; }
+.keys > span { display: block; }
 .habit { margin-bottom: 0.5rem; font-style: italic; }
 .dot { display: inline-block; width: 0.7rem; height: 0.7rem; margin-right: 0.4rem; }
 .no-gpu { position: fixed; inset: 45% 1rem auto; text-align: center; }
@@ -58,4 +59,9 @@ footer button:enabled:hover, .tools [aria-pressed="true"] { background: rgb(120 
 @media (max-width: 700px) and (orientation: portrait) {
   main { grid-template: "heading" auto "." 1fr "card" auto "footer" auto / 1fr; }
   aside { margin: 0 auto 0.3rem; }
+}
+
+/* A phone has neither the keys nor the room to tell of them. */
+@media (max-width: 480px), (max-height: 480px) {
+  .keys { display: none; }
 }

@@ -1,4 +1,5 @@
 // The words and buttons that lie over the picture.
+import widgets/shortcuts { KeyCaps }
 import ./controls
 import ./report { Leader, Report, Tally }
 import ./smell { Smell }
@@ -10,6 +11,17 @@ pub view Heading(news: Report) {
     if news.teams_out > 0 {
       <p class="count">"{news.teams_out} of {valley.team_count} teams still out"</p>
       <p class="hint">"Drag to bend the wind. Tap a team to follow it."</p>
+      <p class="hint keys">
+        <span>"Arrow keys bend it too, or with Shift move the view. "</span>
+        <span>
+          <KeyCaps keys="plus"/>
+          " and "
+          <KeyCaps keys="-"/>
+          " zoom. "
+          <KeyCaps keys="t"/>
+          " follows the nearest team."
+        </span>
+      </p>
     } else {
       <p class="count">"Everyone is home."</p>
       <p class="hint">"Each thread on the ice is the way that one team came."</p>

@@ -28,6 +28,16 @@ test "the page counts the teams that are out, and the pots on each stove" {
   }
 }
 
+test "the page tells of the keys" {
+  set_time_limit(8m)
+  tab = open_storm()
+  wait(200ms)
+  expect tab.texts(css(".keys > span")) == [
+    "Arrow keys bend it too, or with Shift move the view.",
+    "+ and - zoom. T follows the nearest team.",
+  ]
+}
+
 test "a kitchen's button introduces its farthest leader, and a tap any other" {
   set_time_limit(8m)
   tab = open_storm()
@@ -96,7 +106,9 @@ test "in any window, the panels fit, and cover neither one another nor a followe
 }
 
 fn is_tidy(panels: [BoundingBox], window: Vec2) -> Bool {
-  panels.size == 6 and panels.all(box => {
+  // Only a window that's too large for a phone's has to tell of the keys.
+  count = if min(window.x, window.y) > 480 { 7 } else { 6 }
+  panels.size == count and panels.all(box => {
     0 <= box.x <= F64(window.x) - box.width
       and 0 <= box.y <= F64(window.y) - box.height
       and panels.count(other => other.overlaps(box)) == 1
