@@ -7,7 +7,7 @@
 - **Drag** to bend the wind, and carry a smell to a straggler. The last sixteen are circled in the color that they need.
 - **Tap a team** to meet its leader and follow it to its door. A kitchen's button follows its farthest team, and F the farthest of all. Escape lets go.
 - **Scroll or pinch** to zoom. Two fingers, or a drag with Shift held, move the view, unless it's following a team. A finger that moves before a second one lands is a drag until then.
-- **Hold an arrow key** to bend the wind toward that side of the screen, at the middle of the view, as a steady drag there would. Two arrows give the diagonal, and opposite ones cancel. It stops when the key is let go or the page loses the focus.
+- **Hold an arrow key** to bend the wind toward that side of the screen, at the middle of the view, as a steady drag there would. Two arrows give the diagonal, and opposite ones cancel. It stops when the key is let go, when the page loses the focus or opens the browser's menu, or when Ctrl, Alt or Cmd is pressed.
 - **With Shift,** the arrows move the view, unless it's following a team. An arrow that has had Shift doesn't bend the wind until it's pressed afresh.
 - `+` (or `=`) and `-` zoom about the middle of the view, and T follows the team that's out and nearest to it. With Ctrl, Alt or Cmd, these keys and the arrows are left to the browser.
 - P pauses, H hurries, and N starts another storm. Each has a button too.
@@ -17,27 +17,30 @@
 
 **Proved,** for every call that returns. Each rule says where its proof stops.
 
-- **Smelling.** At each tick, of which there are 20 a second, a leader that's out and on the map gets a whiff exactly when a speck of its own household's smell is within 1.7 paces of its nose. Every team begins lost. Whatever a leader has been through, it's on the scent exactly when it has had a whiff within the span of its memory. How the specks are packed, and that those same specks and that same nose are drawn, are only tested.
-- **Steering.** A leader is given the real side and age of a speck that it has caught, the valley's wind at its nose and the ground under it, and nothing else. It can't tell where it is: given the same senses, it steers the same way anywhere. What it does with its senses is only tested, and so are working out a speck's side, the wind and the slope.
+- **Smelling.** At each tick, of which there are 20 a second, a leader that's out and on the map gets a whiff exactly when a speck of its own household's smell has come within 1.7 paces of its nose at its closest pass in that tick. The nose is taken as standing still, and the speck as flying straight. Every team begins lost. Whatever a leader has been through, it's on the scent exactly when it has had a whiff within the span of its memory. Only tested: that the formula for the closest pass finds the nearest place on the path, that a path begins where the last one ended or else at the door, how the specks are packed, and that those same specks and that same nose are drawn.
+- **Steering.** A leader is given the real age of a speck that it has caught and the side that it passed, the valley's wind at its nose and the ground under it, and nothing else. It can't tell where it is: given the same senses, it steers the same way anywhere. A rock or a wall may stop it, but can't carry it anywhere or change its mind. What it does with its senses is only tested, and so are working out a speck's side, the wind and the slope.
 - **Casting.** A whiff starts the search again with a short cast. A lost leader turns at the end of each cast, or when it's told that its way is barred, and each cast is longer than the last, up to a limit. When its way counts as barred, and that the sled follows, are only tested.
 - **Doors.** A team is let in exactly when it's on the scent and within 18 paces of its own door, and it isn't put out again. Where the doors stand is only tested.
+- **Rocks and walls.** No team sets out on a rock. Whatever the wind, no tick takes a dog's middle or either end of a sled onto one, or in or out of a lodge except between the doorposts of its own, once it's been let in. This holds because every move is checked, and a team that would break the rule stands still. That teams swing clear and are never stopped by that check is only tested, and so are a rock's outline and that the dogs and the sled are drawn at the places that are checked.
 - **Pots.** A kitchen has one pot, and one more for each team that's home. Each tick's cooking puts specks in the air at 137 a second, and 7 more for each of that household's homecomings. Where they start, where they blow and how long they last are only tested.
 - **The snow** doesn't begin to clear until everyone is home. That it then does is only tested.
-- **Watching.** A frame's length and the speed decide only how many ticks pass, and never what happens in them. Following, zooming and resizing leave the valley exactly as it was, and bending the wind changes nothing but the wind. That the right number of ticks pass is only tested, and so is telling a drag from a pinch.
+- **Watching.** A frame's length and the speed decide only how many ticks pass, and never what happens in them. Following, zooming and resizing leave the valley exactly as it was, and bending the wind changes nothing but the wind. That the right number of ticks pass is only tested, and so is telling what a gesture or a key asks for.
 - **A sled's track** never holds more than 1,200 marks.
 
-The rules of smelling, steering, doors and pots are proved of `Household.cook` and `Household.drive_teams`. The compiler checks that once a story has begun, nothing else on the page calls the functions that make, run, haul in or welcome a team. That a tick calls each of those two once, and has no other way to move a team or a speck, is only tested.
+The rules of smelling, steering, doors, rocks and pots are proved of `Household.cook` and `Household.drive_teams`. The compiler checks that once a story has begun, nothing else on the page calls the functions that make, run, swing, stop, haul in or welcome a team. That a tick calls each of those two once, and has no other way to move a team or a speck, is only tested.
 
 **Checked as it runs:** the indexes and sums that the compiler couldn't prove safe. It isn't proved that the page never panics.
 
 **Only tested:**
 
-- Left alone, every team gets home, even after the wind has been dragged about for two minutes. The scripts in test/ play three untouched storms and three dragged ones to their ends, and slow/many_storms.stet plays 17 and 16 more, outside the gate. Nothing rescues a lost team, so this isn't promised of every seed.
-- No leader stands on a rock or off the map, however the wind is bent. That's checked on every tick of those storms, and with leaders that charge at the rocks and the map's sides in generated countries. It doesn't cover the dogs and the sled behind a leader.
+- Left alone, every team gets home, even after the wind has been dragged about for two minutes. The scripts in test/ play five untouched storms and five dragged ones until everyone is indoors, and slow/many_storms.stet plays 17 and 16 more, outside the gate. Nothing rescues a lost team, so this isn't promised of every seed.
+- Teams swing round rocks and walls smoothly, however the wind is bent. No dog or sled moves 2.5 paces in a tick, no harness stretches, no team sticks, and no leader leaves the map. A harness may go slack for a moment. That's checked on every tick of those storms, and with teams that are driven at rocks, lodges and the map's sides in generated countries.
+- A team that's let in goes round to its doorway. The door stands open until the sled is through, and for at least two and a half seconds. Its two leaves aren't solid, so a team that comes along the wall passes under the tip of one.
 - A team runs upwind on the scent, and across the wind off it, whichever way that blows. The open snow is level, so it gives no hint of home.
 - Each ribbon leaves its own door, widens with its pots, and goes round the rocks.
 - The same seed gives the same country and storm, speck for speck. That's compared at 10 to 144 frames a second, hurried, paused, and while following and zooming.
-- A drag bends the wind under the pointer, in any view, and wears off. The wheel and a pinch zoom, and a drag with Shift moves the view. Once a gesture has had a second finger or Shift, it doesn't bend the wind until every finger is up. A key that's held acts once.
+- A drag bends the wind under the pointer, in any view, and wears off. The wheel and a pinch zoom, and a drag with Shift moves the view. Once a gesture has had a second finger or Shift, it doesn't bend the wind until every finger is up.
+- The keys do as is said above, in a wide window or a tall one, and an arrow is about as strong at 30 frames a second as at 144. Any other key that's held acts once.
 - If the browser takes its GPU away, the storm waits and is then drawn again, even if the tab was hidden meanwhile.
 - In windows from 320 by 568 up, either way round, the panels fit, and cover neither one another nor a followed team.
 - A short story leaves out the nearest teams, and just the last sixteen are circled.
@@ -47,6 +50,6 @@ It has only been run on a software GPU, so its frame rate on a real one hasn't b
 
 ## The code
 
-It's all in site/src. valley.stet is everything that happens, as plain values that move in ticks, and is the place to start. world.stet adds the clock, the camera and a person's wishes, and hand.stet turns gestures into wishes. draw/picture.stet draws a world, with a module for each thing in it, and app.stet is the page. Teams pass through one another.
+It's all in site/src. valley.stet is everything that happens, as plain values that move in ticks, and is the place to start. footing.stet swings a team round rocks and in at its door, and solids.stet says which moves are allowed. world.stet adds the clock, the camera and a person's wishes, and hand.stet and arrows.stet turn gestures and held keys into wishes. draw/picture.stet draws a world, with a module for each thing in it, and app.stet is the page. Teams pass through one another.
 
-The page uses Stet's look, icons, tooltips, shortcuts and extra/gestures. It leaves extra/zoomable, which scales markup and takes a drag for panning, where here a drag bends the wind. It leaves toasts too, since 288 homecomings would bury the picture in them.
+The page uses Stet's look, icons, tooltips, shortcuts and extra/gestures. It leaves extra/zoomable, which scales markup and takes a drag for panning, where here a drag bends the wind. It leaves toasts too, since 288 homecomings would bury the picture in them. The arrows don't go through shortcuts, which hears a press but not a release.

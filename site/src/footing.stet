@@ -31,7 +31,7 @@ pub fn haul_in(edit team: Team, land: Country, home: Smell) {
   lodge = land.lodge(home)
   through = team.joints.find_where(joint => not is_through(joint, lodge)) else joint_count
 
-  // The farther a leader is to one side of the doorway, the farther out in front of it it aims.
+  // The farther a leader is to one side of the doorway, the farther out from the door it aims.
   porch = lodge + vec2(min(10 + (team.joints[0] - lodge).y.abs() * 1.8, 25), 0)
   team.go_indoors(if through == 0 { porch } else { lodge }, through)
 

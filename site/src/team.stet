@@ -126,7 +126,7 @@ pub proof fn steers_alike_anywhere(team: Team, elsewhere: Team, senses: Senses) 
 }
 
 // Once the door is open, the leader walks toward `aim`, and slows to turn. The first `through`
-// joints are under the roof, where the household hauls them there and lets the harness go slack.
+// joints are already under the roof, so the household hauls those, and their harness goes slack.
 pub fn Team.go_indoors(edit self, aim: Vec2, through: Int) {
   @before = @joints
   stride = casting_speed * ticks.seconds
