@@ -52,4 +52,4 @@ It has only been run on a software GPU, so its frame rate on a real one hasn't b
 
 It's all in site/src. valley.stet is everything that happens, as plain values that move in ticks, and is the place to start. footing.stet swings a team round rocks and in at its door, and solids.stet says which moves are allowed. world.stet adds the clock, the camera and a person's wishes, and hand.stet and arrows.stet turn gestures and held keys into wishes. draw/picture.stet draws a world, with a module for each thing in it, and app.stet is the page. Teams pass through one another.
 
-The page uses Stet's look, icons, tooltips, shortcuts and extra/gestures. It leaves extra/zoomable, which scales markup and takes a drag for panning, where here a drag bends the wind. It leaves toasts too, since 288 homecomings would bury the picture in them. The arrows don't go through shortcuts, which hears a press but not a release.
+The page uses Stet's look, icons, tooltips, shortcuts and extra/gestures. It leaves extra/zoomable, which scales markup and takes a drag for panning, where here a drag bends the wind. It leaves toasts too, since 288 homecomings would bury the picture in them. The arrows don't go through shortcuts, which hears a press but not a release. The hint uses plain `<kbd>`s, since its KeyCaps would ask what kind of device this is.

@@ -1,5 +1,4 @@
 // The words and buttons that lie over the picture.
-import widgets/shortcuts { KeyCaps }
 import ./controls
 import ./report { Leader, Report, Tally }
 import ./smell { Smell }
@@ -14,11 +13,11 @@ pub view Heading(news: Report) {
       <p class="hint keys">
         <span>"Arrow keys bend it too, or with Shift move the view. "</span>
         <span>
-          <KeyCaps keys="plus"/>
+          <kbd>"+"</kbd>
           " and "
-          <KeyCaps keys="-"/>
+          <kbd>"-"</kbd>
           " zoom. "
-          <KeyCaps keys="t"/>
+          <kbd>"T"</kbd>
           " follows the nearest team."
         </span>
       </p>
