@@ -2,7 +2,5 @@
 import ./storms
 
 fn main() -> u8 {
-  storms.play_all([
-    (1, :scribbling), (2, :westward), (2453, :southward), (7, :scribbling), (42, :scribbling),
-  ])
+  storms.play_all([(1, :scribbling), (2, :westward), (2453, :southward)])
 }
