@@ -151,6 +151,9 @@ pub fn Team.go_indoors(edit self, aim: Vec2, through: Int) {
 
 // Moves each joint from `from` on by its shove, as far as the harness lets it.
 pub fn Team.give_way(edit self, shoves: [Vec2; joint_count], from: Int) {
+  claim differ_only_in_place(self, old self)
+  claim from == 0 or identical(@joints[0], old @joints[0])
+
   if from == 0 { @joints[0] += shoves[0] }
   for k in max(from, 1)..joint_count {
     @joints[k] += shoves[k]
