@@ -34,13 +34,13 @@ The rules of smelling, steering, doors, rocks and pots are proved of `Household.
 **Only tested:**
 
 - Left alone, every team gets home, even after the wind has been dragged about for two minutes. The scripts in test/ play five untouched storms and five dragged ones until everyone is indoors, and slow/many_storms.stet plays 17 and 16 more, outside the gate. Nothing rescues a lost team, so this isn't promised of every seed.
-- Teams swing round rocks and walls smoothly, however the wind is bent. No dog or sled moves 2.5 paces in a tick, no harness stretches, no team sticks, and no leader leaves the map. A harness may go slack for a moment. That's checked on every tick of those storms, and with teams that are driven at rocks, lodges and the map's sides in generated countries.
+- Teams swing round rocks and walls smoothly, however the wind is bent. No dog or sled moves 2.5 paces in a tick, no harness stretches, no team sticks, and no leader leaves the map. A harness may go slack for a moment. That's checked on every tick of those storms, and with teams that are driven at rocks and lodges in generated countries, where leaders also charge at the map's sides.
 - A team that's let in goes round to its doorway. The door stands open until the sled is through, and for at least two and a half seconds. Its two leaves aren't solid, so a team that comes along the wall passes under the tip of one.
 - A team runs upwind on the scent, and across the wind off it, whichever way that blows. The open snow is level, so it gives no hint of home.
 - Each ribbon leaves its own door, widens with its pots, and goes round the rocks.
 - The same seed gives the same country and storm, speck for speck. That's compared at 10 to 144 frames a second, hurried, paused, and while following and zooming.
 - A drag bends the wind under the pointer, in any view, and wears off. The wheel and a pinch zoom, and a drag with Shift moves the view. Once a gesture has had a second finger or Shift, it doesn't bend the wind until every finger is up.
-- The keys do as is said above, in a wide window or a tall one, and an arrow is about as strong at 30 frames a second as at 144. Any other key that's held acts once.
+- The keys do as is said above, in a wide window or a tall one, and an arrow is about as strong at 30 frames a second as at 144. Any other key that's held acts once. That the browser's menu stops an arrow isn't tested.
 - If the browser takes its GPU away, the storm waits and is then drawn again, even if the tab was hidden meanwhile.
 - In windows from 320 by 568 up, either way round, the panels fit, and cover neither one another nor a followed team.
 - A short story leaves out the nearest teams, and just the last sixteen are circled.

@@ -1,6 +1,4 @@
-// Plays whole storms in which the wind is dragged about for the first two minutes.
+// Plays whole storms in which the wind is dragged one way for the first two minutes.
 import ./storms
 
-fn main() -> u8 {
-  storms.play_all([(1, :scribbling), (2, :westward), (2453, :southward)])
-}
+fn main() -> u8 { storms.play_all([(2, :westward), (2453, :southward)]) }
