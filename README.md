@@ -13,6 +13,22 @@
 - P pauses, H hurries, and N starts another storm. Each has a button too.
 - `/?seed=7` chooses the country and its storm. `/?out=5` leaves only the five nearest teams out, for a short story.
 
+## Journeys
+
+Times are the storm's own, from the story's opening, with the seconds rounded down.
+
+**A followed team** has four arcs round it, in its household's color. While it's out, a pin with a house on it points to its door. While it's lost, an arrow of specks points to the nearest thick part of its ribbon. That one keeps to the part that it has unless another is clearly nearer, and turns smoothly. Both lie over the panels, and stay in the window.
+
+**Its card** has its time out, the paces from its leader's nose to its door, and its finds, each of which is going from lost to on the scent. Once it's let in, its time and finds stop, and its place replaces the distance. Teams let in on the same tick share a place, and the next is skipped. Only teams that went out count. The figures cover the whole journey, though a thread has only the last ten minutes.
+
+**Once everyone is home,** the heading has the last team's time, and a team is chosen and not followed. Its card shows, and its thread is bright: thick and colored where it had the scent, and thin and white where it was lost. The others dim. Choosing doesn't move the view, and a team that was being followed stays chosen.
+
+- A tap chooses the nearest thread within 30 pixels. One that's farther off does as Escape does, if a team is chosen: it lets go and shows the whole valley.
+- T chooses the thread nearest the middle of the view, and F the last team home.
+- A kitchen's button chooses its last team home, then the one before, and so round again, through any that tied. It's disabled only if none of its teams went out.
+
+**Did you help?** If the wind was bent before the last door opened, the heading and a chosen team's card compare their times, as shown, with those of the same address left alone. That story is played on another core once everyone is home, paused or not, and the page says so meanwhile. Otherwise the heading says that they found their own way, or that nobody went out. A drag that's too far off the map to reach the wind doesn't count. Another storm starts with a clean record.
+
 ## Its rules
 
 **Proved,** for every call that returns. Each rule says where its proof stops.
