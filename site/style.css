@@ -6,9 +6,8 @@ html, body { height: 100%; overflow: hidden; background: #eef1f5; }
 canvas { position: fixed; inset: 0; width: 100%; height: 100%; touch-action: none; cursor: grab; }
 canvas:active { cursor: grabbing; }
 
-main { --ink: #2b3442; --faint-ink: #586475; --paper: rgb(255 255 255 / 0.8); color: var(--ink); user-select: none; }
-main.dark { --ink: #f4f7ff; --faint-ink: #dbe3f7; --paper: rgb(9 15 38 / 0.7); }
-main.dark header { text-shadow: 0 0 0.5rem #070d24, 0 0 0.15rem #070d24; }
+main { --ink: #2b3442; --faint-ink: #586475; --paper: rgb(255 255 255 / 0.88); color: var(--ink); user-select: none; }
+main.dark { --ink: #f4f7ff; --faint-ink: #dbe3f7; --paper: rgb(9 15 38 / 0.8); }
 h1, h2, p { margin: 0; }
 h1 { font: italic 400 1.9rem/1.2 var(--font-heading); }
 h2 { font: 400 1.5rem/1.2 var(--font-heading); }
@@ -17,17 +16,18 @@ h2 { font: 400 1.5rem/1.2 var(--font-heading); }
 main { position: fixed; inset: 0; display: grid; grid-template: "heading card" auto ". ." 1fr "footer footer" auto / 1fr auto; align-items: start; }
 header, aside, footer { position: relative; pointer-events: none; }
 
-header { grid-area: heading; margin: 1.1rem 0.5rem 0 1.4rem; text-shadow: 0 0 0.5rem white, 0 0 0.15rem white; }
-header > * { width: fit-content; }
-.count { font-variant-numeric: tabular-nums; }
+header { grid-area: heading; justify-self: start; margin: 1.1rem 0.5rem 0 1.1rem; padding: 0.6rem 1rem; }
+.count, .figures { font-variant-numeric: tabular-nums; }
 .hint, .habit, .kitchens small { color: var(--faint-ink); }
 .hint { font-size: 0.85rem; }
 .keys > span { display: block; }
 .habit { margin-bottom: 0.5rem; font-style: italic; }
+.figures { display: flex; flex-wrap: wrap; gap: 0 0.7rem; margin: 0; padding: 0; list-style: none; font-size: 0.85rem; }
+.figures li { margin: 0; white-space: nowrap; }
 .dot { display: inline-block; width: 0.7rem; height: 0.7rem; margin-right: 0.4rem; }
 .no-gpu { position: fixed; inset: 45% 1rem auto; text-align: center; }
 
-aside, .kitchens, .tools { border-radius: 0.7rem; background: var(--paper); }
+header, aside, .kitchens, .tools { border-radius: 0.7rem; background: var(--paper); }
 aside { grid-area: card; margin: 1.1rem 1.1rem 0 0; width: 20.5rem; padding: 0.8rem 1rem; }
 
 footer { grid-area: footer; margin: 0 0.8rem 0.7rem; display: flex; gap: 0.5rem; align-items: end; justify-content: space-between; }
@@ -46,19 +46,26 @@ footer button:enabled:hover, .tools [aria-pressed="true"] { background: rgb(120 
 }
 
 @media (max-width: 700px), (max-height: 480px) {
-  header { margin: 0.5rem 0.3rem 0 0.8rem; }
+  header { margin: 0.5rem 0.3rem 0 0.5rem; padding: 0.4rem 0.6rem; }
+  header, aside { font-size: 0.8rem; line-height: 1.3; }
+  .hint, .figures { font-size: 0.75rem; }
   h1, h2 { font-size: 1.25rem; }
-  aside { margin: 0.5rem 0.5rem 0 0; width: 16.5rem; padding: 0.4rem 0.6rem; font-size: 0.8rem; }
+  aside { margin: 0.5rem 0.5rem 0 0; width: 16.5rem; padding: 0.4rem 0.6rem; }
   .habit { margin-bottom: 0; }
-  footer { flex-wrap: wrap; justify-content: center; gap: 0.3rem; }
-  .kitchens button { padding: 0.25rem; text-align: center; }
+  footer { margin: 0 0.5rem 0.5rem; flex-wrap: wrap; justify-content: center; gap: 0.3rem; }
+  .kitchens button { padding: 0.25rem 0.2rem; text-align: center; }
   .kitchens .smell { position: absolute; width: 1px; overflow: hidden; clip-path: inset(50%); }
   .kitchens .dot, .kitchens small { margin: 0; font-size: 0.65rem; }
 }
 
 @media (max-width: 700px) and (orientation: portrait) {
   main { grid-template: "heading" auto "." 1fr "card" auto "footer" auto / 1fr; }
-  aside { margin: 0 auto 0.3rem; }
+  aside { margin: 0 auto 0.3rem; width: 19rem; }
+}
+
+/* In a low window, the team has a lane between the heading and the card. */
+@media (max-height: 570px) and (orientation: landscape) {
+  header, aside { max-width: 33vw; }
 }
 
 /* A phone has neither the keys nor the room to tell of them. */

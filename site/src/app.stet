@@ -9,6 +9,7 @@ import ./controls
 import ./draw/picture { Picture }
 import ./household { Household }
 import ./kitchen { Kitchen }
+import ./logbook { Logbook }
 import ./panels { Heading, Kitchens, LeaderCard }
 import ./report { Report }
 import ./team { Team }
@@ -24,6 +25,9 @@ claim never uses Team.go_indoors except [Household.drive_teams]
 claim never uses Team.give_way except [Household.drive_teams]
 claim never uses Team.moved_back except [Household.drive_teams]
 claim never uses Kitchen.welcome except [Household.drive_teams, valley.Valley.new]
+
+// No tick goes unrecorded.
+claim never uses valley.Valley.step except [Logbook.play_tick]
 
 // A hidden tab gets no frames, so a gap between two counts for no more than this many seconds.
 const longest_frame = 0.1

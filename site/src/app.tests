@@ -169,7 +169,7 @@ test "the last straggler is circled, and once it's home the snow clears to a moo
 
   while model.teams_out() > 0 { model.step() }
   tab.press("h")
-  expect test_tabs.becomes_true(1m, () => tab.is_visible("Everyone is home."))
+  expect test_tabs.becomes_true(1m, () => tab.has_text(css(".count"), "Everyone is home in "))
   wait(4s)
   develop(tab)
   (moon, ice, shore) =

@@ -2,13 +2,12 @@
 import ./controls
 import ./report { Leader, Report, Tally }
 import ./smell { Smell }
-import ./valley
 
 pub view Heading(news: Report) {
   <header>
     <h1>"The Smell of Home"</h1>
+    <p class="count">{news.headline}</p>
     if news.teams_out > 0 {
-      <p class="count">"{news.teams_out} of {valley.team_count} teams still out"</p>
       <p class="hint">"Drag to bend the wind. Tap a team to follow it."</p>
       <p class="hint keys">
         <span>"Arrow keys bend it too, or with Shift move the view. "</span>
@@ -22,7 +21,6 @@ pub view Heading(news: Report) {
         </span>
       </p>
     } else {
-      <p class="count">"Everyone is home."</p>
       <p class="hint">"Each thread on the ice is the way that one team came."</p>
     }
   </header>
@@ -33,6 +31,11 @@ pub view LeaderCard(leader: Leader) {
     <h2><Dot smell={leader.smell}/>{leader.name}</h2>
     <p class="habit">{leader.habit.description}</p>
     <p role="status">{leader.news()}</p>
+
+    // These change all the time, so they stay out of the status that a screen reader announces.
+    <ul class="figures">
+      for k, figure in leader.figures key k { <li>{figure}</li> }
+    </ul>
   </aside>
 }
 

@@ -64,6 +64,23 @@ test "a kitchen's button introduces its farthest leader, and a tap any other" {
   expect tab.texts(css("aside h2")) == ["Ember"]
 }
 
+test "the card has a leader's figures, which a screen reader isn't told as they change" {
+  set_time_limit(8m)
+  tab = open_storm("/?seed=42")
+  tab.press("p")
+  tab.press("f")
+  wait(200ms)
+  expect tab.texts(css("aside h2")) == ["Sockeye"]
+  expect tab.texts(css(".figures li")) == ["Out 0:00", "1,463 paces from the door", "no finds"]
+
+  announced = css("[role=status], [role=alert], [role=timer], [role=log], [aria-live]")
+  said = tab.texts(announced)
+  tab.press("p")
+  wait(1.5s)
+  expect tab.texts(css(".figures li"))[0] == "Out 0:01"
+  expect tab.texts(announced) == said and said.has("Casting about for salmon.")
+}
+
 test "on a phone that's on its side, the leader's card doesn't cover the leader" {
   set_time_limit(8m)
   tab = open_storm(size: vec2(667, 375))
@@ -93,11 +110,14 @@ test "in any window, the panels fit, and cover neither one another nor a followe
 
   var crowded = List<(Int, Int)>()
   for long in [568, 640, 700, 701, 844, 1150, 1151, 1920] {
-    for short in [320, 375, 480, 481, 568, 700, 701, 1080].filter(side => side <= long) {
+    for short in [320, 375, 480, 481, 568, 570, 571, 700, 701, 1080].filter(side => side <= long) {
       for (width, height) in [(long, short), (short, long)] {
         tab.resize(width, height)
-        panels = tab.bounding_boxes(css("header > *, aside, .kitchens, .tools"))
+        panels = tab.bounding_boxes(css("header, aside, .kitchens, .tools"))
         if not is_tidy(panels, vec2(F32(width), F32(height))) { crowded.push((width, height)) }
+
+        // Only a window that's too large for a phone's has to tell of the keys.
+        expect tab.is_visible(css(".keys")) == (short > 480)
       }
     }
   }
@@ -106,9 +126,7 @@ test "in any window, the panels fit, and cover neither one another nor a followe
 }
 
 fn is_tidy(panels: [BoundingBox], window: Vec2) -> Bool {
-  // Only a window that's too large for a phone's has to tell of the keys.
-  count = if min(window.x, window.y) > 480 { 7 } else { 6 }
-  panels.size == count and panels.all(box => {
+  panels.size == 4 and panels.all(box => {
     0 <= box.x <= F64(window.x) - box.width
       and 0 <= box.y <= F64(window.y) - box.height
       and panels.count(other => other.overlaps(box)) == 1

@@ -3,6 +3,7 @@ import shading { Vec2, clamp, vec2 }
 import ./camera { Camera }
 import ./draw/scene { Scene }
 import ./lens { Lens }
+import ./logbook { Logbook }
 import ./report { Report }
 import ./smell { Smell }
 import ./team
@@ -30,6 +31,7 @@ pub type Wish =
 // has how strongly each smell is drawn, since a followed dog cares only for its own.
 pub type World {
   pub readonly valley: Valley,
+  pub readonly logbook: Logbook,
   camera: Camera = Camera(),
   window: Vec2 = vec2(1600, 900),
   lag: F32 = 0,
@@ -38,7 +40,8 @@ pub type World {
 }
 
 pub fn World.new(seed: u32, out: Int = valley.team_count) -> World {
-  World { valley: Valley(seed, out: out) }
+  opening = Valley(seed, out: out)
+  World { logbook: Logbook(opening), valley: opening }
 }
 
 // The window's size is in the page's pixels.
@@ -130,7 +133,7 @@ pub fn World.advance(edit self, seconds: F32, speed: Int = 1) {
     invariant @valley.tick >= old @valley.tick
     invariant identical(some(@valley), after_ticks(old @valley, @valley.tick - old @valley.tick))
 
-    @valley.step()
+    @logbook.play_tick(edit @valley)
     @lag += ticks.seconds
   }
 
@@ -148,7 +151,7 @@ fn World.move_view(edit self, seconds: F32) {
   }
 }
 
-pub fn World.report(self) -> Report { Report(@valley, @followed) }
+pub fn World.report(self) -> Report { Report(@valley, @logbook, @followed) }
 
 pub fn World.scene(self) -> Scene {
   Scene { lens: @lens(), time: @valley.time() - @lag, lag: @lag, calm: @valley.calm() }

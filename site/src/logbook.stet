@@ -1,0 +1,42 @@
+// How each journey has gone. The logbook lies outside the valley, so no dog can read it.
+import ./valley { TeamId, Valley }
+
+// `ticks` is how long a team has been out, or was. A find is going from lost to on the scent.
+pub data Journey { id: TeamId, ticks: Int = 0, finds: Int = 0 }
+
+// A team that never went out has no journey.
+pub type Logbook { pub readonly journeys: List<Journey> }
+
+pub fn Logbook.new(opening: Valley) -> Logbook {
+  Logbook { journeys: opening.ids_out().map(id => Journey { id }) }
+}
+
+// Moves the valley on by a tick, and writes down what became of each team that was out.
+pub fn Logbook.play_tick(edit self, edit valley: Valley) {
+  before = @journeys.map(journey => state_of(valley, journey.id))
+  valley.step()
+  for k, was in before {
+    edit journey = @journeys[k]
+    if was != :home { journey.ticks += 1 }
+    if was == :lost and valley.team(journey.id).mind.is_on_scent() { journey.finds += 1 }
+  }
+}
+
+type State = lost | on_scent | home
+
+fn state_of(valley: Valley, id: TeamId) -> State {
+  if valley.is_home(id) { return :home }
+  if valley.team(id).mind.is_on_scent() { :on_scent } else { :lost }
+}
+
+pub fn Logbook.journey(self, id: TeamId) -> Journey {
+  @journeys.first_where(journey => journey.id == id) else panic("that team never went out")
+}
+
+// This is for a team that's home. Any that has been out for less time is home too.
+pub fn Logbook.place(self, journey: Journey) -> Int {
+  1 + @journeys.count(other => other.ticks < journey.ticks)
+}
+
+// Once everyone is home, this is when the last door opened, unless nobody went out.
+pub fn Logbook.longest(self) -> Int? { @journeys.map(journey => journey.ticks).max() }

@@ -1,0 +1,44 @@
+import ./report { Report }
+
+const alcor = TeamId { smell: :bilberry, number: 6 }
+
+fn card(valley: Valley, log: Logbook, id: TeamId) -> List<Text> {
+  Report(valley, log, id).followed?.figures else panic("it's being followed")
+}
+
+test "a team's time and finds run until it's let in, and then its place replaces the distance" {
+  set_time_limit(4m)
+  var valley = Valley(42, out: 12), log = Logbook(valley)
+  expect log.journeys.size == 12 and card(valley, log, alcor)[0] == "Out 0:00"
+  for _ in 0..19 { log.play_tick(edit valley) }
+  expect card(valley, log, alcor)[0] == "Out 0:00" and card(valley, log, alcor)[2] == "1 find"
+  log.play_tick(edit valley)
+  expect card(valley, log, alcor)[0] == "Out 0:01"
+
+  while not valley.is_home(alcor) { log.play_tick(edit valley) }
+  for _ in 0..60 {
+    expect card(valley, log, alcor) == ["Home in 0:18", "2nd of 12", "2 finds"]
+    log.play_tick(edit valley)
+  }
+}
+
+// A logbook whose journeys took these many ticks.
+fn logbook_of(times: [Int]) -> Logbook {
+  Logbook {
+    journeys: List.filled_by(times.size, number => Journey {
+      id: TeamId { smell: :bilberry, number },
+      ticks: times[number],
+    }),
+  }
+}
+
+test "teams let in on the same tick share a place, and the next is skipped" {
+  log = logbook_of([1161, 1160, 320, 1160, 7140])
+  expect log.journeys.map(journey => log.place(journey)) == [4, 2, 1, 2, 5]
+  expect log.longest() == 7140 and logbook_of([]).longest() is none
+}
+
+test "a team that's let in after 12 minutes has 12:00, and all of its finds" {
+  log = Logbook { journeys: [Journey { id: alcor, ticks: 14_400, finds: 31 }] }
+  expect card(Valley(42, out: 0), log, alcor) == ["Home in 12:00", "1st of 1", "31 finds"]
+}
