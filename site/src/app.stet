@@ -110,7 +110,7 @@ view Page() {
       <Heading news={news}/>
       if news.followed is some(leader) { <LeaderCard leader={leader}/> }
       <footer>
-        <Kitchens tallies={news.tallies}/>
+        <Kitchens tallies={news.tallies} is_over={news.teams_out == 0}/>
         <Toolbar/>
       </footer>
     }

@@ -1,4 +1,5 @@
 // How each journey has gone. The logbook lies outside the valley, so no dog can read it.
+import ./smell { Smell }
 import ./valley { TeamId, Valley }
 
 // `ticks` is how long a team has been out, or was. A find is going from lost to on the scent.
@@ -40,3 +41,9 @@ pub fn Logbook.place(self, journey: Journey) -> Int {
 
 // Once everyone is home, this is when the last door opened, unless nobody went out.
 pub fn Logbook.longest(self) -> Int? { @journeys.map(journey => journey.ticks).max() }
+
+// One household's teams, or everyone's, in the order that they came home.
+pub fn Logbook.arrivals(self, household: Smell?) -> List<TeamId> {
+  own = @journeys.filter(journey => household is none or household == journey.id.smell)
+  own.sorted_by(journey => journey.ticks).map(journey => journey.id)
+}

@@ -42,3 +42,9 @@ test "a team that's let in after 12 minutes has 12:00, and all of its finds" {
   log = Logbook { journeys: [Journey { id: alcor, ticks: 14_400, finds: 31 }] }
   expect card(Valley(42, out: 0), log, alcor) == ["Home in 12:00", "1st of 1", "31 finds"]
 }
+
+test "a household's arrivals are in order, and have each of the teams that tied" {
+  log = logbook_of([1161, 1160, 320, 1160])
+  expect log.arrivals(:bilberry).map(id => id.number) == [2, 1, 3, 0]
+  expect log.arrivals(none) == log.arrivals(:bilberry) and log.arrivals(:salmon).is_empty()
+}

@@ -20,8 +20,14 @@ pub view Heading(news: Report) {
           " follows the nearest team."
         </span>
       </p>
-    } else {
-      <p class="hint">"Each thread on the ice is the way that one team came."</p>
+    } else if news.tallies.any(tally => tally.went_out) {
+      <p class="hint">"Each thread on the ice is the way that one team came. Tap one."</p>
+      <p class="hint keys">
+        <kbd>"T"</kbd>
+        " chooses the nearest thread, and "
+        <kbd>"F"</kbd>
+        " the last team home."
+      </p>
     }
   </header>
 }
@@ -39,14 +45,14 @@ pub view LeaderCard(leader: Leader) {
   </aside>
 }
 
-pub view Kitchens(tallies: [Tally]) {
+pub view Kitchens(tallies: [Tally], is_over: Bool) {
   <ul class="kitchens" aria-label="Kitchens">
     for tally in tallies {
       <li>
         <button
           class="plain"
-          data-tip="Follow its farthest team"
-          disabled={tally.teams_out == 0}
+          data-tip={if is_over { "Choose its teams, last home first" } else { "Follow its farthest team" }}
+          disabled={if is_over { not tally.went_out } else { tally.teams_out == 0 }}
           on.click={controls.ask(:follow_straggler(tally.smell))}
         >
           <Dot smell={tally.smell}/>

@@ -10,7 +10,7 @@ import ./wording { clock, ordinal }
 pub type Doing = casting | singing | surging | home
 
 pub data Leader { name: Text, smell: Smell, habit: Habit, doing: Doing, figures: List<Text> }
-pub data Tally { key smell: Smell, teams_out: Int, pots: Int }
+pub data Tally { key smell: Smell, teams_out: Int, pots: Int, went_out: Bool }
 
 pub data Report {
   tallies: List<Tally>,
@@ -25,6 +25,7 @@ pub fn Report.new(valley: Valley, log: Logbook, followed: TeamId?) -> Report {
     smell: household.smell,
     teams_out: household.kitchen.teams_out(),
     pots: household.kitchen.pots,
+    went_out: log.journeys.any(journey => journey.id.smell == household.smell),
   })
 
   Report {

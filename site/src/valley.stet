@@ -6,7 +6,7 @@ import ./kitchen
 import ./smell { Smell }
 import ./team { Team }
 import ./ticks
-import ./trail
+import ./trail { Trail }
 import ./wind { Wind }
 
 pub const team_count = Smell.all.size * kitchen.team_count
@@ -68,6 +68,8 @@ pub fn Valley.teams_out(self) -> Int {
 }
 
 pub fn Valley.team(self, id: TeamId) -> read Team { @households[Int(id.smell)].teams[id.number] }
+
+pub fn Valley.trail(self, id: TeamId) -> read Trail { @households[Int(id.smell)].trails[id.number] }
 
 pub fn Valley.is_home(self, id: TeamId) -> Bool {
   @households[Int(id.smell)].kitchen.is_home[id.number]

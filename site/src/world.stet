@@ -2,6 +2,7 @@
 import shading { Vec2, clamp, vec2 }
 import ./camera { Camera }
 import ./draw/scene { Scene }
+import ./draw/strokes { distance_to_line }
 import ./lens { Lens }
 import ./logbook { Logbook }
 import ./report { Report }
@@ -12,7 +13,7 @@ import ./valley { TeamId, Valley }
 
 const following_zoom: F32 = 7
 
-// A tap picks a team that's within this many pixels.
+// A tap picks a team, or a thread, that's within this many pixels.
 const tap_reach: F32 = 30
 
 // Something that a person asks for. Places and distances are in the window's pixels.
@@ -28,7 +29,8 @@ pub type Wish =
   | overview
 
 // The valley is kept up to a tick ahead of the clock, and `lag` is by how many seconds. `vividness`
-// has how strongly each smell is drawn, since a followed dog cares only for its own.
+// has how strongly each smell is drawn, since a followed dog cares only for its own. Once everyone
+// is home, `followed` is the chosen team, and the view no longer goes with it.
 pub type World {
   pub readonly valley: Valley,
   pub readonly logbook: Logbook,
@@ -62,6 +64,7 @@ pub fn World.grant(edit self, wish: Wish) {
   claim wish is :bend(_, _) | :bend_middle(_) or identical(@valley, old @valley)
   claim valley.differ_only_in_wind(old @valley, @valley)
 
+  is_over = @valley.teams_out() == 0
   match wish {
     // A stroke is as strong as it's long on the screen, so the wind still bends from close up.
     :bend(at, stroke) => @valley.bend_wind(@place_at(at), @lens().turn(stroke))
@@ -69,6 +72,9 @@ pub fn World.grant(edit self, wish: Wish) {
     :slide(pixels) => @camera.zoom_about(@lens().center, 1, @paces(pixels) * -1)
     :zoom(about, scale, shift) => @camera.zoom_about(@place_at(about), scale, @paces(shift))
     :zoom_middle(scale) => @camera.zoom_about(@lens().center, scale, Vec2.zero())
+    :pick(at) if is_over => @pick_thread(@place_at(at))
+    :follow_nearest if is_over => @followed = @nearest_thread(@lens().center)
+    :follow_straggler(household) if is_over => @choose_latecomer(household)
     :pick(at) => @pick(@place_at(at))
     :follow_nearest => {
       if @nearest_out(@lens().center) is some(nearest) { @follow(nearest) }
@@ -100,6 +106,37 @@ fn World.follow_straggler(edit self, household: Smell?) {
   if candidates.max_by(id => @valley.distance_from_home(id)) is some(farthest) { @follow(farthest) }
 }
 
+fn World.pick_thread(edit self, place: Vec2) {
+  reach = tap_reach * @lens().pixel
+  if @nearest_thread(place) is some(nearest) and @distance_to_thread(nearest, place) <= reach {
+    @followed = nearest
+  } else if @followed is not none {
+    @show_everything()
+  }
+}
+
+fn World.nearest_thread(self, place: Vec2) -> TeamId? {
+  @logbook.arrivals(none).min_by(id => @distance_to_thread(id, place))
+}
+
+fn World.distance_to_thread(self, id: TeamId, place: Vec2) -> F32 {
+  marks = @valley.trail(id).marks
+  var nearest = F32.infinity()
+  for k in 1..marks.size {
+    nearest = min(nearest, distance_to_line(place, marks[k - 1].at, marks[k].at))
+  }
+
+  nearest
+}
+
+// A kitchen's button steps back through its teams, and from the first round to the last.
+fn World.choose_latecomer(edit self, household: Smell?) {
+  arrivals = @logbook.arrivals(household)
+  last = arrivals.last() else return
+  position = arrivals.find_where(id => @followed == id) else 0
+  @followed = if household is none or position == 0 { last } else { arrivals[position - 1] }
+}
+
 fn World.follow(edit self, id: TeamId) {
   @followed = id
   @camera.zoom_to(following_zoom)
@@ -107,6 +144,10 @@ fn World.follow(edit self, id: TeamId) {
 
 fn World.show_everything(edit self) {
   @followed = none
+  @draw_back()
+}
+
+fn World.draw_back(edit self) {
   @camera.zoom_to(1)
   @camera.aim(lens.middle)
 }
@@ -138,12 +179,15 @@ pub fn World.advance(edit self, seconds: F32, speed: Int = 1) {
   }
 
   // The view draws back by itself as the snow begins to clear.
-  if @valley.calm() > 0.2 and not was_calm { @show_everything() }
+  if @valley.calm() > 0.2 and not was_calm { @draw_back() }
   @move_view(seconds)
 }
 
 fn World.move_view(edit self, seconds: F32) {
-  if @followed is some(id) { @camera.aim(@valley.team(id).joints_at(@lag)[0]) }
+  if @followed is some(id) and @valley.teams_out() > 0 {
+    @camera.aim(@valley.team(id).joints_at(@lag)[0])
+  }
+
   @camera.glide(seconds)
   for smell in Smell.all {
     wanted: F32 = if @followed is none or @followed?.smell == smell { 1 } else { 0.25 }

@@ -137,3 +137,119 @@ test "the nearest team to the middle is followed however far off it is, unless i
   is_the_same = finished == World(1, out: 0)
   expect is_the_same
 }
+
+// Plays on until the tick in which the last door opens.
+fn finish(edit world: World) {
+  while world.valley.teams_out() > 0 { world.advance(ticks.seconds / 2) }
+}
+
+fn card(world: World) -> Text {
+  leader = world.report().followed else return "nobody"
+  "{leader.name}: {leader.figures.join(", ")}"
+}
+
+fn tap(edit world: World, place: Vec2) {
+  world.grant(:pick(world.lens().uv_of(place) * world.window))
+}
+
+fn look_closest_at(edit world: World, place: Vec2) {
+  world.camera.zoom_to(12)
+  world.camera.aim(place)
+  world.advance(100, speed: 0)
+}
+
+const alcor = TeamId { smell: :bilberry, number: 6 }
+
+test "once everyone is home, buttons, keys and taps choose a team, and leave the view alone" {
+  set_time_limit(8m)
+  var world = World(42, out: 12)
+  world.follow(alcor)
+  finish(edit world)
+  expect world.report().headline == "Everyone is home in 1:44."
+
+  // The team that was being followed stays chosen as the view draws back.
+  expect world.lens().size.x < 300
+  world.advance(3)
+  world.advance(100, speed: 0)
+  expect world.followed == alcor and world.lens() == Lens(world.window)
+
+  world.grant(:overview)
+  world.grant(:zoom(vec2(1200, 300), 3, Vec2.zero()))
+  world.advance(100, speed: 0)
+  var unchosen = copy world
+  for expected in [
+    "Squall: Home in 1:07, 9th of 12, 6 finds",
+    "Sirius: Home in 0:49, 5th of 12, 4 finds",
+    "Alcor: Home in 0:18, 2nd of 12, 2 finds",
+    "Squall: Home in 1:07, 9th of 12, 6 finds",
+  ] {
+    world.grant(:follow_straggler(:bilberry))
+    world.grant(:follow_straggler(:salmon))
+    expect card(world) == expected
+  }
+
+  for _ in 0..2 {
+    world.grant(:follow_straggler(none))
+    expect card(world).contains("Home in 1:44, 12th of 12")
+  }
+
+  world.advance(100, speed: 0)
+  unchosen.advance(100, speed: 0)
+  view = unchosen.lens()
+  expect world.lens() == view and view.center.x > 1000
+  world.grant(:slide(vec2(-300, 0)))
+  world.advance(100, speed: 0)
+  expect (world.lens().center.x - (view.center.x - 100)).abs() < 0.1 and world.followed is not none
+
+  check_taps(edit world)
+  world.grant(:overview)
+  world.advance(100, speed: 0)
+  world.grant(:follow_straggler(none))
+  tap(edit world, vec2(1550, 450))
+  expect world.followed is none
+}
+
+// In a window this large, the middle of a thread's long stitch is over 30 pixels from either mark.
+fn check_taps(edit world: World) {
+  ids = world.logbook.arrivals(none)
+  var tried = 0
+  for id in ids {
+    marks = copy world.valley.trail(id).marks
+    others = ids.filter(other => other != id).flat_map(other => world.valley.trail(other).marks)
+    position = List.filled_by(marks.size - 2, k => k + 1).first_where(k => {
+      (marks[k + 1].at - marks[k].at).length() > 7
+        and (others + marks[..k - 1] + marks[min(k + 3, marks.size)..]).all(
+          mark => (mark.at - marks[k].at).length() > 14
+        )
+    }) else continue
+
+    (from, to) = (marks[position].at, marks[position + 1].at)
+    (middle, aside) = (from.mix(to, 0.5), (to - from).normalize_or_zero().perpendicular())
+    for pixels in [F32(0), 29, -29, 31, -31] {
+      look_closest_at(edit world, middle)
+      world.grant(:follow_straggler(none))
+      tap(edit world, middle + aside * (pixels * world.lens().pixel))
+      expect world.followed == if pixels.abs() < 30 { some(id) } else { none }
+    }
+
+    look_closest_at(edit world, middle + aside * 4)
+    world.grant(:follow_nearest)
+    expect world.followed == id
+    tried += 1
+  }
+
+  expect tried >= 6
+}
+
+test "if nobody went out, the heading has no time, and nothing chooses anyone" {
+  var world = World(42, out: 0)
+  world.advance(0.1)
+  wishes: List<Wish> = [:follow_nearest, :follow_straggler(none), :pick(vec2(200, 450))]
+  for wish in wishes + Smell.all.map(smell => Wish.follow_straggler(smell)) {
+    world.grant(wish)
+    expect world.followed is none
+  }
+
+  expect world.report().headline == "Everyone is home."
+  expect world.report().tallies.all(tally => not tally.went_out)
+}
