@@ -21,6 +21,7 @@ header { grid-area: heading; justify-self: start; margin: 1.1rem 0.5rem 0 1.1rem
 .hint, .habit, .kitchens small { color: var(--faint-ink); }
 .hint { font-size: 0.85rem; }
 .keys > span { display: block; }
+.keys kbd { color: inherit; }
 .habit { margin-bottom: 0.5rem; font-style: italic; }
 .figures { display: flex; flex-wrap: wrap; gap: 0 0.7rem; margin: 0; padding: 0; list-style: none; font-size: 0.85rem; }
 .figures li { margin: 0; white-space: nowrap; }
@@ -35,6 +36,7 @@ footer > * { pointer-events: auto; }
 .kitchens { display: flex; flex-wrap: wrap; margin: 0; padding: 0.15rem; list-style: none; }
 .kitchens li { margin: 0; }
 .kitchens button { display: block; padding: 0.25rem 0.6rem; border-radius: 0.55rem; font-size: 0.82rem; line-height: 1.25; color: inherit; white-space: nowrap; opacity: 1; }
+.kitchens.over button:disabled { opacity: 0.45; }
 .kitchens small { display: block; margin-left: 1.1rem; font-size: 0.72rem; font-variant-numeric: tabular-nums; }
 .tools { display: flex; padding: 0.3rem; }
 .tools button { color: inherit; }

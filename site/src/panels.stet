@@ -21,12 +21,12 @@ pub view Heading(news: Report) {
         </span>
       </p>
     } else if news.tallies.any(tally => tally.went_out) {
-      <p class="hint">"Each thread on the ice is the way that one team came. Tap one."</p>
+      <p class="hint">"Each thread is one team's way home. Tap one."</p>
       <p class="hint keys">
         <kbd>"T"</kbd>
-        " chooses the nearest thread, and "
+        " chooses the nearest, and "
         <kbd>"F"</kbd>
-        " the last team home."
+        " the last one home."
       </p>
     }
   </header>
@@ -46,12 +46,14 @@ pub view LeaderCard(leader: Leader) {
 }
 
 pub view Kitchens(tallies: [Tally], is_over: Bool) {
-  <ul class="kitchens" aria-label="Kitchens">
+  <ul class="kitchens" class.over={is_over} aria-label="Kitchens">
     for tally in tallies {
       <li>
         <button
           class="plain"
-          data-tip={if is_over { "Choose its teams, last home first" } else { "Follow its farthest team" }}
+          data-tip={
+            if is_over { "Choose its teams, last home first" } else { "Follow its farthest team" }
+          }
           disabled={if is_over { not tally.went_out } else { tally.teams_out == 0 }}
           on.click={controls.ask(:follow_straggler(tally.smell))}
         >

@@ -44,13 +44,21 @@ fn stitch_journeys(valley: Valley) -> List<Stitch> {
   stitches
 }
 
-pub fn Night.draw(self, edit pass: RenderPass, rocks: gpu.Buffer<Rock>, scene: Scene) {
+// The threads dim while one is chosen, which is drawn again over all of this.
+pub fn Night.draw(
+  self,
+  edit pass: RenderPass,
+  rocks: gpu.Buffer<Rock>,
+  is_one_chosen: Bool,
+  scene: Scene,
+) {
+  brightness: F32 = if is_one_chosen { 0.35 } else { 1 }
   pass.fill(pixel => lake.color_at(scene.place(pixel), scene))
   pass.draw_quads(
     @journeys,
     :add,
     stitch => scene.lens.show(Quad.stroke(stitch.from, stitch.to, 0.3 + scene.lens.pixel)),
-    (pixel, stitch) => stitch.color_at(scene.place(pixel), pixel.uv.x, scene),
+    (pixel, stitch) => stitch.color_at(scene.place(pixel), pixel.uv.x, brightness, scene),
   )
   pass.draw_quads(
     rocks,
@@ -66,8 +74,8 @@ pub fn Night.draw(self, edit pass: RenderPass, rocks: gpu.Buffer<Rock>, scene: S
   )
 }
 
-fn Stitch.color_at(self, at: Vec2, along: F32, scene: Scene) -> Rgba {
+fn Stitch.color_at(self, at: Vec2, along: F32, brightness: F32, scene: Scene) -> Rgba {
   spark = exp(modulo(scene.time * 6 - @count - along, 220) / -2.5)
   line = scene.cover(distance_to_line(at, @from, @to) - 0.15 - scene.boldness())
-  @color.with_alpha(line * (mix(0.022, 0.2, @thrill) + spark * 0.8))
+  @color.with_alpha(line * brightness * (mix(0.022, 0.2, @thrill) + spark * 0.8))
 }

@@ -48,7 +48,10 @@ pub fn Picture.draw(edit self, canvas: HTMLCanvasElement, world: World) {
   wash = ribbons.render_wash(edit frame, @ribbons, world.vividness, scene)
   frame.render_to_screen(white, (edit pass) => {
     pass.camera = scene.lens.camera()
-    if @night is some(night) { night.draw(edit pass, @rocks, scene) }
+    if @night is some(night) {
+      night.draw(edit pass, @rocks, world.followed is not none, scene)
+    }
+
     if scene.calm < 1 { blizzard.draw_whiteout(edit pass, @rocks, scene) }
     @snow.draw(edit pass, scene)
     village.draw_yards(edit pass, scene)
@@ -80,6 +83,10 @@ fn sketch_teams(valley: Valley, followed: TeamId?, scene: Scene) -> Sketch {
       sketch.add_track(tracks.fresh(household.trails[number], team, color, length, scene))
       if are_few_left { sketch.circle(team, color, scene) }
     }
+  }
+
+  if followed is some(id) and valley.teams_out() == 0 {
+    sketch.add_track(tracks.chosen(valley.trail(id), id.smell.color(), scene))
   }
 
   sketch

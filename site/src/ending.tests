@@ -1,0 +1,57 @@
+// The page once everyone is home.
+import shading { vec2 }
+import test_tabs { BrowserTab, becomes_true, css, wait }
+import ./helpers { develop, look, open_storm }
+import ./valley { TeamId, Valley }
+
+with test_tabs
+
+const alcor = TeamId { smell: :bilberry, number: 6 }
+const squall = TeamId { smell: :bilberry, number: 33 }
+
+fn hurry_to_the_end(tab: BrowserTab) {
+  tab.press("h")
+  expect becomes_true(2m, () => tab.has_text(css(".count"), "Everyone is home"))
+}
+
+fn card(tab: BrowserTab) -> Text { tab.texts(css("aside h2, .figures li")).join(", ") }
+
+test "a kitchen's button and a tap choose a thread, which is bright while the others dim" {
+  set_time_limit(15m)
+  tab = open_storm("/?seed=42&out=12")
+  hurry_to_the_end(tab)
+  expect tab.texts(css(".count")) == ["Everyone is home in 1:44."]
+  expect tab.is_disabled(css("button", showing: "salmon"))
+  wait(4s)
+  tab.press("p")
+  wait(1s)
+
+  var model = Valley(42, out: 12)
+  while model.teams_out() > 0 { model.step() }
+  marks = model.trail(squall).marks[1..].filter(mark => mark.at.x > 300)
+  other = model.trail(alcor).marks
+    .filter(mark => mark.thrill == 1 and marks.all(own => (own.at - mark.at).length() > 12))
+  develop(tab)
+  undimmed = other.sum(mark => look(tab, mark.at).total())
+
+  tab.click(css("button", showing: "bilberry jam"))
+  develop(tab)
+  expect card(tab) == "Squall, Home in 1:07, 9th of 12, 6 finds"
+  expect other.size > 3
+    and other.sum(mark => look(tab, mark.at).total()) + other.size * 10 < undimmed
+  for k in 0..marks.size - 1 by 5 {
+    seen = look(tab, marks[k].at.mix(marks[k + 1].at, 0.5))
+    expect seen.b > 190
+
+    // Where the two kinds of stretch meet or cross, either may be on top.
+    near = marks.filter(mark => (mark.at - marks[k].at).length() < 16)
+    if near.all(mark => mark.thrill >= 0.5) { expect seen.r < 140 }
+    if near.all(mark => mark.thrill < 0.5) { expect seen.r > 190 }
+  }
+
+  tab.point_at(css("canvas"), F64(other[0].at.x * 0.6), F64(other[0].at.y * 0.6))
+  tab.pointer_down()
+  tab.pointer_up()
+  wait(100ms)
+  expect card(tab) == "Alcor, Home in 0:18, 2nd of 12, 2 finds"
+}
