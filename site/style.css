@@ -18,6 +18,7 @@ header, aside, footer { position: relative; pointer-events: none; }
 
 header { grid-area: heading; justify-self: start; margin: 1.1rem 0.5rem 0 1.1rem; padding: 0.6rem 1rem; }
 .count, .figures { font-variant-numeric: tabular-nums; }
+.verdict { font-weight: 600; }
 .hint, .habit, .kitchens small { color: var(--faint-ink); }
 .hint { font-size: 0.85rem; }
 .keys > span { display: block; }

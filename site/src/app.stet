@@ -4,6 +4,7 @@ import gpu
 import graphics
 import router
 import shading { vec2 }
+import worker
 import widgets/tooltips { Tooltips }
 import ./controls
 import ./draw/picture { Picture }
@@ -35,6 +36,7 @@ const longest_frame = 0.1
 var screen: HTMLCanvasElement? = none
 var has_gpu: Bool? = none
 var news: Report? = none
+var left_alone: Logbook? = none
 
 // A picture is lost with its GPU. These are counted, since a hidden tab has no frame in which to
 // see that one has gone before the next has come.
@@ -65,6 +67,12 @@ task play {
   restart on @seed, @out
 
   var world = World(@seed, out: @out), picture: Picture? = none, losses_seen = @gpus_lost
+
+  // Nothing of the last storm is kept, even until the next frame.
+  @left_alone = none
+  if @news is not none { @news = world.report() }
+  controls.forget_wishes()
+
   var last_frame = await Window.next_frame()
   loop {
     now = await Window.next_frame()
@@ -78,12 +86,24 @@ task play {
     world.resize(vec2(F32(width), F32(height)))
     for wish in wishes { world.grant(wish) }
     world.advance(seconds, speed: toolbar.speed)
-    latest = world.report()
+    latest = world.report(left_alone: @left_alone)
     if @news != latest { @news = latest }
 
     graphics.resize_to_display(canvas)
     if picture is none { picture = Picture(world.valley) }
     if edit picture is some(drawing) { drawing.draw(canvas, world) }
+  }
+}
+
+// This waits until everyone is home, so that it takes nothing from the storm. It tries again if the
+// worker's script couldn't be fetched.
+task compare {
+  run while @news?.is_comparing == true
+
+  (storm, teams) = (@seed, @out)
+  while @left_alone is none {
+    @left_alone = await worker.run(() => logbook.left_alone(storm, teams))
+    await sleep(2s)
   }
 }
 

@@ -17,6 +17,8 @@ task let_go_of_keys {
 
 pub fn ask(wish: Wish) { @wishes.push(wish) }
 
+pub fn forget_wishes() { @wishes.clear() }
+
 // `seconds` is how long the frame has lasted.
 pub fn take_wishes(seconds: F32) -> List<Wish> {
   if @keys.wish(seconds) is some(wish) { ask(wish) }

@@ -14,6 +14,13 @@ fn hurry_to_the_end(tab: BrowserTab) {
   expect becomes_true(2m, () => tab.has_text(css(".count"), "Everyone is home"))
 }
 
+fn drag(tab: BrowserTab) {
+  tab.point_at(css("canvas"), 800.0, 400.0)
+  tab.pointer_down()
+  tab.point_at(css("canvas"), 800.0, 380.0)
+  tab.pointer_up()
+}
+
 fn card(tab: BrowserTab) -> Text { tab.texts(css("aside h2, .figures li")).join(", ") }
 
 test "a kitchen's button and a tap choose a thread, which is bright while the others dim" {
@@ -22,7 +29,9 @@ test "a kitchen's button and a tap choose a thread, which is bright while the ot
   hurry_to_the_end(tab)
   expect tab.texts(css(".count")) == ["Everyone is home in 1:44."]
   expect tab.is_disabled(css("button", showing: "salmon"))
+  drag(tab)
   wait(4s)
+  expect tab.texts(css(".verdict")) == ["They found their own way."]
   tab.press("p")
   wait(1s)
 
@@ -54,4 +63,51 @@ test "a kitchen's button and a tap choose a thread, which is bright while the ot
   tab.pointer_up()
   wait(100ms)
   expect card(tab) == "Alcor, Home in 0:18, 2nd of 12, 2 finds"
+}
+
+// Alcor alone is out, and this ends in the frame in which its door opens.
+fn play_with_a_drag(tab: BrowserTab) {
+  tab.press("t")
+  drag(tab)
+  tab.press("h")
+  for _ in 0..600 {
+    if tab.has_text(css(".count"), "Everyone is home") { return }
+    wait(100ms)
+  }
+}
+
+test "the comparison is worked out even while paused, and another storm has none of it" {
+  set_time_limit(15m)
+  tab = open_storm("/?seed=42&out=1")
+  play_with_a_drag(tab)
+  tab.press("p")
+  expect tab.texts(css(".verdict")) == ["Working out whether you helped…"]
+  wait(300ms)
+  expect tab.texts(css(".count")) == ["Everyone is home in 0:18."]
+  expect tab.texts(css(".verdict")) == List.filled(2, "The same as left alone (0:18)")
+
+  // The same story is played again untouched, by way of another storm.
+  tab.press("n")
+  expect tab.texts(css(".count")) == ["288 of 288 teams still out"]
+  expect tab.count(css("aside")) == 0 and not tab.has_text(css("header"), "left alone")
+  tab.back()
+  expect becomes_true(1m, () => tab.has_text(css(".count"), "Everyone is home"))
+  tab.press("f")
+  wait(300ms)
+  expect tab.texts(css(".verdict")) == ["They found their own way."]
+}
+
+test "a comparison that's still being worked out never reaches the next storm" {
+  set_time_limit(15m)
+  tab = open_storm("/?seed=42&out=1")
+  play_with_a_drag(tab)
+  expect tab.texts(css(".verdict")) == ["Working out whether you helped…"]
+  tab.press("f")
+  tab.press("n")
+  wait(500ms)
+  expect tab.count(css("aside")) == 0 and not tab.has_text(css("header"), "helped")
+  tab.press("p")
+  tab.press("f")
+  wait(3s)
+  expect tab.has_text(css("aside"), "Out 0:0") and not tab.has_text(css("main"), "left alone")
 }

@@ -5,8 +5,12 @@ import ./valley { TeamId, Valley }
 // `ticks` is how long a team has been out, or was. A find is going from lost to on the scent.
 pub data Journey { id: TeamId, ticks: Int = 0, finds: Int = 0 }
 
-// A team that never went out has no journey.
-pub type Logbook { pub readonly journeys: List<Journey> }
+// A team that never went out has no journey. `was_meddled_with` says whether the wind was bent
+// before the last door opened.
+pub type Logbook {
+  pub readonly journeys: List<Journey>,
+  pub readonly was_meddled_with: Bool = false,
+}
 
 pub fn Logbook.new(opening: Valley) -> Logbook {
   Logbook { journeys: opening.ids_out().map(id => Journey { id }) }
@@ -14,6 +18,7 @@ pub fn Logbook.new(opening: Valley) -> Logbook {
 
 // Moves the valley on by a tick, and writes down what became of each team that was out.
 pub fn Logbook.play_tick(edit self, edit valley: Valley) {
+  if valley.teams_out() > 0 { @was_meddled_with = valley.wind.was_bent }
   before = @journeys.map(journey => state_of(valley, journey.id))
   valley.step()
   for k, was in before {
@@ -21,6 +26,13 @@ pub fn Logbook.play_tick(edit self, edit valley: Valley) {
     if was != :home { journey.ticks += 1 }
     if was == :lost and valley.team(journey.id).mind.is_on_scent() { journey.finds += 1 }
   }
+}
+
+// Plays a whole story with nobody touching the wind, which takes a while.
+pub fn left_alone(seed: u32, out: Int) -> Logbook {
+  var valley = Valley(seed, out: out), log = Logbook(valley)
+  while valley.teams_out() > 0 { log.play_tick(edit valley) }
+  log
 }
 
 type State = lost | on_scent | home

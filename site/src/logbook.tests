@@ -3,7 +3,7 @@ import ./report { Report }
 const alcor = TeamId { smell: :bilberry, number: 6 }
 
 fn card(valley: Valley, log: Logbook, id: TeamId) -> List<Text> {
-  Report(valley, log, id).followed?.figures else panic("it's being followed")
+  Report(valley, log, id, none).followed?.figures else panic("it's being followed")
 }
 
 test "a team's time and finds run until it's let in, and then its place replaces the distance" {
@@ -47,4 +47,17 @@ test "a household's arrivals are in order, and have each of the teams that tied"
   log = logbook_of([1161, 1160, 320, 1160])
   expect log.arrivals(:bilberry).map(id => id.number) == [2, 1, 3, 0]
   expect log.arrivals(none) == log.arrivals(:bilberry) and log.arrivals(:salmon).is_empty()
+}
+
+test "the difference is between the two times as they're shown" {
+  home = Valley(42, out: 0)
+  (taken, untouched, words) = each(
+    (1159, 1140, "The same as left alone (0:57)"),
+    (1159, 1160, "1 s sooner than left alone (0:58)"),
+    (1160, 1159, "1 s later than left alone (0:57)"),
+  )
+
+  log = Logbook { ..logbook_of([taken]), was_meddled_with: true }
+  news = Report(home, log, log.journeys[0].id, logbook_of([untouched]))
+  expect news.verdict == words and news.followed?.comparison == words
 }

@@ -7,6 +7,7 @@ pub view Heading(news: Report) {
   <header>
     <h1>"The Smell of Home"</h1>
     <p class="count">{news.headline}</p>
+    <p class="verdict" role="status">{news.verdict else ""}</p>
     if news.teams_out > 0 {
       <p class="hint">"Drag to bend the wind. Tap a team to follow it."</p>
       <p class="hint keys">
@@ -42,6 +43,7 @@ pub view LeaderCard(leader: Leader) {
     <ul class="figures">
       for k, figure in leader.figures key k { <li>{figure}</li> }
     </ul>
+    if leader.comparison is some(comparison) { <p class="verdict">{comparison}</p> }
   </aside>
 }
 

@@ -5,22 +5,34 @@ import ./names
 import ./smell { Smell }
 import ./ticks
 import ./valley { TeamId, Valley }
-import ./wording { clock, ordinal }
+import ./wording { clock, comparison, ordinal }
 
 pub type Doing = casting | singing | surging | home
 
-pub data Leader { name: Text, smell: Smell, habit: Habit, doing: Doing, figures: List<Text> }
+pub data Leader {
+  name: Text,
+  smell: Smell,
+  habit: Habit,
+  doing: Doing,
+  figures: List<Text>,
+  comparison: Text?,
+}
+
 pub data Tally { key smell: Smell, teams_out: Int, pots: Int, went_out: Bool }
 
+// `is_comparing` is true while the page is waiting for the story that was left alone.
 pub data Report {
   tallies: List<Tally>,
   teams_out: Int,
   headline: Text,
+  verdict: Text?,
+  is_comparing: Bool,
   followed: Leader?,
   is_night: Bool,
 }
 
-pub fn Report.new(valley: Valley, log: Logbook, followed: TeamId?) -> Report {
+pub fn Report.new(valley: Valley, log: Logbook, followed: TeamId?, left_alone: Logbook?) -> Report {
+  is_over = valley.teams_out() == 0
   tallies = valley.households.map(household => Tally {
     smell: household.smell,
     teams_out: household.kitchen.teams_out(),
@@ -32,7 +44,9 @@ pub fn Report.new(valley: Valley, log: Logbook, followed: TeamId?) -> Report {
     tallies,
     teams_out: valley.teams_out(),
     headline: headline(valley.teams_out(), log),
-    followed: followed.map(id => Leader(valley, log, id)),
+    verdict: if is_over { verdict(log, left_alone) } else { none },
+    is_comparing: is_over and log.was_meddled_with and left_alone is none,
+    followed: followed.map(id => Leader(valley, log, id, left_alone)),
     is_night: valley.calm() > 0.25,
   }
 }
@@ -43,7 +57,18 @@ fn headline(teams_out: Int, log: Logbook) -> Text {
   "Everyone is home in {clock(ticks.whole_seconds(longest))}."
 }
 
-fn Leader.new(valley: Valley, log: Logbook, id: TeamId) -> Leader {
+fn verdict(log: Logbook, left_alone: Logbook?) -> Text {
+  longest = log.longest() else return "Nobody went out."
+  if not log.was_meddled_with { return "They found their own way." }
+  untouched = left_alone?.longest() else return "Working out whether you helped…"
+  compare(longest, untouched)
+}
+
+fn compare(taken: Int, untouched: Int) -> Text {
+  comparison(ticks.whole_seconds(taken), ticks.whole_seconds(untouched))
+}
+
+fn Leader.new(valley: Valley, log: Logbook, id: TeamId, left_alone: Logbook?) -> Leader {
   mind = valley.team(id).mind
   doing = activity(valley.is_home(id), mind.is_on_scent(), mind.is_singing())
   Leader {
@@ -52,6 +77,7 @@ fn Leader.new(valley: Valley, log: Logbook, id: TeamId) -> Leader {
     habit: mind.habit,
     doing,
     figures: figures(valley, log, id),
+    comparison: left_alone.map(other => compare(log.journey(id).ticks, other.journey(id).ticks)),
   }
 }
 

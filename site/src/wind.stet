@@ -21,6 +21,7 @@ data Swell { wave: Vec2, rate: F32, phase: F32, height: F32 }
 data Shelter { at: Vec2, source: Vec2, openness: F32, lift: Vec2 }
 
 // `bends` has the way that a person has turned the wind at each node, with a length from 0 to 1.
+// Those wear off, but `was_bent` stays.
 pub type Wind {
   pub readonly velocities: List<Vec2>,
   shelters: List<Shelter>,
@@ -28,6 +29,7 @@ pub type Wind {
   veer_phase: F32,
   bends: List<Vec2>,
   time: F32 = 0,
+  pub readonly was_bent: Bool = false,
 }
 
 pub fn Wind.new(seed: u32, land: Country) -> Wind {
@@ -80,6 +82,7 @@ pub fn Wind.bend(edit self, at: Vec2, stroke: Vec2) {
     nearness = smoothstep(bend_radius, 0, (shelter.at - at).length())
     if nearness > 0 {
       @bends[node] = @bends[node].mix(toward, nearness * saturate(stroke.length() / 45))
+      @was_bent = true
     }
   }
 }

@@ -10,6 +10,26 @@ test clock {
   3667 => "61:07"
 }
 
+// Both times are in whole seconds, so the difference is the one that a reader would work out.
+pub fn comparison(seconds: Int, left_alone: Int) -> Text {
+  gap = if seconds < left_alone {
+    "{left_alone - seconds} s sooner than"
+  } else if seconds > left_alone {
+    "{seconds - left_alone} s later than"
+  } else {
+    "The same as"
+  }
+
+  "{gap} left alone ({clock(left_alone)})"
+}
+
+test comparison {
+  91, 104  => "13 s sooner than left alone (1:44)"
+  61, 18   => "43 s later than left alone (0:18)"
+  57, 57   => "The same as left alone (0:57)"
+  500, 357 => "143 s later than left alone (5:57)"
+}
+
 pub fn ordinal(place: Int) -> Text { "{place}{ending(place / 10 % 10, place % 10)}" }
 
 table ending(tens: Int, units: Int) -> Str {

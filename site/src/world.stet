@@ -195,7 +195,9 @@ fn World.move_view(edit self, seconds: F32) {
   }
 }
 
-pub fn World.report(self) -> Report { Report(@valley, @logbook, @followed) }
+pub fn World.report(self, left_alone: Logbook? = none) -> Report {
+  Report(@valley, @logbook, @followed, left_alone)
+}
 
 pub fn World.scene(self) -> Scene {
   Scene { lens: @lens(), time: @valley.time() - @lag, lag: @lag, calm: @valley.calm() }

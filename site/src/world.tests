@@ -167,6 +167,11 @@ test "once everyone is home, buttons, keys and taps choose a team, and leave the
   finish(edit world)
   expect world.report().headline == "Everyone is home in 1:44."
 
+  // It's too late to help.
+  world.grant(:bend(vec2(400, 450), vec2(0, -40)))
+  world.advance(0.1)
+  expect world.report().verdict == "They found their own way." and not world.report().is_comparing
+
   // The team that was being followed stays chosen as the view draws back.
   expect world.lens().size.x < 300
   world.advance(3)
@@ -251,5 +256,52 @@ test "if nobody went out, the heading has no time, and nothing chooses anyone" {
   }
 
   expect world.report().headline == "Everyone is home."
+  expect world.report().verdict == "Nobody went out."
   expect world.report().tallies.all(tally => not tally.went_out)
+}
+
+test "a story in which the wind was bent is compared with the same one left alone" {
+  set_time_limit(8m)
+  var world = World(42, out: 12)
+  start = world.valley.tick
+  for tick in 0..200 {
+    world.grant(:bend(vec2(400, 450), vec2(0, -10)))
+    while world.valley.tick == start + tick { world.advance(ticks.seconds / 2) }
+  }
+
+  expect world.report().verdict is none and not world.report().is_comparing
+  finish(edit world)
+  expect world.report().headline == "Everyone is home in 1:31."
+  expect world.report().verdict == "Working out whether you helped…" and world.report().is_comparing
+
+  untouched = logbook.left_alone(42, 12)
+  expect world.report(left_alone: untouched).verdict == "13 s sooner than left alone (1:44)"
+  expect not world.report(left_alone: untouched).is_comparing
+  for (id, figures, comparison) in [
+    (alcor, "Alcor: Home in 1:01, 8th of 12", "43 s later than left alone (0:18)"),
+    (
+      TeamId { smell: :spruce, number: 4 },
+      "Larch: Home in 0:57, 7th of 12",
+      "The same as left alone (0:57)",
+    ),
+  ] {
+    world.followed = id
+    expect card(world).starts_with(figures) and world.report().followed?.comparison is none
+    expect world.report(left_alone: untouched).followed?.comparison == comparison
+  }
+}
+
+test "only a stroke that reaches the wind counts as bending it" {
+  (wish, counts) = each(
+    (Wish.bend(vec2(400, 450), vec2(1, 0)), true),
+    (Wish.bend_middle(vec2(0, 1)), true),
+    (Wish.bend(vec2(400, 450), vec2(0, 0)), false),
+    (Wish.bend(vec2(400, -200), vec2(40, 0)), false),
+    (Wish.slide(vec2(40, 0)), false),
+  )
+
+  var world = World(42, out: 1)
+  world.grant(wish)
+  world.advance(0.1)
+  expect world.logbook.was_meddled_with == counts
 }
