@@ -43,6 +43,12 @@ footer > * { pointer-events: auto; }
 .tools button { color: inherit; }
 footer button:enabled:hover, .tools [aria-pressed="true"] { background: rgb(120 140 170 / 0.25); }
 
+.mark, .pointers { position: fixed; inset: 0; width: 100%; height: 100%; pointer-events: none; }
+.mark circle { fill: none; stroke: currentColor; stroke-width: 3; stroke-linecap: round; stroke-dasharray: 4 6; stroke-dashoffset: -3; }
+.mark .edge { stroke: white; stroke-width: 6; }
+.to-door > path { fill: #2b3442; stroke: currentColor; stroke-width: 2; stroke-linejoin: round; }
+.to-door svg { color: white; }
+
 @media (max-width: 1150px) {
   .kitchens button { padding-inline: 0.35rem; font-size: 0.75rem; }
   .kitchens .pots { display: none; }

@@ -6,12 +6,14 @@ import router
 import shading { vec2 }
 import worker
 import widgets/tooltips { Tooltips }
+import ./compass { Compass }
 import ./controls
 import ./draw/picture { Picture }
 import ./household { Household }
 import ./kitchen { Kitchen }
 import ./logbook { Logbook }
 import ./panels { Heading, Kitchens, LeaderCard }
+import ./pointers { Mark, Pointers }
 import ./report { Report }
 import ./team { Team }
 import ./toolbar { Toolbar }
@@ -36,6 +38,7 @@ const longest_frame = 0.1
 var screen: HTMLCanvasElement? = none
 var has_gpu: Bool? = none
 var news: Report? = none
+var bearings: Compass? = none
 var left_alone: Logbook? = none
 
 // A picture is lost with its GPU. These are counted, since a hidden tab has no frame in which to
@@ -69,7 +72,7 @@ task play {
   var world = World(@seed, out: @out), picture: Picture? = none, losses_seen = @gpus_lost
 
   // Nothing of the last storm is kept, even until the next frame.
-  @left_alone = none
+  (@left_alone, @bearings) = (none, none)
   if @news is not none { @news = world.report() }
   controls.forget_wishes()
 
@@ -88,6 +91,7 @@ task play {
     world.advance(seconds, speed: toolbar.speed)
     latest = world.report(left_alone: @left_alone)
     if @news != latest { @news = latest }
+    @bearings = world.compass()
 
     graphics.resize_to_display(canvas)
     if picture is none { picture = Picture(world.valley) }
@@ -126,6 +130,7 @@ view Page() {
       on.pointercancel={controls.cancel(event)}
       on.wheel={controls.turn_wheel(event)}
     ></canvas>
+    if @bearings is some(bearings) { <Mark compass={bearings}/> }
     if @news is some(news) {
       <Heading news={news}/>
       if news.followed is some(leader) { <LeaderCard leader={leader}/> }
@@ -134,6 +139,7 @@ view Page() {
         <Toolbar/>
       </footer>
     }
+    if @bearings is some(bearings) { <Pointers compass={bearings}/> }
     <Tooltips/>
     if @has_gpu == false {
       <p class="no-gpu" role="alert">"This page needs a browser that has WebGPU."</p>

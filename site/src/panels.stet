@@ -72,7 +72,7 @@ pub view Kitchens(tallies: [Tally], is_over: Bool) {
 }
 
 view Dot(smell: Smell) {
-  (red, green, blue) = (smell.hex >> 16, (smell.hex >> 8) & 255, smell.hex & 255)
+  (red, green, blue) = smell.bytes()
 
   <svg class="dot" viewBox="0 0 2 2" aria-hidden="true">
     <circle cx="1" cy="1" r="1" fill="rgb({red} {green} {blue})"/>

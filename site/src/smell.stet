@@ -13,3 +13,6 @@ pub table Smell | label: Str     | hex: u32 {
 }
 
 pub fn Smell.color(self) -> Rgb { srgb(@hex) }
+
+// The color's red, green and blue, as a style sheet has them.
+pub fn Smell.bytes(self) -> (u32, u32, u32) { (@hex >> 16, (@hex >> 8) & 255, @hex & 255) }

@@ -1,6 +1,7 @@
 // The valley as a person watches it, in real time and through a window.
 import shading { Vec2, clamp, vec2 }
 import ./camera { Camera }
+import ./compass { Compass }
 import ./draw/scene { Scene }
 import ./draw/strokes { distance_to_line }
 import ./lens { Lens }
@@ -197,6 +198,20 @@ fn World.move_view(edit self, seconds: F32) {
 
 pub fn World.report(self, left_alone: Logbook? = none) -> Report {
   Report(@valley, @logbook, @followed, left_alone)
+}
+
+// Once everyone is home, a chosen team is marked by its thread instead.
+pub fn World.compass(self) -> Compass? {
+  id = try @followed
+  if @valley.teams_out() == 0 { return none }
+  runner = @valley.team(id)
+  to_door: Vec2? = if @valley.is_home(id) {
+    none
+  } else {
+    @valley.land.door(id.smell) - runner.nose()
+  }
+
+  Compass(id.smell, runner.joints_at(@lag)[2], to_door, @lens())
 }
 
 pub fn World.scene(self) -> Scene {

@@ -1,0 +1,47 @@
+import ./world { World }
+
+fn way(pointer: Pointer?) -> Vec2 {
+  shading.direction((pointer?.degrees else panic("it isn't showing")) * (tau / 360))
+}
+
+fn compass_of(world: World) -> Compass { world.compass() else panic("nobody is being followed") }
+
+test "the pointers lead toward the village, which is left in a wide window and up in a tall one" {
+  (window, village) = each((vec2(960, 540), vec2(-1, 0)), (vec2(320, 568), vec2(0, -1)))
+  var world = World(42)
+  world.resize(window)
+  expect world.compass() is none
+  world.grant(:follow_straggler(none))
+  world.advance(100, speed: 0)
+  (shown, lens, id) = (compass_of(world), world.scene().lens, world.followed else panic("it's out"))
+  expect shown.smell == :salmon and way(shown.door).dot(village) > 0.9
+
+  // The mark is round the whole team, and the pin is on the way to the door.
+  for place in world.valley.team(id).places() {
+    expect (lens.uv_of(place) * window - shown.at).length() < shown.radius - 2 / lens.pixel
+  }
+
+  door = lens.uv_of(world.valley.land.door(:salmon)) * window
+  expect (door - shown.at).normalize_or_zero().dot(way(shown.door)) > 0.999
+  expect shown.door.map(pin => (pin.at - shown.at).normalize_or_zero().dot(way(pin)) > 0.999)
+    == true
+}
+
+test "a pointer stays in the window, wherever its team is" (x: u8, y: u8, turn: u8) {
+  window = vec2(568, 320)
+  (middle, to_door) = (vec2(F32(x), F32(y)) * 8 - 200, shading.direction(F32(turn)))
+  pin = Compass(:wool, middle, to_door, Lens(window)).door else panic("it's out")
+  expect 16 <= pin.at.x <= 552 and 16 <= pin.at.y <= 304 and way(pin).dot(to_door) > 0.999
+}
+
+test "a team keeps its mark once it's let in, until everyone is home" {
+  set_time_limit(4m)
+  var world = World(42, out: 2)
+  world.grant(:follow_straggler(:bilberry))
+  while world.valley.teams_out() > 0 {
+    expect (compass_of(world).door is none) == (world.valley.teams_out() == 1)
+    world.advance(0.1)
+  }
+
+  expect world.compass() is none and world.followed is not none
+}
