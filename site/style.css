@@ -48,6 +48,11 @@ footer button:enabled:hover, .tools [aria-pressed="true"] { background: rgb(120 
 .mark .edge { stroke: white; stroke-width: 6; }
 .to-door > path { fill: #2b3442; stroke: currentColor; stroke-width: 2; stroke-linejoin: round; }
 .to-door svg { color: white; }
+.to-ribbon { fill: currentColor; stroke: #2b3442; stroke-linejoin: round; filter: drop-shadow(0 0 2px white); }
+
+/* It fades in, so that it doesn't blink when the scent is lost for only a moment. */
+.to-ribbon { transition: opacity 0.3s ease-in; }
+@starting-style { .to-ribbon { opacity: 0; } }
 
 @media (max-width: 1150px) {
   .kitchens button { padding-inline: 0.35rem; font-size: 0.75rem; }

@@ -6,25 +6,35 @@ import ./smell { Smell }
 
 // The mark goes round the whole team, which reaches this many paces from its middle.
 const team_reach: F32 = 15
-const least_radius: F32 = 34
+const least_radius: F32 = 12
 
-// A pointer reaches this far from its own middle.
+// A pointer reaches this far from its own middle, and the two need an orbit this wide.
 const pointer_reach: F32 = 16
+const least_orbit: F32 = 37
 
 // `degrees` runs clockwise from the right.
 pub data Pointer { at: Vec2, degrees: F32 }
 
-pub data Compass { smell: Smell, at: Vec2, radius: F32, door: Pointer? }
+pub data Compass { smell: Smell, at: Vec2, radius: F32, door: Pointer?, ribbon: Pointer? }
 
-// `middle` is a place in the country, and `to_door` is a way across it.
-pub fn Compass.new(smell: Smell, middle: Vec2, to_door: Vec2?, lens: Lens) -> Compass {
+// `middle` is a place in the country, and the others are ways across it. One pointer goes farther
+// out than the other, since they often agree.
+pub fn Compass.new(
+  smell: Smell,
+  middle: Vec2,
+  to_door: Vec2?,
+  to_ribbon: Vec2?,
+  lens: Lens,
+) -> Compass {
   window = lens.turn(lens.size) / lens.pixel
   (at, radius) = (lens.uv_of(middle) * window, max(team_reach / lens.pixel, least_radius))
+  orbit = max(radius, least_orbit)
   Compass {
     smell,
     at,
     radius,
-    door: to_door.map(way => Pointer(at, lens.turn(way), radius + pointer_reach, window)),
+    door: to_door.map(way => Pointer(at, lens.turn(way), orbit + pointer_reach, window)),
+    ribbon: to_ribbon.map(way => Pointer(at, lens.turn(way), orbit - pointer_reach * 0.7, window)),
   }
 }
 

@@ -1,3 +1,4 @@
+import ./needle { nearest_thick }
 import ./world { World }
 
 fn way(pointer: Pointer?) -> Vec2 {
@@ -16,6 +17,12 @@ test "the pointers lead toward the village, which is left in a wide window and u
   (shown, lens, id) = (compass_of(world), world.scene().lens, world.followed else panic("it's out"))
   expect shown.smell == :salmon and way(shown.door).dot(village) > 0.9
 
+  // Sockeye is in the far south, so the tip of its ribbon lies well to one side.
+  nose = world.valley.team(id).nose()
+  tip = nearest_thick(nose, world.valley.households[Int(id.smell)].plume.specks)
+  expect way(shown.ribbon).dot(lens.turn(tip - nose).normalize_or_zero()) > 0.995
+  expect way(shown.ribbon).dot(village) > 0.7
+
   // The mark is round the whole team, and the pin is on the way to the door.
   for place in world.valley.team(id).places() {
     expect (lens.uv_of(place) * window - shown.at).length() < shown.radius - 2 / lens.pixel
@@ -30,18 +37,23 @@ test "the pointers lead toward the village, which is left in a wide window and u
 test "a pointer stays in the window, wherever its team is" (x: u8, y: u8, turn: u8) {
   window = vec2(568, 320)
   (middle, to_door) = (vec2(F32(x), F32(y)) * 8 - 200, shading.direction(F32(turn)))
-  pin = Compass(:wool, middle, to_door, Lens(window)).door else panic("it's out")
+  pin = Compass(:wool, middle, to_door, none, Lens(window)).door else panic("it's out")
   expect 16 <= pin.at.x <= 552 and 16 <= pin.at.y <= 304 and way(pin).dot(to_door) > 0.999
 }
 
-test "a team keeps its mark once it's let in, until everyone is home" {
+test "the ribbon's pointer shows while a team is lost, the door's while it's out, and its mark longer" {
   set_time_limit(4m)
   var world = World(42, out: 2)
   world.grant(:follow_straggler(:bilberry))
+  world.advance(0.1)
+  var seen = Set<(Bool, Bool)>()
   while world.valley.teams_out() > 0 {
-    expect (compass_of(world).door is none) == (world.valley.teams_out() == 1)
+    doing = world.report().followed?.doing else panic("it's being followed")
+    showing = (compass_of(world).door is not none, compass_of(world).ribbon is not none)
+    expect showing == (doing != :home, doing is :casting | :singing)
+    seen.add(showing)
     world.advance(0.1)
   }
 
-  expect world.compass() is none and world.followed is not none
+  expect world.compass() is none and world.followed is not none and seen.size == 3
 }

@@ -133,3 +133,30 @@ fn is_tidy(panels: [BoundingBox], window: Vec2) -> Bool {
       and not box.overlaps(room_for_team(window))
   })
 }
+
+test "both pointers are beside the followed team, and lie over every panel" {
+  set_time_limit(8m)
+  (size, village) = each((vec2(568, 320), vec2(-1, 0)), (vec2(320, 568), vec2(0, -1)))
+  tab = open_storm("/?seed=42", size)
+  tab.press("p")
+  tab.press("f")
+  wait(2s)
+  mark = tab.bounding_box(css(".mark .edge"))
+  panels = tab.bounding_boxes(css("header, aside, .kitchens, .tools"))
+  for name in ["The way to its door", "The way to its ribbon"] {
+    pointer = tab.bounding_box(test_tabs.role(:img, name))
+    offset = middle_of(pointer) - middle_of(mark)
+    expect 15 < offset.length() < 60 and offset.normalize_or_zero().dot(village) > 0.7
+    expect not panels.any(panel => panel.overlaps(pointer))
+  }
+
+  // From farther out a team can be under a panel, so the pointers are drawn after them all.
+  expect tab.count(css("header ~ aside ~ footer ~ .pointers > g")) == 2
+  tab.press("escape")
+  wait(100ms)
+  expect tab.count(css(".mark, .pointers")) == 0
+}
+
+fn middle_of(box: BoundingBox) -> Vec2 {
+  vec2(F32(box.x + box.width / 2), F32(box.y + box.height / 2))
+}

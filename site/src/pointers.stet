@@ -31,5 +31,17 @@ pub view Pointers(compass: Compass) {
         </g>
       </g>
     }
+    if compass.ribbon is some(ribbon) {
+      <g
+        class="to-ribbon"
+        role="img"
+        aria-label="The way to its ribbon"
+        transform="translate({ribbon.at.x} {ribbon.at.y}) rotate({ribbon.degrees})"
+      >
+        <path d="M 14 0 L 1 8.5 L 4 0 L 1 -8.5 Z"/>
+        <circle cx="-2" r="3"/>
+        <circle cx="-9" r="2.3"/>
+      </g>
+    }
   </svg>
 }

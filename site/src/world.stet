@@ -6,6 +6,7 @@ import ./draw/scene { Scene }
 import ./draw/strokes { distance_to_line }
 import ./lens { Lens }
 import ./logbook { Logbook }
+import ./needle { Needle }
 import ./report { Report }
 import ./smell { Smell }
 import ./team
@@ -39,6 +40,7 @@ pub type World {
   window: Vec2 = vec2(1600, 900),
   lag: F32 = 0,
   pub readonly followed: TeamId? = none,
+  needle: Needle? = none,
   pub readonly vividness: List<F32> = List.filled(Smell.all.size, 1),
 }
 
@@ -139,7 +141,7 @@ fn World.choose_latecomer(edit self, household: Smell?) {
 }
 
 fn World.follow(edit self, id: TeamId) {
-  @followed = id
+  (@followed, @needle) = (id, none)
   @camera.zoom_to(following_zoom)
 }
 
@@ -169,7 +171,7 @@ pub fn World.advance(edit self, seconds: F32, speed: Int = 1) {
   // A frame only decides how many ticks pass, and never what happens in them.
   claim identical(some(@valley), after_ticks(old @valley, @valley.tick - old @valley.tick))
 
-  was_calm = @valley.calm() > 0.2
+  (was_calm, last_tick) = (@valley.calm() > 0.2, @valley.tick)
   @lag -= seconds * F32(speed)
   while @lag < 0 {
     invariant @valley.tick >= old @valley.tick
@@ -182,6 +184,22 @@ pub fn World.advance(edit self, seconds: F32, speed: Int = 1) {
   // The view draws back by itself as the snow begins to clear.
   if @valley.calm() > 0.2 and not was_calm { @draw_back() }
   @move_view(seconds)
+  @move_needle(seconds, @valley.tick > last_tick)
+}
+
+// There's a needle only while the followed team is out and lost.
+fn World.move_needle(edit self, seconds: F32, has_ticked: Bool) {
+  var last = @needle.take()
+  id = @followed else return
+  if @valley.is_home(id) or @valley.team(id).mind.is_on_scent() { return }
+  (nose, door) = (@valley.team(id).nose(), @valley.land.door(id.smell))
+  smell = @valley.households[Int(id.smell)].plume.specks
+  if edit last is some(needle) {
+    if has_ticked { needle.aim(nose, smell, door) }
+    needle.swing(seconds)
+  }
+
+  @needle = last else Needle(nose, smell, door)
 }
 
 fn World.move_view(edit self, seconds: F32) {
@@ -211,7 +229,7 @@ pub fn World.compass(self) -> Compass? {
     @valley.land.door(id.smell) - runner.nose()
   }
 
-  Compass(id.smell, runner.joints_at(@lag)[2], to_door, @lens())
+  Compass(id.smell, runner.joints_at(@lag)[2], to_door, @needle?.way, @lens())
 }
 
 pub fn World.scene(self) -> Scene {
