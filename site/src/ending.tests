@@ -2,6 +2,7 @@
 import shading { vec2 }
 import test_tabs { BrowserTab, becomes_true, css, wait }
 import ./helpers { develop, look, open_storm }
+import ./panels { crowded_windows }
 import ./valley { TeamId, Valley }
 
 with test_tabs
@@ -85,6 +86,7 @@ test "the comparison is worked out even while paused, and another storm has none
   wait(300ms)
   expect tab.texts(css(".count")) == ["Everyone is home in 0:18."]
   expect tab.texts(css(".verdict")) == List.filled(2, "The same as left alone (0:18)")
+  expect crowded_windows(tab, false) == []
 
   // The same story is played again untouched, by way of another storm.
   tab.press("n")

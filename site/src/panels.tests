@@ -97,7 +97,6 @@ fn room_for_team(window: Vec2) -> BoundingBox {
   BoundingBox { x: x - reach, y: y - reach, width: reach * 2, height: reach * 2 }
 }
 
-// The sizes run from the smallest phone's, and lie on both sides of each limit in style.css.
 test "in any window, the panels fit, and cover neither one another nor a followed team" {
   set_time_limit(8m)
   tab = open_storm()
@@ -107,14 +106,20 @@ test "in any window, the panels fit, and cover neither one another nor a followe
 
   // No habit takes more words than this one.
   expect tab.texts(css(".habit")) == [Habit.headlong.description]
+  expect crowded_windows(tab, true) == []
+}
 
+// The sizes run from the smallest phone's, and lie on both sides of each limit in style.css.
+pub fn crowded_windows(tab: test_tabs.BrowserTab, is_following: Bool) -> List<(Int, Int)> {
   var crowded = List<(Int, Int)>()
   for long in [568, 640, 700, 701, 844, 1150, 1151, 1920] {
     for short in [320, 375, 480, 481, 568, 570, 571, 700, 701, 1080].filter(side => side <= long) {
       for (width, height) in [(long, short), (short, long)] {
         tab.resize(width, height)
         panels = tab.bounding_boxes(css("header, aside, .kitchens, .tools"))
-        if not is_tidy(panels, vec2(F32(width), F32(height))) { crowded.push((width, height)) }
+        if not is_tidy(panels, vec2(F32(width), F32(height)), is_following) {
+          crowded.push((width, height))
+        }
 
         // Only a window that's too large for a phone's has to tell of the keys.
         expect tab.is_visible(css(".keys")) == (short > 480)
@@ -122,15 +127,15 @@ test "in any window, the panels fit, and cover neither one another nor a followe
     }
   }
 
-  expect crowded == []
+  crowded
 }
 
-fn is_tidy(panels: [BoundingBox], window: Vec2) -> Bool {
+fn is_tidy(panels: [BoundingBox], window: Vec2, is_following: Bool) -> Bool {
   panels.size == 4 and panels.all(box => {
     0 <= box.x <= F64(window.x) - box.width
       and 0 <= box.y <= F64(window.y) - box.height
       and panels.count(other => other.overlaps(box)) == 1
-      and not box.overlaps(room_for_team(window))
+      and not (is_following and box.overlaps(room_for_team(window)))
   })
 }
 

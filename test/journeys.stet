@@ -1,0 +1,70 @@
+// Watches two whole storms as a person would, and reads the cards at the end.
+import parallel
+import random
+import /site/src/names
+import /site/src/report { Report }
+import /site/src/world { World }
+
+fn main() -> u8 {
+  storms =
+    parallel.map([42, 7], seed => if seed == 42 { follow_sockeye() } else { follow_nobody() })
+  var code: u8 = 0
+  for (seen, expected) in storms[0] + storms[1] {
+    Console.print(seen)
+    if seen != expected {
+      Console.print("  That should have been: {expected}")
+      code = 1
+    }
+  }
+
+  code
+}
+
+fn card(news: Report) -> Text {
+  leader = news.followed else return "nobody"
+  "{leader.name} ({leader.smell.label}): {leader.figures.join(", ")}"
+}
+
+// Each of these gives what was seen, beside what should have been.
+fn follow_sockeye() -> List<(Text, Text)> {
+  var world = World(42)
+  world.grant(:follow_straggler(none))
+  opening = card(world.report())
+  while world.report().followed?.doing != :home { world.advance(0.1) }
+  let_in = card(world.report())
+  while world.valley.calm() < 1 { world.advance(0.1, speed: 4) }
+  [
+    (opening, "Sockeye (salmon): Out 0:00, 1,463 paces from the door, no finds"),
+    (let_in, "Sockeye (salmon): Home in 2:55, 238th of 288, 4 finds"),
+    (card(world.report()), let_in),
+  ]
+}
+
+// The frames are of every length, and a third each are paused, plain and hurried.
+fn follow_nobody() -> List<(Text, Text)> {
+  var world = World(7), rng = random.new(1)
+  while world.valley.teams_out() > 0 {
+    world.advance(F32(rng.float()) * 0.1, speed: [0, 1, 4][rng.below(3)])
+  }
+
+  world.grant(:follow_straggler(none))
+  news = world.report()
+  [
+    (
+      "{news.headline} {news.verdict else ""}",
+      "Everyone is home in 5:57. They found their own way.",
+    ),
+    (card(news), "Pudding (hot bannock): Home in 5:57, 288th of 288, 8 finds"),
+    (card_of("Cirrus", world), "Cirrus (bilberry jam): Home in 0:16, 1st of 288, 4 finds"),
+    (without_finds(card_of("Meteor", world)), "Meteor (bilberry jam): Home in 0:58, 31st of 288"),
+    (without_finds(card_of("Croon", world)), "Croon (cranberries): Home in 0:58, 31st of 288"),
+    (without_finds(card_of("Curd", world)), "Curd (hot bannock): Home in 0:58, 33rd of 288"),
+  ]
+}
+
+fn card_of(name: Str, world: World) -> Text {
+  id = world.logbook.arrivals(none).first_where(id => names.leader(id.smell, id.number) == name)
+  card(Report(world.valley, world.logbook, id, none))
+}
+
+fn without_finds(words: Str) -> Text { words.cut_last(',').0 }

@@ -1,0 +1,23 @@
+// Keeps one team out until the snow has covered the start of its track, and reads its card.
+import shading { vec2 }
+import /site/src/logbook { Logbook }
+import /site/src/report { Report }
+import /site/src/valley { Valley }
+
+fn main() -> u8 {
+  var valley = Valley(42, out: 1), log = Logbook(valley), ticks = 0, finds = List<Int>()
+  id = valley.ids_out()[0]
+  while valley.teams_out() > 0 {
+    // After its first find, its smell is blown the other way for nearly eleven minutes.
+    if 15 <= ticks < 13_050 { valley.bend_wind(valley.land.door(id.smell), vec2(-45, 0)) }
+    log.play_tick(edit valley)
+    ticks += 1
+    if valley.team(id).since_found == 0 { finds.push(ticks) }
+  }
+
+  card = Report(valley, log, id, none).followed?.figures.join(", ") else "nobody"
+  Console.print("{card}, after {ticks} ticks and {finds.size} finds")
+  is_covered = valley.trail(id).marks.size == 1200 and finds[0] < ticks - 12_000
+  is_counted = ticks / 20 == 12 * 60 + 3 and finds.size == 9
+  if is_covered and is_counted and card == "Home in 12:03, 1st of 1, 9 finds" { 0 } else { 1 }
+}
