@@ -77,6 +77,9 @@ pub fn Wind.blow_until(edit self, time: F32, force: F32 = 1) {
 
 // Turns the wind around a place toward the way that a hand has just moved there.
 pub fn Wind.bend(edit self, at: Vec2, stroke: Vec2) {
+  // The wind can't be bent unnoticed.
+  claim @was_bent or identical(self, old self)
+
   toward = stroke.normalize() else return
   for node, shelter in @shelters {
     nearness = smoothstep(bend_radius, 0, (shelter.at - at).length())

@@ -51,7 +51,7 @@ pub fn World.new(seed: u32, out: Int = valley.team_count) -> World {
 
 // The window's size is in the page's pixels.
 pub fn World.resize(edit self, window: Vec2) {
-  claim identical(@valley, old @valley)
+  claim identical(@valley, old @valley) and identical(@logbook, old @logbook)
 
   @window = window.max(vec2(1, 1))
 }
@@ -66,6 +66,13 @@ pub fn World.grant(edit self, wish: Wish) {
   // Watching changes nothing.
   claim wish is :bend(_, _) | :bend_middle(_) or identical(@valley, old @valley)
   claim valley.differ_only_in_wind(old @valley, @valley)
+  claim @valley.wind.was_bent or identical(@valley, old @valley)
+  claim identical(@logbook, old @logbook)
+
+  // Once everyone is home, choosing a team doesn't move the view.
+  claim if @valley.teams_out() == 0 and wish is :pick(_) | :follow_nearest | :follow_straggler(_) {
+    @followed is none or identical(@camera, old @camera)
+  }
 
   is_over = @valley.teams_out() == 0
   match wish {
@@ -171,11 +178,21 @@ pub fn World.advance(edit self, seconds: F32, speed: Int = 1) {
   // A frame only decides how many ticks pass, and never what happens in them.
   claim identical(some(@valley), after_ticks(old @valley, @valley.tick - old @valley.tick))
 
+  // Nor does it change what's written down of them.
+  claim identical(
+    some((@valley, @logbook)),
+    logbook.untouched(old @valley, old @logbook, @valley.tick - old @valley.tick),
+  )
+
   (was_calm, last_tick) = (@valley.calm() > 0.2, @valley.tick)
   @lag -= seconds * F32(speed)
   while @lag < 0 {
     invariant @valley.tick >= old @valley.tick
     invariant identical(some(@valley), after_ticks(old @valley, @valley.tick - old @valley.tick))
+    invariant identical(
+      some((@valley, @logbook)),
+      logbook.untouched(old @valley, old @logbook, @valley.tick - old @valley.tick),
+    )
 
     @logbook.play_tick(edit @valley)
     @lag += ticks.seconds
