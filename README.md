@@ -41,9 +41,12 @@ Times are the storm's own, from the story's opening, with the seconds rounded do
 - **Pots.** A kitchen has one pot, and one more for each team that's home. Each tick's cooking puts specks in the air at 137 a second, and 7 more for each of that household's homecomings. Where they start, where they blow and how long they last are only tested.
 - **The snow** doesn't begin to clear until everyone is home. That it then does is only tested.
 - **Watching.** A frame's length and the speed decide only how many ticks pass, and never what happens in them. Following, zooming and resizing leave the valley exactly as it was, and bending the wind changes nothing but the wind. That the right number of ticks pass is only tested, and so is telling what a gesture or a key asks for.
+- **Records.** A team's time and finds begin at nothing. Each tick adds one to its time exactly if it was out, and one to its finds exactly if it was out and lost and is now on the scent. No frame or wish changes them in any other way, and keeping them changes nothing in the valley. A team is placed ahead of another exactly when it took fewer ticks, and the heading's time is found as the longest. Only tested: that every team that went out has a record, that a place is skipped after a tie, the paces, and putting any of it into words.
+- **Left alone.** The record that's compared with is the one that the same seed and number out give, by the same ticks with no wish granted, once everyone is home. A stroke can't change the wind without being noted, and the record takes that up at each tick until the last door has opened, and never afterward. Only tested: that the page asks for its own address's story, shows the answer and drops it for another storm, and the subtraction.
+- **Choosing** a team once everyone is home doesn't send the view anywhere. Which team is chosen, and that the view doesn't go after it in later frames, are only tested.
 - **A sled's track** never holds more than 1,200 marks.
 
-The rules of smelling, steering, doors, rocks and pots are proved of `Household.cook` and `Household.drive_teams`. The compiler checks that once a story has begun, nothing else on the page calls the functions that make, run, swing, stop, haul in or welcome a team. That a tick calls each of those two once, and has no other way to move a team or a speck, is only tested.
+The rules of smelling, steering, doors, rocks and pots are proved of `Household.cook` and `Household.drive_teams`. The compiler checks that once a story has begun, nothing else on the page calls the functions that make, run, swing, stop, haul in or welcome a team, and that no tick is played except by the logbook. That a tick calls each of those two once, and has no other way to move a team or a speck, is only tested.
 
 **Checked as it runs:** the indexes and sums that the compiler couldn't prove safe. It isn't proved that the page never panics.
 
@@ -57,15 +60,18 @@ The rules of smelling, steering, doors, rocks and pots are proved of `Household.
 - The same seed gives the same country and storm, speck for speck. That's compared at 10 to 144 frames a second, hurried, paused, and while following and zooming.
 - A drag bends the wind under the pointer, in any view, and wears off. The wheel and a pinch zoom, and a drag with Shift moves the view. Once a gesture has had a second finger or Shift, it doesn't bend the wind until every finger is up.
 - The keys do as is said above, in a wide window or a tall one, and an arrow is about as strong at 30 frames a second as at 144. Any other key that's held acts once. That the browser's menu stops an arrow isn't tested.
+- Times, places, finds and comparisons match known figures for seeds 7 and 42, with uneven, hurried and paused frames, and for a team that's kept out for twelve minutes. A screen reader's live regions have none of the running figures.
+- Each pointer shows when it should, leads the right way in a wide window or a tall one, and stays in the window. The ribbon's ignores strays and doesn't waver. In a real storm it's within 30 degrees of a plain search at least nine times in ten. Where a ribbon forks into two parts that are about as near, it may keep to the farther, or lie between them.
+- Taps, keys and buttons choose as is said above, and the chosen thread is bright while the others dim.
 - If the browser takes its GPU away, the storm waits and is then drawn again, even if the tab was hidden meanwhile.
-- In windows from 320 by 568 up, either way round, the panels fit, and cover neither one another nor a followed team.
+- In windows from 320 by 568 up, either way round, the panels fit, and cover neither one another nor a followed team. They fit with a comparison showing too.
 - A short story leaves out the nearest teams, and just the last sixteen are circled.
-- The picture has the smells, gaps, dogs, sleds, tracks, lodges, stragglers' rings and the night where they should be, and the page's counts and names are right. The northern lights, the loose flakes, the fading of other smells while a team is followed, and the ring at a leader's nose have only been looked at.
+- The picture has the smells, gaps, dogs, sleds, tracks, lodges, stragglers' rings and the night where they should be, and the page's counts and names are right. The northern lights, the loose flakes, the fading of other smells while a team is followed, the ring at a leader's nose, the colors of the mark and pointers, and the heading's backing have only been looked at.
 
-It has only been run on a software GPU, so its frame rate on a real one hasn't been measured.
+It has only been run on a software GPU, so its frame rate on a real one hasn't been measured. There, a whole storm's comparison took a minute and a half, and the page went on drawing and answering. That, and that it tries again if its worker can't be fetched, were checked by hand.
 
 ## The code
 
-It's all in site/src. valley.stet is everything that happens, as plain values that move in ticks, and is the place to start. footing.stet swings a team round rocks and in at its door, and solids.stet says which moves are allowed. world.stet adds the clock, the camera and a person's wishes, and hand.stet and arrows.stet turn gestures and held keys into wishes. draw/picture.stet draws a world, with a module for each thing in it, and app.stet is the page. Teams pass through one another.
+It's all in site/src. valley.stet is everything that happens, as plain values that move in ticks, and is the place to start. footing.stet swings a team round rocks and in at its door, and solids.stet says which moves are allowed. logbook.stet records the journeys from outside the valley. world.stet adds the clock, the camera and a person's wishes, and hand.stet and arrows.stet turn gestures and held keys into wishes. needle.stet finds a ribbon's thick part, and compass.stet places the pointers. draw/picture.stet draws a world, with a module for each thing in it, and app.stet is the page. Teams pass through one another.
 
 The page uses Stet's look, icons, tooltips, shortcuts and extra/gestures. It leaves extra/zoomable, which scales markup and takes a drag for panning, where here a drag bends the wind. It leaves toasts too, since 288 homecomings would bury the picture in them. The arrows don't go through shortcuts, which hears a press but not a release. The hint uses plain `<kbd>`s, since its KeyCaps would ask what kind of device this is.
