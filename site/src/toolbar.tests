@@ -51,6 +51,12 @@ test "holding P down pauses the storm, and leaves it paused" {
   expect tab.attribute("Pause", "aria-pressed") == "true"
 }
 
+// All that shows, but for the card's figures, which run on whatever is pressed.
+fn steady_words(tab: test_tabs.BrowserTab) -> List<Text> {
+  figures = tab.texts(css(".figures li"))
+  tab.screen().lines().filter(line => not figures.has(line)).map(line => Text(line))
+}
+
 test "every command's key does no more when it's held than when it's pressed" {
   set_time_limit(8m)
   tab = open_storm()
@@ -59,11 +65,11 @@ test "every command's key does no more when it's held than when it's pressed" {
     key = if command.keys.ends_with("plus") { "+" } else { command.keys }
     tab.key_down(key)
     wait(200ms)
-    pressed = tab.screen()
+    pressed = steady_words(tab)
     for _ in 0..2 {
       tab.key_repeat(key)
       wait(200ms)
-      expect tab.screen() == pressed
+      expect steady_words(tab) == pressed
     }
 
     tab.key_up(key)
