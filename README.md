@@ -12,6 +12,9 @@
 - `+` (or `=`) and `-` zoom about the middle of the view, and T follows the team that's out and nearest to it. With Ctrl, Alt or Cmd, these keys and the arrows are left to the browser.
 - P pauses, H hurries, and N starts another storm. Each has a button too.
 - `/?seed=7` chooses the country and its storm. `/?out=5` leaves only the five nearest teams out, for a short story.
+- `/?seed=42&kitchen=salmon` sends out only that household's 36 teams, so that every lost team needs the same ribbon. The names are `woodsmoke`, `wet-wool`, `spruce-tea`, `salmon`, `bilberry-jam`, `hot-bannock`, `cranberries` and `seaweed-soup`, and anything else is ignored. With `out` as well, that many of its teams go out, the nearest first. The heading names the household and counts its teams alone. N starts a whole storm again.
+
+In a window that's taller than it's wide, the village is at the top. The whole valley is shown far enough down, and small enough, that no panel covers a lodge.
 
 ## Journeys
 
@@ -21,7 +24,7 @@ Times are the storm's own, from the story's opening, with the seconds rounded do
 
 **Its card** has its time out, the paces from its leader's nose to its door, and its finds, each of which is going from lost to on the scent. Once it's let in, its time and finds stop, and its place replaces the distance. Teams let in on the same tick share a place, and the next is skipped. Only teams that went out count. The figures cover the whole journey, though a thread has only the last ten minutes.
 
-**Once everyone is home,** the heading has the last team's time, and a team is chosen and not followed. Its card shows, and its thread is bright: thick and colored where it had the scent, and thin and white where it was lost. The others dim. Choosing doesn't move the view, and a team that was being followed stays chosen.
+**Once everyone is home,** the heading has the last team's time, and a team is chosen and not followed. Its card shows, and its thread is bright: thick and colored where it had the scent, and thin and white where it was lost. The others dim. Every thread runs on to its own door, and that last stretch counts like the rest. Choosing doesn't move the view, and a team that was being followed stays chosen.
 
 - A tap chooses the nearest thread within 30 pixels. One that's farther off does as Escape does, if a team is chosen: it lets go and shows the whole valley.
 - T chooses the thread nearest the middle of the view, and F the last team home.
