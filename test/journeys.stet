@@ -1,28 +1,13 @@
 // Watches two whole storms as a person would, and reads the cards at the end.
 import parallel
 import random
-import /site/src/names
-import /site/src/report { Report }
 import /site/src/world { World }
+import ./cards { card, card_of, compare, without_finds }
 
 fn main() -> u8 {
   storms =
     parallel.map([42, 7], seed => if seed == 42 { follow_sockeye() } else { follow_nobody() })
-  var code: u8 = 0
-  for (seen, expected) in storms[0] + storms[1] {
-    Console.print(seen)
-    if seen != expected {
-      Console.print("  That should have been: {expected}")
-      code = 1
-    }
-  }
-
-  code
-}
-
-fn card(news: Report) -> Text {
-  leader = news.followed else return "nobody"
-  "{leader.name} ({leader.smell.label}): {leader.figures.join(", ")}"
+  compare(storms[0] + storms[1])
 }
 
 // Each of these gives what was seen, beside what should have been.
@@ -61,10 +46,3 @@ fn follow_nobody() -> List<(Text, Text)> {
     (without_finds(card_of("Curd", world)), "Curd (hot bannock): Home in 0:58, 33rd of 288"),
   ]
 }
-
-fn card_of(name: Str, world: World) -> Text {
-  id = world.logbook.arrivals(none).first_where(id => names.leader(id.smell, id.number) == name)
-  card(Report(world.valley, world.logbook, id, none))
-}
-
-fn without_finds(words: Str) -> Text { words.cut_last(',').0 }

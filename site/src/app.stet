@@ -15,6 +15,7 @@ import ./logbook { Logbook }
 import ./panels { Heading, Kitchens, LeaderCard }
 import ./pointers { Mark, Pointers }
 import ./report { Report }
+import ./smell { Smell }
 import ./team { Team }
 import ./toolbar { Toolbar }
 import ./valley
@@ -47,6 +48,7 @@ var gpus_lost = 0
 
 live seed = read_number(router.query("seed") else "") else 1
 live out = read_number(router.query("out") else "") else valley.team_count
+live only = Smell.from_address(router.query("kitchen") else "")
 
 fn read_number(text: Str) -> u32? { u32.of(try text.to_int()) }
 
@@ -67,9 +69,10 @@ task find_gpu {
 // Without a GPU, the storm waits where it is.
 task play {
   run while @screen is some(canvas)
-  restart on @seed, @out
+  restart on @seed, @out, @only
 
-  var world = World(@seed, out: @out), picture: Picture? = none, losses_seen = @gpus_lost
+  var world = World(@seed, out: @out, only: @only)
+  var picture: Picture? = none, losses_seen = @gpus_lost
 
   // Nothing of the last storm is kept, even until the next frame.
   (@left_alone, @bearings) = (none, none)
@@ -104,9 +107,9 @@ task play {
 task compare {
   run while @news?.is_comparing == true
 
-  (storm, teams) = (@seed, @out)
+  (storm, teams, smell) = (@seed, @out, @only)
   while @left_alone is none {
-    @left_alone = await worker.run(() => logbook.left_alone(storm, teams))
+    @left_alone = await worker.run(() => logbook.left_alone(storm, teams, smell))
     await sleep(2s)
   }
 }

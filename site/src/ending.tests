@@ -66,7 +66,7 @@ test "a kitchen's button and a tap choose a thread, which is bright while the ot
   expect card(tab) == "Alcor, Home in 0:18, 2nd of 12, 2 finds"
 }
 
-// Alcor alone is out, and this ends in the frame in which its door opens.
+// One team is out, and this ends in the frame in which its door opens.
 fn play_with_a_drag(tab: BrowserTab) {
   tab.press("t")
   drag(tab)
@@ -112,4 +112,13 @@ test "a comparison that's still being worked out never reaches the next storm" {
   tab.press("f")
   wait(3s)
   expect tab.has_text(css("aside"), "Out 0:0") and not tab.has_text(css("main"), "left alone")
+}
+
+// Eddy is out. With no kitchen it would be Alcor, who takes 0:18.
+test "a kitchen's story is compared with that same kitchen's, left alone" {
+  set_time_limit(15m)
+  tab = open_storm("/?seed=42&kitchen=salmon&out=1")
+  play_with_a_drag(tab)
+  wait(300ms)
+  expect tab.texts(css(".verdict")) == List.filled(2, "The same as left alone (0:42)")
 }

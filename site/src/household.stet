@@ -59,6 +59,16 @@ pub fn Household.keep_home(edit self, number: kitchen.TeamNumber, land: Country)
   @kitchen.welcome(number)
 }
 
+pub fn Household.keep_all_home(edit self, land: Country) {
+  claim every is_in in @kitchen.is_home { is_in }
+
+  for number in 0..team_count {
+    invariant every n in 0..number { @kitchen.is_home[n] }
+
+    @keep_home(number, land)
+  }
+}
+
 // This is 1 while the door stands wide open, and 0 once it has swung shut. It stands open for two
 // and a half seconds, or until the sled is through if that's later.
 pub fn Household.door_openness(self, time: F32) -> F32 {

@@ -70,15 +70,15 @@ fn after_tick(take later: Valley, take log: Logbook) -> (Valley, Logbook)? {
 }
 
 // Plays a whole story with nobody touching the wind, which takes a while.
-pub fn left_alone(seed: u32, out: Int) -> Logbook {
-  spec opening = Valley(seed, out: out)
+pub fn left_alone(seed: u32, out: Int, only: Smell?) -> Logbook {
+  spec opening = Valley(seed, out: out, only: only)
   claim any last_tick: Int {
     untouched(opening, Logbook(opening), last_tick - opening.tick) is some((end, record))
       and end.teams_out() == 0
       and identical(result, record)
   }
 
-  var valley = Valley(seed, out: out), log = Logbook(valley)
+  var valley = Valley(seed, out: out, only: only), log = Logbook(valley)
   while valley.teams_out() > 0 {
     invariant valley.tick >= opening.tick
     invariant identical(

@@ -1,4 +1,5 @@
 // What the page says in words about the valley.
+import ./kitchen
 import ./logbook { Logbook }
 import ./mind { Habit }
 import ./names
@@ -43,7 +44,7 @@ pub fn Report.new(valley: Valley, log: Logbook, followed: TeamId?, left_alone: L
   Report {
     tallies,
     teams_out: valley.teams_out(),
-    headline: headline(valley.teams_out(), log),
+    headline: headline(valley.teams_out(), valley.only, log),
     verdict: if is_over { verdict(log, left_alone) } else { none },
     is_comparing: is_over and log.was_meddled_with and left_alone is none,
     followed: followed.map(id => Leader(valley, log, id, left_alone)),
@@ -51,8 +52,12 @@ pub fn Report.new(valley: Valley, log: Logbook, followed: TeamId?, left_alone: L
   }
 }
 
-fn headline(teams_out: Int, log: Logbook) -> Text {
-  if teams_out > 0 { return "{teams_out} of {valley.team_count} teams still out" }
+fn headline(teams_out: Int, only: Smell?, log: Logbook) -> Text {
+  if teams_out > 0 {
+    smell = only else return "{teams_out} of {valley.team_count} teams still out"
+    return "{teams_out} of {kitchen.team_count} {smell.label} teams still out"
+  }
+
   longest = log.longest() else return "Everyone is home."
   "Everyone is home in {clock(ticks.whole_seconds(longest))}."
 }

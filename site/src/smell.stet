@@ -12,6 +12,28 @@ pub table Smell | label: Str     | hex: u32 {
   seaweed       | "seaweed soup" | 0x00b0b8
 }
 
+// An address names a kitchen by its label, with a hyphen for a space.
+pub fn Smell.from_address(word: Str) -> Smell? {
+  Smell.all.first_where(smell => smell.label.replace(" ", "-") == word)
+}
+
+test Smell.from_address {
+  "woodsmoke"    => :woodsmoke
+  "wet-wool"     => :wool
+  "spruce-tea"   => :spruce
+  "salmon"       => :salmon
+  "bilberry-jam" => :bilberry
+  "hot-bannock"  => :bannock
+  "cranberries"  => :cranberry
+  "seaweed-soup" => :seaweed
+  ""             => none
+  "trout"        => none
+  "Salmon"       => none
+  "salmon "      => none
+  "wool"         => none
+  "wet wool"     => none
+}
+
 pub fn Smell.color(self) -> Rgb { srgb(@hex) }
 
 // The color's red, green and blue, as a style sheet has them.

@@ -21,15 +21,23 @@ const clearing_seconds: F32 = 14
 
 pub data TeamId { smell: Smell, number: kitchen.TeamNumber }
 
-// `quiet_ticks` counts from the last homecoming.
+// `only` is the household whose story this is, unless it's everyone's. `quiet_ticks` counts from
+// the last homecoming.
 pub type Valley {
   pub readonly land: Country,
   pub readonly wind: Wind,
   pub readonly households: List<Household>,
+  pub readonly only: Smell?,
   pub readonly tick: Int = 0,
   quiet_ticks: Int = 0,
 }
   claim @quiet_ticks == 0 or are_all_home(@households)
+  // In one kitchen's story, no team of another household is ever out.
+  claim every household in @households {
+    @only is none
+      or @only == household.smell
+      or (every is_in in household.kitchen.is_home { is_in })
+  }
 
 spec fn are_all_home(households: [Household]) -> Bool {
   every household in households {
@@ -37,11 +45,18 @@ spec fn are_all_home(households: [Household]) -> Bool {
   }
 }
 
-// For a shorter story, only the `out` teams that are nearest to home begin in the storm.
-pub fn Valley.new(seed: u32, out: Int = team_count) -> Valley {
+// For a shorter story, just the `out` teams that are nearest to home begin in the storm. With
+// `only`, they're all of that household.
+pub fn Valley.new(seed: u32, out: Int = team_count, only: Smell? = none) -> Valley {
+  claim result.only == only
+
   land = Country(seed)
-  households = Smell.all.map(smell => Household(seed, smell, land))
-  var valley = Valley { wind: Wind(seed, land), land, households }
+  var households = Smell.all.map(smell => Household(seed, smell, land))
+  for edit household in households {
+    if only is some(smell) and smell != household.smell { household.keep_all_home(land) }
+  }
+
+  var valley = Valley { wind: Wind(seed, land), land, households, only }
   for rank, id in valley.ids_out().sorted_by(id => valley.distance_from_home(id)) {
     if rank >= out {
       valley.households[Int(id.smell)].keep_home(id.number, valley.land)

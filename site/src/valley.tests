@@ -130,6 +130,23 @@ test "a short story leaves out the teams that are nearest to home" {
   expect whole.ids_out().all(id => short.is_home(id) == (whole.distance_from_home(id) > farthest))
 }
 
+test "one kitchen's story leaves out that household's nearest teams, and nobody else" {
+  set_time_limit(4m)
+  (only, out) =
+    each((Smell.woodsmoke, 288), (Smell.seaweed, 37), (Smell.salmon, 3), (Smell.wool, 0))
+  (whole, story) = (Valley(1), Valley(1, out: out, only: only))
+  own = whole.ids_out().filter(id => id.smell == only).sorted_by(id => whole.distance_from_home(id))
+  expect story.ids_out() == own[..min(out, 36)].sorted_by(id => id.number)
+  expect story.ids_out().all(id => story.team(id) == whole.team(id))
+
+  // The others are indoors, and cooking, just like those that a short story leaves at home.
+  nobody_out = Valley(1, out: 0)
+  for place, household in story.households {
+    is_the_same = household == nobody_out.households[place]
+    expect is_the_same == (household.smell != only or out == 0)
+  }
+}
+
 // The claims about steering, doors and cooking are all on those two methods.
 test "a tick does nothing to a team or a speck but cook and drive, once each" {
   set_time_limit(2m)

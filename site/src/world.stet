@@ -44,8 +44,8 @@ pub type World {
   pub readonly vividness: List<F32> = List.filled(Smell.all.size, 1),
 }
 
-pub fn World.new(seed: u32, out: Int = valley.team_count) -> World {
-  opening = Valley(seed, out: out)
+pub fn World.new(seed: u32, out: Int = valley.team_count, only: Smell? = none) -> World {
+  opening = Valley(seed, out: out, only: only)
   World { logbook: Logbook(opening), valley: opening }
 }
 

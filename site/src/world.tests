@@ -246,6 +246,24 @@ fn check_taps(edit world: World) {
   expect tried >= 6
 }
 
+test "a kitchen's short story places its teams among themselves" {
+  set_time_limit(8m)
+  var world = World(42, out: 3, only: :salmon)
+  expect world.report().headline == "3 of 36 salmon teams still out"
+  while world.valley.teams_out() == 3 { world.advance(0.1) }
+  expect world.report().headline == "2 of 36 salmon teams still out"
+  finish(edit world)
+  expect world.report().headline == "Everyone is home in 1:27."
+  for expected in [
+    "Eddy: Home in 1:27, 3rd of 3, 6 finds",
+    "Skiff: Home in 0:56, 2nd of 3, 3 finds",
+    "Lure: Home in 0:32, 1st of 3, 4 finds",
+  ] {
+    world.grant(:follow_straggler(:salmon))
+    expect card(world) == expected
+  }
+}
+
 test "if nobody went out, the heading has no time, and nothing chooses anyone" {
   var world = World(42, out: 0)
   world.advance(0.1)
@@ -274,7 +292,7 @@ test "a story in which the wind was bent is compared with the same one left alon
   expect world.report().headline == "Everyone is home in 1:31."
   expect world.report().verdict == "Working out whether you helped…" and world.report().is_comparing
 
-  untouched = logbook.left_alone(42, 12)
+  untouched = logbook.left_alone(42, 12, none)
   expect world.report(left_alone: untouched).verdict == "13 s sooner than left alone (1:44)"
   expect not world.report(left_alone: untouched).is_comparing
   for (id, figures, comparison) in [
