@@ -1,5 +1,5 @@
-// Plays whole storms, for the scripts here and in slow/. Every team has to get home and
-// indoors, and watch.stet mustn't find fault with any of them for even one tick.
+// Plays whole storms, for the scripts here and in slow/. Every team has to get home and indoors,
+// and watch.stet mustn't find fault with any of them for even one tick, or with its thread.
 import math { tau }
 import parallel
 import random { Rng }
@@ -94,6 +94,11 @@ fn see_indoors(edit valley: Valley) -> Text? {
   for household in valley.households {
     if not household.teams.all(team => watch.is_indoors(team, valley.land, household.smell)) {
       return "a {household.smell.name} team is home, but not indoors"
+    }
+
+    for thread in household.trails {
+      fault = watch.thread_fault(thread, valley.land, household.smell) else continue
+      return "a {household.smell.name} thread {fault}"
     }
   }
 

@@ -1,12 +1,13 @@
 // Watches teams from one tick to the next, for anything that would look wrong to someone who's
 // following them. It does its own measuring, so that it shares no slip with the code that it
 // checks.
-import shading { Vec2 }
+import shading { Vec2, vec2 }
 import /site/src/country { Country }
 import /site/src/field
 import /site/src/household { Household }
 import /site/src/smell { Smell }
 import /site/src/team { Team }
+import /site/src/trail { Trail }
 
 // What's wrong with the first team that has moved badly since they were `before`, if any has.
 pub fn find_fault(before: [Team], household: Household, land: Country, time: F32) -> Text? {
@@ -23,6 +24,23 @@ pub fn find_fault(before: [Team], household: Household, land: Country, time: F32
 
 pub fn is_indoors(team: Team, land: Country, home: Smell) -> Bool {
   team.joints.all(joint => (joint - land.lodge(home)).length() < 8)
+}
+
+// What's wrong with a thread once its team is home, if anything is.
+pub fn thread_fault(thread: Trail, land: Country, home: Smell) -> Text? {
+  if thread.marks.last()?.at != land.lodge(home) + vec2(15, 0) { return "stops short of its door" }
+  for k in 1..thread.marks.size {
+    (from, to) = (thread.marks[k - 1].at, thread.marks[k].at)
+    if (to - from).length() > 25 { return "has a jump in it" }
+    for smell in Smell.all {
+      is_under_roof = List
+        .filled_by(10, step => from.mix(to, F32(step) / 10))
+        .any(at => (at - land.lodge(smell)).length() < 14.99)
+      if is_under_roof { return "goes through a wall" }
+    }
+  }
+
+  none
 }
 
 fn team_fault(was: Team, now: Team, land: Country, home: Smell, open_lodge: Smell?) -> Text? {

@@ -125,6 +125,19 @@ spec fn Household.door_open_to(self, number: Int) -> Smell? {
   if @kitchen.is_home.get(number) == true { some(@smell) } else { none }
 }
 
+spec fn Household.has_kept_thread(
+  self,
+  number: kitchen.TeamNumber,
+  was: Household,
+  door: Vec2,
+) -> Bool {
+  if @kitchen.is_home[number] and not was.kitchen.is_home[number] {
+    identical(@trails.get(number)?.marks.last()?.at, some(door))
+  } else {
+    identical(@trails.get(number), was.trails.get(number))
+  }
+}
+
 pub fn Household.drive_teams(edit self, land: Country, wind: Wind, time: F32) {
   spec was = old self
   spec smelled = was.plume.sniff(was.noses())
@@ -153,6 +166,9 @@ pub fn Household.drive_teams(edit self, land: Country, wind: Wind, time: F32) {
     solids.are_respected(land, was.teams[n], @teams[n], was.door_open_to(n))
   }
 
+  // A team's thread reaches its own door as it's let in, and is otherwise left as it was.
+  claim every n in 0..team_count { @has_kept_thread(n, was, land.door(@smell)) }
+
   claim identical(@plume, was.plume) and @smell == was.smell
 
   catches = @plume.sniff(@noses())
@@ -175,6 +191,8 @@ pub fn Household.drive_teams(edit self, land: Country, wind: Wind, time: F32) {
     invariant every n in 0..number {
       solids.are_respected(land, was.teams[n], @teams[n], was.door_open_to(n))
     }
+
+    invariant every n in 0..team_count { @has_kept_thread(n, was, land.door(@smell)) }
 
     edit team = @teams[number]
     if @kitchen.is_home[number] {
@@ -200,12 +218,16 @@ pub fn Household.drive_teams(edit self, land: Country, wind: Wind, time: F32) {
     if team.mind.is_on_scent() and (team.nose() - land.door(@smell)).length() < doorstep {
       @kitchen.welcome(number)
       @opened_at = time
+      @trails[number].run_on_to(land.door(@smell), team.joints)
     }
   }
 }
 
 pub fn Household.mark_trails(edit self) {
   claim identical(self, Household { ..old self, trails: @trails })
+  claim every n in 0..team_count {
+    if @kitchen.is_home[n] { identical(@trails.get(n), (old @trails).get(n)) }
+  }
 
   for number, team in @teams {
     if not @kitchen.is_home[number] {

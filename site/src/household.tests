@@ -279,6 +279,31 @@ test "a team that's let in beside the wall goes round it, and all of it enters b
   expect found.size == 5 and found.all(((at, _)) => at.x > 0 and at.y.abs() < 4 - 1.35)
 }
 
+test "a thread runs on round the wall to its door as its team is let in, and no farther" {
+  (nose, heading) = each(
+    (north_of_door, vec2(0, 1)),
+    (north_of_door, vec2(1, 0)),
+    (vec2(9, 16), vec2(1, 0)),
+    (vec2(33, 0), vec2(-1, 0)),
+  )
+
+  land = Country(1)
+  wind = Wind(1, land)
+  var household = Household(1, :salmon, land)
+  household.teams[7] = team_nosing(land.lodge(:salmon) + nose, heading, mind_with_whiff(0))
+  household.mark_trails()
+  household.drive_teams(land, wind, 0)
+  thread = copy household.trails[7]
+  expect household.kitchen.is_home[7] and watch.thread_fault(thread, land, :salmon) is none
+  expect thread.marks[1..].all(mark => mark.thrill == 1) and household.trails[8].marks.size == 1
+  for _ in 0..100 {
+    household.drive_teams(land, wind, 1)
+    household.mark_trails()
+  }
+
+  expect household.trails[7] == thread
+}
+
 test "a door is still wide open as the stern passes" {
   (nose, heading) = each((north_of_door, vec2(-1, 0)), (vec2(33, 0), vec2(-1, 0)))
   expect entries(nose, heading).map(((_, openness)) => openness) == List.filled(5, F32(1))

@@ -246,7 +246,7 @@ fn check_taps(edit world: World) {
   expect tried >= 6
 }
 
-test "a kitchen's short story places its teams among themselves" {
+test "a kitchen's short story places its teams among themselves, and their threads arrive" {
   set_time_limit(8m)
   var world = World(42, out: 3, only: :salmon)
   expect world.report().headline == "3 of 36 salmon teams still out"
@@ -262,6 +262,23 @@ test "a kitchen's short story places its teams among themselves" {
     world.grant(:follow_straggler(:salmon))
     expect card(world) == expected
   }
+
+  // From this close a tap reaches 2.5 paces, and no sled was within 20 when its team was let in.
+  door = world.valley.land.door(:salmon)
+  for id in world.logbook.arrivals(none) {
+    marks = copy world.valley.trail(id).marks
+    expect marks.last()?.at == door
+    for mark in marks.filter(mark => 6 < (mark.at - door).length() < 20) {
+      look_closest_at(edit world, door)
+      world.followed = none
+      tap(edit world, mark.at)
+      expect world.followed == id
+    }
+  }
+
+  world.followed = none
+  tap(edit world, door)
+  expect world.followed?.smell == :salmon
 }
 
 test "if nobody went out, the heading has no time, and nothing chooses anyone" {
