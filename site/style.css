@@ -16,6 +16,11 @@ h2 { font: 400 1.5rem/1.2 var(--font-heading); }
 main { position: fixed; inset: 0; display: grid; grid-template: "heading card" auto ". ." 1fr "footer footer" auto / 1fr auto; align-items: start; }
 header, aside, footer { position: relative; pointer-events: none; }
 
+/* This is as tall as the top row, and an upright window shows the village below it. It has room
+   for all that the row will hold, so that the view stays still as the words and the card change. */
+.headroom { grid-area: heading; align-self: stretch; pointer-events: none; }
+@media (orientation: portrait) { .headroom { min-height: 13.5rem; } }
+
 header { grid-area: heading; justify-self: start; margin: 1.1rem 0.5rem 0 1.1rem; padding: 0.6rem 1rem; }
 .count, .figures { font-variant-numeric: tabular-nums; }
 .verdict { font-weight: 600; }
@@ -75,6 +80,11 @@ footer button:enabled:hover, .tools [aria-pressed="true"] { background: rgb(120 
 @media (max-width: 700px) and (orientation: portrait) {
   main { grid-template: "heading" auto "." 1fr "card" auto "footer" auto / 1fr; }
   aside { margin: 0 auto 0.3rem; width: 19rem; }
+  .headroom { min-height: 7.25rem; }
+}
+
+@media (max-width: 480px) and (orientation: portrait) {
+  .headroom { min-height: 6.25rem; }
 }
 
 /* In a low window, the team has a lane between the heading and the card. */

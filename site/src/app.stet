@@ -2,6 +2,7 @@
 import browser
 import gpu
 import graphics
+import page
 import router
 import shading { vec2 }
 import worker
@@ -89,7 +90,8 @@ task play {
     if @has_gpu != true { continue }
 
     (width, height) = Window.size()
-    world.resize(vec2(F32(width), F32(height)))
+    headroom = page.rect(".headroom") else panic("it's drawn with the canvas")
+    world.resize(vec2(F32(width), F32(height)), headroom: F32(headroom.height))
     for wish in wishes { world.grant(wish) }
     world.advance(seconds, speed: toolbar.speed)
     latest = world.report(left_alone: @left_alone)
@@ -133,6 +135,7 @@ view Page() {
       on.pointercancel={controls.cancel(event)}
       on.wheel={controls.turn_wheel(event)}
     ></canvas>
+    <div class="headroom"></div>
     if @bearings is some(bearings) { <Mark compass={bearings}/> }
     if @news is some(news) {
       <Heading news={news}/>

@@ -1,8 +1,7 @@
 import test_tabs { css, open_tab, wait }
 import ./country { Country }
 import ./draw/islands
-import ./helpers { develop, look, look_closely, open_storm, valley_after }
-import ./lens { Lens }
+import ./helpers { develop, look, look_closely, open_storm, valley_after, whole_view }
 import ./smell { Smell }
 
 with test_tabs
@@ -12,7 +11,7 @@ test "each smell streams from its own door, in a wide window or a tall one" {
   (storm, size) = each((u32(1), vec2(960, 540)), (u32(2), vec2(540, 960)))
   tab = open_storm("/?seed={storm}", size)
   develop(tab)
-  (land, lens, downwind) = (Country(storm), Lens(size), vec2(3, 0))
+  (land, lens, downwind) = (Country(storm), whole_view(tab, size), vec2(3, 0))
   amber = look(tab, land.door(:woodsmoke) + downwind, lens)
   pink = look(tab, land.door(:salmon) + downwind, lens)
   violet = look(tab, land.door(:wool) + downwind, lens)

@@ -11,6 +11,10 @@ pub const lodge_radius: F32 = 15
 // Where a lodge's southern doorpost stands in its wall, from its middle. The other mirrors it.
 pub const doorpost = vec2((lodge_radius * lodge_radius - 4 * 4).sqrt(), 4)
 
+// No lodge's middle is west of the first row, and no dog sleeps in a yard west of the edge.
+const first_row: F32 = 120
+pub const village_edge = first_row - lodge_radius * 2
+
 const ridge_count = 7
 const boulder_count = 24
 
@@ -59,7 +63,7 @@ pub fn between(edit rng: Rng, low: F32, high: F32) -> F32 { mix(low, high, F32(r
 fn place_lodges(edit rng: Rng) -> List<Vec2> {
   var lodges = List<Vec2>()
   for place in 0..Smell.all.size {
-    x = F32(place % 2) * 95 + between(edit rng, 120, 160)
+    x = F32(place % 2) * 95 + between(edit rng, first_row, first_row + 40)
     lodges.push(vec2(x, F32(place) * 56 + between(edit rng, 248, 260)))
   }
 

@@ -1,13 +1,15 @@
 // The page once everyone is home.
-import shading { vec2 }
+import shading { Vec2, vec2, white }
 import test_tabs { BrowserTab, becomes_true, css, wait }
-import ./helpers { develop, look, open_storm }
-import ./panels { crowded_windows }
+import ./helpers { develop, look, open_storm, whole_view }
+import ./panels { covered_lodges, crowded_windows }
+import ./smell { Smell }
 import ./valley { TeamId, Valley }
 
 with test_tabs
 
 const alcor = TeamId { smell: :bilberry, number: 6 }
+const eddy = TeamId { smell: :salmon, number: 16 }
 const squall = TeamId { smell: :bilberry, number: 33 }
 
 fn hurry_to_the_end(tab: BrowserTab) {
@@ -64,6 +66,46 @@ test "a kitchen's button and a tap choose a thread, which is bright while the ot
   tab.pointer_up()
   wait(100ms)
   expect card(tab) == "Alcor, Home in 0:18, 2nd of 12, 2 finds"
+}
+
+test "an upright phone shows every lodge, and the chosen thread reaching its door" {
+  set_time_limit(30m)
+  phones = [vec2(320, 568), vec2(390, 780)]
+  var model = Valley(42, out: 3, only: :salmon)
+  tab = open_storm("/?seed=42&kitchen=salmon&out=3", phones[0])
+  tab.press("p")
+  for size in phones {
+    show_in(tab, size)
+    expect covered_lodges(tab, size, model.land) == []
+    expect Smell.all.all(
+      smell => not look(tab, model.land.lodge(smell), whole_view(tab, size)).is_snow()
+    )
+  }
+
+  tab.press("p")
+  hurry_to_the_end(tab)
+  wait(4s)
+  tab.click(css("button", showing: "salmon"))
+  while model.teams_out() > 0 { model.step() }
+
+  // The sled was farther off than this when Eddy was let in.
+  door = model.land.door(:salmon)
+  last_stretch = model.trail(eddy).marks.filter(mark => 4 < (mark.at - door).length() < 28)
+  for size in phones {
+    show_in(tab, size)
+    expect card(tab) == "Eddy, Home in 1:27, 3rd of 3, 6 finds"
+    expect covered_lodges(tab, size, model.land) == []
+    expect last_stretch.size >= 3 and last_stretch.all(mark => {
+      look(tab, mark.at, whole_view(tab, size)).is_near(Smell.salmon.color().mix(white, 0.08))
+    })
+  }
+
+  expect tab.texts(css("button:enabled .smell")) == ["salmon"]
+}
+
+fn show_in(tab: BrowserTab, size: Vec2) {
+  tab.resize(size.x.to_int_clamped(1, 4000), size.y.to_int_clamped(1, 4000))
+  develop(tab)
 }
 
 // One team is out, and this ends in the frame in which its door opens.

@@ -2,6 +2,7 @@
 // something is from a Valley of its own, and then looks there in the page's picture.
 import shading { Rgb, Vec2, vec2 }
 import test_tabs { BrowserTab, css, open_blank_tab, wait }
+import ./camera { Camera }
 import ./lens { Lens }
 import ./ticks
 import ./valley { Valley }
@@ -27,6 +28,13 @@ pub fn valley_after(seconds: Int, seed: u32 = 1) -> Valley {
   var valley = Valley(seed)
   for _ in 0..seconds * ticks.per_second { valley.step() }
   valley
+}
+
+// How the page shows the whole valley, in a window of this size.
+pub fn whole_view(tab: BrowserTab, size: Vec2) -> Lens {
+  var camera = Camera()
+  camera.fit(size, F32(tab.bounding_box(css(".headroom")).height))
+  camera.lens(size)
 }
 
 // Draws the next two frames.

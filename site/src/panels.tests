@@ -1,9 +1,11 @@
 import shading { Vec2, vec2 }
 import test_tabs { BoundingBox, css, wait }
-import ./helpers { open_storm, valley_after }
+import ./country { Country }
+import ./helpers { open_storm, valley_after, whole_view }
 import ./lens { Lens }
 import ./mind { Habit }
 import ./names
+import ./smell { Smell }
 import ./team { link }
 
 with test_tabs
@@ -97,9 +99,9 @@ fn room_for_team(window: Vec2) -> BoundingBox {
   BoundingBox { x: x - reach, y: y - reach, width: reach * 2, height: reach * 2 }
 }
 
-test "in any window, the panels fit, and cover neither one another nor a followed team" {
+test "in any window, the panels fit, and cover neither one another, a followed team nor the village" {
   set_time_limit(8m)
-  tab = open_storm()
+  tab = open_storm(each("/", "/?kitchen=spruce-tea"))
   wait(200ms)
   tab.click(css("button", showing: "spruce tea"))
   wait(200ms)
@@ -111,6 +113,8 @@ test "in any window, the panels fit, and cover neither one another nor a followe
 
 // The sizes run from the smallest phone's, and lie on both sides of each limit in style.css.
 pub fn crowded_windows(tab: test_tabs.BrowserTab, is_following: Bool) -> List<(Int, Int)> {
+  // Every country is shown the same way, and this one has a lodge almost as far west as can be.
+  land = Country(42)
   var crowded = List<(Int, Int)>()
   for long in [568, 640, 700, 701, 844, 1150, 1151, 1920] {
     for short in [320, 375, 480, 481, 568, 570, 571, 700, 701, 1080].filter(side => side <= long) {
@@ -121,6 +125,14 @@ pub fn crowded_windows(tab: test_tabs.BrowserTab, is_following: Bool) -> List<(I
           crowded.push((width, height))
         }
 
+        // If the top row outgrew the room that's kept for it, a new word or card would move the
+        // view.
+        if height > width {
+          kept = if width <= 480 { 100.0 } else if width <= 700 { 116.0 } else { 216.0 }
+          expect (width, height, tab.bounding_box(css(".headroom")).height) == (width, height, kept)
+          expect covered_lodges(tab, vec2(F32(width), F32(height)), land) == []
+        }
+
         // Only a window that's too large for a phone's has to tell of the keys.
         expect tab.is_visible(css(".keys")) == (short > 480)
       }
@@ -128,6 +140,26 @@ pub fn crowded_windows(tab: test_tabs.BrowserTab, is_following: Bool) -> List<(I
   }
 
   crowded
+}
+
+// The lodges that a panel covers any part of, when the whole valley is shown.
+pub fn covered_lodges(tab: test_tabs.BrowserTab, window: Vec2, land: Country) -> List<Smell> {
+  lens = whole_view(tab, window)
+  panels = tab.bounding_boxes(css("header, aside, .kitchens, .tools"))
+
+  // This takes in the open door's leaves.
+  reach = F64(20 / lens.pixel)
+  Smell.all.filter(smell => {
+    at = lens.uv_of(land.lodge(smell)) * window
+    box = BoundingBox {
+      x: F64(at.x) - reach,
+      y: F64(at.y) - reach,
+      width: reach * 2,
+      height: reach * 2,
+    }
+
+    panels.any(panel => panel.overlaps(box))
+  })
 }
 
 fn is_tidy(panels: [BoundingBox], window: Vec2, is_following: Bool) -> Bool {

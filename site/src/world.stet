@@ -49,11 +49,12 @@ pub fn World.new(seed: u32, out: Int = valley.team_count, only: Smell? = none) -
   World { logbook: Logbook(opening), valley: opening }
 }
 
-// The window's size is in the page's pixels.
-pub fn World.resize(edit self, window: Vec2) {
+// These are in the page's pixels. `headroom` is how far down the panels at the top may reach.
+pub fn World.resize(edit self, window: Vec2, headroom: F32 = 0) {
   claim identical(@valley, old @valley) and identical(@logbook, old @logbook)
 
   @window = window.max(vec2(1, 1))
+  @camera.fit(@window, headroom)
 }
 
 fn World.lens(self) -> Lens { @camera.lens(@window) }
@@ -154,12 +155,7 @@ fn World.follow(edit self, id: TeamId) {
 
 fn World.show_everything(edit self) {
   @followed = none
-  @draw_back()
-}
-
-fn World.draw_back(edit self) {
-  @camera.zoom_to(1)
-  @camera.aim(lens.middle)
+  @camera.draw_back()
 }
 
 // What becomes of a valley that nobody watches.
@@ -199,7 +195,7 @@ pub fn World.advance(edit self, seconds: F32, speed: Int = 1) {
   }
 
   // The view draws back by itself as the snow begins to clear.
-  if @valley.calm() > 0.2 and not was_calm { @draw_back() }
+  if @valley.calm() > 0.2 and not was_calm { @camera.draw_back() }
   @move_view(seconds)
   @move_needle(seconds, @valley.tick > last_tick)
 }
