@@ -14,7 +14,7 @@
 - `/?seed=7` chooses the country and its storm. `/?out=5` leaves only the five nearest teams out, for a short story.
 - `/?seed=42&kitchen=salmon` sends out only that household's 36 teams, so that every lost team needs the same ribbon. The names are `woodsmoke`, `wet-wool`, `spruce-tea`, `salmon`, `bilberry-jam`, `hot-bannock`, `cranberries` and `seaweed-soup`, and anything else is ignored. With `out` as well, that many of its teams go out, the nearest first. The heading names the household and counts its teams alone. N starts a whole storm again.
 
-In a window that's taller than it's wide, the village is at the top. The whole valley is shown far enough down, and small enough, that no panel covers a lodge.
+In a window that's taller than it's wide, the village is at the top. The whole valley is shown far enough down, and small enough, that no panel covers a lodge. Room is kept for the night's heading and card from the start, so the view stays still when they come.
 
 ## Journeys
 
@@ -40,16 +40,17 @@ Times are the storm's own, from the story's opening, with the seconds rounded do
 - **Steering.** A leader is given the real age of a speck that it has caught and the side that it passed, the valley's wind at its nose and the ground under it, and nothing else. It can't tell where it is: given the same senses, it steers the same way anywhere. A rock or a wall may stop it, but can't carry it anywhere or change its mind. What it does with its senses is only tested, and so are working out a speck's side, the wind and the slope.
 - **Casting.** A whiff starts the search again with a short cast. A lost leader turns at the end of each cast, or when it's told that its way is barred, and each cast is longer than the last, up to a limit. When its way counts as barred, and that the sled follows, are only tested.
 - **Doors.** A team is let in exactly when it's on the scent and within 18 paces of its own door, and it isn't put out again. Where the doors stand is only tested.
+- **One kitchen.** In a story that's made for one household, no team of another is ever out. Only tested: reading the name from the address, that the household's own nearest teams do go out, and the heading.
 - **Rocks and walls.** No team sets out on a rock. Whatever the wind, no tick takes a dog's middle or either end of a sled onto one, or in or out of a lodge except between the doorposts of its own, once it's been let in. This holds because every move is checked, and a team that would break the rule stands still. That teams swing clear and are never stopped by that check is only tested, and so are a rock's outline and that the dogs and the sled are drawn at the places that are checked.
 - **Pots.** A kitchen has one pot, and one more for each team that's home. Each tick's cooking puts specks in the air at 137 a second, and 7 more for each of that household's homecomings. Where they start, where they blow and how long they last are only tested.
 - **The snow** doesn't begin to clear until everyone is home. That it then does is only tested.
 - **Watching.** A frame's length and the speed decide only how many ticks pass, and never what happens in them. Following, zooming and resizing leave the valley exactly as it was, and bending the wind changes nothing but the wind. That the right number of ticks pass is only tested, and so is telling what a gesture or a key asks for.
 - **Records.** A team's time and finds begin at nothing. Each tick adds one to its time exactly if it was out, and one to its finds exactly if it was out and lost and is now on the scent. No frame or wish changes them in any other way, and keeping them changes nothing in the valley. A team is placed ahead of another exactly when it took fewer ticks, and the heading's time is found as the longest. Only tested: that every team that went out has a record, that a place is skipped after a tie, the paces, and putting any of it into words.
-- **Left alone.** The record that's compared with is the one that the same seed and number out give, by the same ticks with no wish granted, once everyone is home. A stroke can't change the wind without being noted, and the record takes that up at each tick until the last door has opened, and never afterward. Only tested: that the page asks for its own address's story, shows the answer and drops it for another storm, and the subtraction.
+- **Left alone.** The record that's compared with is the one that the same seed, kitchen and number out give, by the same ticks with no wish granted, once everyone is home. A stroke can't change the wind without being noted, and the record takes that up at each tick until the last door has opened, and never afterward. Only tested: that the page asks for its own address's story, shows the answer and drops it for another storm, and the subtraction.
 - **Choosing** a team once everyone is home doesn't send the view anywhere. Which team is chosen, and that the view doesn't go after it in later frames, are only tested.
-- **A sled's track** never holds more than 1,200 marks.
+- **A sled's track** never holds more than 1,200 marks. As its team is let in, it's run on to end at that team's own door, and it isn't changed afterward. The way that it takes there, drawing it and tapping it are only tested.
 
-The rules of smelling, steering, doors, rocks and pots are proved of `Household.cook` and `Household.drive_teams`. The compiler checks that once a story has begun, nothing else on the page calls the functions that make, run, swing, stop, haul in or welcome a team, and that no tick is played except by the logbook. That a tick calls each of those two once, and has no other way to move a team or a speck, is only tested.
+The rules of smelling, steering, doors, rocks, pots and a track's end are proved of `Household.cook`, `Household.drive_teams` and `Household.mark_trails`. The compiler checks that once a story has begun, nothing else on the page calls the functions that make, run, swing, stop, haul in or welcome a team, and that no tick is played except by the logbook. That a tick calls each of the first two once, and has no other way to move a team or a speck, is only tested.
 
 **Checked as it runs:** the indexes and sums that the compiler couldn't prove safe. It isn't proved that the page never panics.
 
@@ -58,16 +59,18 @@ The rules of smelling, steering, doors, rocks and pots are proved of `Household.
 - Left alone, every team gets home, even after the wind has been dragged about for two minutes. The scripts in test/ play five untouched storms and five dragged ones until everyone is indoors, and slow/many_storms.stet plays 17 and 16 more, outside the gate. Nothing rescues a lost team, so this isn't promised of every seed.
 - Teams swing round rocks and walls smoothly, however the wind is bent. No dog or sled moves 2.5 paces in a tick, no harness stretches, no team sticks, and no leader leaves the map. A harness may go slack for a moment. That's checked on every tick of those storms, and with teams that are driven at rocks and lodges in generated countries, where leaders also charge at the map's sides.
 - A team that's let in goes round to its doorway. The door stands open until the sled is through, and for at least two and a half seconds. Its two leaves aren't solid, so a team that comes along the wall passes under the tip of one.
+- A thread's last stretch is laid as its team is let in, up the harness and round to the doorway, so it isn't an exact record of the sled's way in. In each of the scripts' storms, every thread ends at its own door and none goes through a wall.
 - A team runs upwind on the scent, and across the wind off it, whichever way that blows. The open snow is level, so it gives no hint of home.
 - Each ribbon leaves its own door, widens with its pots, and goes round the rocks.
 - The same seed gives the same country and storm, speck for speck. That's compared at 10 to 144 frames a second, hurried, paused, and while following and zooming.
 - A drag bends the wind under the pointer, in any view, and wears off. The wheel and a pinch zoom, and a drag with Shift moves the view. Once a gesture has had a second finger or Shift, it doesn't bend the wind until every finger is up.
 - The keys do as is said above, in a wide window or a tall one, and an arrow is about as strong at 30 frames a second as at 144. Any other key that's held acts once. That the browser's menu stops an arrow isn't tested.
-- Times, places, finds and comparisons match known figures for seeds 7 and 42, with uneven, hurried and paused frames, and for a team that's kept out for twelve minutes. A screen reader's live regions have none of the running figures.
+- Times, places, finds and comparisons match known figures for seeds 7 and 42, in whole storms and in one kitchen's, with uneven, hurried and paused frames, and for a team that's kept out for twelve minutes. A screen reader's live regions have none of the running figures.
 - Each pointer shows when it should, leads the right way in a wide window or a tall one, and stays in the window. The ribbon's ignores strays and doesn't waver. In a real storm it's within 30 degrees of a plain search at least nine times in ten. Where a ribbon forks into two parts that are about as near, it may keep to the farther, or lie between them.
 - Taps, keys and buttons choose as is said above, and the chosen thread is bright while the others dim.
 - If the browser takes its GPU away, the storm waits and is then drawn again, even if the tab was hidden meanwhile.
-- In windows from 320 by 568 up, either way round, the panels fit, and cover neither one another nor a followed team. They fit with a comparison showing too.
+- In windows from 320 by 568 up, either way round, the panels fit, and cover neither one another nor a followed team. They fit with a comparison showing too. In the upright ones they cover no lodge when the whole valley is shown, by day or by night.
+- Going back or forward to another seed or kitchen starts that story afresh.
 - A short story leaves out the nearest teams, and just the last sixteen are circled.
 - The picture has the smells, gaps, dogs, sleds, tracks, lodges, stragglers' rings and the night where they should be, and the page's counts and names are right. The northern lights, the loose flakes, the fading of other smells while a team is followed, the ring at a leader's nose, the colors of the mark and pointers, and the heading's backing have only been looked at.
 
