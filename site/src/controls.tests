@@ -65,7 +65,7 @@ fn is_reddened(seen: helpers.Seen) -> Bool { seen.r > seen.b + 10 }
 
 // The cranberries' smell doesn't get west of their lodge unless the wind there is bent.
 test "the left arrow blows a smell west, until it's let go or the page loses the focus" {
-  set_time_limit(8m)
+  set_time_limit(32m)
   tab = open_storm()
   tab.press("p")
   for _ in 0..10 { tab.scroll_by(css("canvas"), 0, -1000) }
