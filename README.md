@@ -34,23 +34,23 @@ Times are the storm's own, from the story's opening, with the seconds rounded do
 
 ## Its rules
 
-**Proved,** for every call that returns. Each rule says where its proof stops.
+**Proved.** The storm moves in ticks, 20 to a second, and these rules hold of every tick, frame or command that finishes. Each says where its proof stops. No proof covers what the page draws or writes, so the picture, the heading and the cards are only tested.
 
-- **Smelling.** At each tick, of which there are 20 a second, a leader that's out and on the map gets a whiff exactly when a speck of its own household's smell has come within 1.7 paces of its nose at its closest pass in that tick. The nose is taken as standing still, and the speck as flying straight. Every team begins lost. Whatever a leader has been through, it's on the scent exactly when it has had a whiff within the span of its memory. Only tested: that the formula for the closest pass finds the nearest place on the path, that a path begins where the last one ended or else at the door, how the specks are packed, and that those same specks and that same nose are drawn.
-- **Steering.** A leader is given the real age of a speck that it has caught and the side that it passed, the valley's wind at its nose and the ground under it, and nothing else. It can't tell where it is: given the same senses, it steers the same way anywhere. A rock or a wall may stop it, but can't carry it anywhere or change its mind. What it does with its senses is only tested, and so are working out a speck's side, the wind and the slope.
-- **Casting.** A whiff starts the search again with a short cast. A lost leader turns at the end of each cast, or when it's told that its way is barred, and each cast is longer than the last, up to a limit. When its way counts as barred, and that the sled follows, are only tested.
-- **Doors.** A team is let in exactly when it's on the scent and within 18 paces of its own door, and it isn't put out again. Where the doors stand is only tested.
-- **One kitchen.** In a story that's made for one household, no team of another is ever out. Only tested: reading the name from the address, that the household's own nearest teams do go out, and the heading.
-- **Rocks and walls.** No team sets out on a rock. Whatever the wind, no tick takes a dog's middle or either end of a sled onto one, or in or out of a lodge except between the doorposts of its own, once it's been let in. This holds because every move is checked, and a team that would break the rule stands still. That teams swing clear and are never stopped by that check is only tested, and so are a rock's outline and that the dogs and the sled are drawn at the places that are checked.
-- **Pots.** A kitchen has one pot, and one more for each team that's home. Each tick's cooking puts specks in the air at 137 a second, and 7 more for each of that household's homecomings. Where they start, where they blow and how long they last are only tested.
+- **Smelling.** A leader that's out and on the map gets a whiff exactly when a speck of its own household's smell passes within 1.7 paces of its nose. During a tick, the nose is taken as standing still and the speck as flying straight. Every team begins lost, and is on the scent exactly when its leader has had a whiff lately, for as long as that dog remembers one. Only tested: the formula for a speck's closest pass, that its path begins where the last one ended or else at the door, and how specks are stored.
+- **Steering.** A leader is told the age of a speck that it has caught and which side it passed, the wind at its nose and the slope of the ground, and nothing else. It can't tell where it is: given the same senses, it picks the same direction and speed anywhere. A rock or a wall may stop it, but can't carry it anywhere or change its mind. Only tested: which direction it picks, that it then runs that way with nothing else drawing it home, and working out a speck's side, the wind and the slope.
+- **Casting.** A cast is one run across the wind. A whiff starts the search again with a short one. A lost leader decides to turn at the end of each cast, or when its way is barred, and each cast is longer than the last, up to a limit. Only tested: when its way counts as barred, and that the team really turns.
+- **Doors.** A team is let in exactly when it's on the scent with its leader's nose within 18 paces of its own door, and it isn't put out again. Where the doors stand is only tested.
+- **One kitchen.** In one household's story, no team of another is ever out. Only tested: that the address gives that household's story, and that its own nearest teams do go out.
+- **Rocks and walls.** No team sets out on a rock. Whatever the wind, no tick takes a dog's middle or either end of a sled onto one. Nor does it take them in or out of a lodge, except by their own doorway once they've been let in. This holds because every move is checked, and a team that would break the rule stands still. Only tested: that teams swing clear and are never stopped by that check, and a rock's outline.
+- **Pots.** A kitchen has one pot, and one more for each of its teams that's home, counting any that never went out. It gives off 137 specks a second, and 7 more for each of those teams. Where they start, where they blow and how long they last are only tested.
 - **The snow** doesn't begin to clear until everyone is home. That it then does is only tested.
-- **Watching.** A frame's length and the speed decide only how many ticks pass, and never what happens in them. Following, zooming and resizing leave the valley exactly as it was, and bending the wind changes nothing but the wind. That the right number of ticks pass is only tested, and so is telling what a gesture or a key asks for.
-- **Records.** A team's time and finds begin at nothing. Each tick adds one to its time exactly if it was out, and one to its finds exactly if it was out and lost and is now on the scent. No frame or wish changes them in any other way, and keeping them changes nothing in the valley. A team is placed ahead of another exactly when it took fewer ticks, and the heading's time is found as the longest. Only tested: that every team that went out has a record, that a place is skipped after a tie, the paces, and putting any of it into words.
-- **Left alone.** The record that's compared with is the one that the same seed, kitchen and number out give, by the same ticks with no wish granted, once everyone is home. A stroke can't change the wind without being noted, and the record takes that up at each tick until the last door has opened, and never afterward. Only tested: that the page asks for its own address's story, shows the answer and drops it for another storm, and the subtraction.
+- **Watching.** The frame rate, pausing and hurrying decide only how many ticks pass, and never what happens in them. Following, zooming and resizing leave the valley exactly as it was, and bending the wind changes nothing but the wind. Only tested: that the right number of ticks pass, and telling what a gesture or a key asks for.
+- **Records.** A team's time and finds begin at zero. Its time counts every tick that it's out, and its finds every change from lost to on the scent while it's out. Nothing else changes them, and keeping them changes nothing in the valley. A team is placed ahead of another exactly when it took fewer ticks, and the storm's time is the longest of theirs. Only tested: that every team that went out has a record and its card gets that one, that a place is skipped after a tie, and the paces.
+- **Left alone.** The times that yours are compared with are exactly those that the same seed, kitchen and number out give if nobody touches the wind. A bend before the last door opens is always noted, and a later one doesn't count. Only tested: that a story isn't taken as bent when it wasn't, that the page asks about its own address and drops the answer for another storm, and the subtraction.
 - **Choosing** a team once everyone is home doesn't send the view anywhere. Which team is chosen, and that the view doesn't go after it in later frames, are only tested.
-- **A sled's track** never holds more than 1,200 marks. As its team is let in, it's run on to end at that team's own door, and it isn't changed afterward. The way that it takes there, drawing it and tapping it are only tested.
+- **Threads.** A team's thread ends at its own door once it's let in, and isn't changed afterward. A thread can't grow without limit. Only tested: that the limit is ten minutes, that a thread follows the way that its sled went, its last stretch, and tapping it.
 
-The rules of smelling, steering, doors, rocks, pots and a track's end are proved of `Household.cook`, `Household.drive_teams` and `Household.mark_trails`. The compiler checks that once a story has begun, nothing else on the page calls the functions that make, run, swing, stop, haul in or welcome a team, and that no tick is played except by the logbook. That a tick calls each of the first two once, and has no other way to move a team or a speck, is only tested.
+The rules of smelling, steering, doors, rocks, pots and threads are proved of the parts of a tick: `Household.cook`, `Household.drive_teams` and `Household.mark_trails`. The compiler checks that once a story has begun, nothing else on the page calls the functions that make, move or let in a team, and that every tick is recorded. That a tick cooks once and drives the teams once, and has no other way to move a team or a speck, is only tested.
 
 **Checked as it runs:** the indexes and sums that the compiler couldn't prove safe. It isn't proved that the page never panics.
 
