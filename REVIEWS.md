@@ -1,5 +1,38 @@
 # Reviews
 
+## 2027-01-08, of a5ebc87
+
+This looked where the review below didn't, at the same code. One new bug was found. The one below is still open.
+
+### Bug: a pinch bends the wind, if one finger lands on the buttons
+
+**Input.** On a touch screen (Chromium 156's phone emulation here), with the site that `stet build` makes:
+
+1. Open `/?seed=42&kitchen=salmon&out=3` at 390 by 780.
+2. At once put a finger on the picture at (200, 420), and a thumb on the kitchens' row at (190, 705), in either order. Move neither until both are down.
+3. Spread them to (240, 200) and (170, 725), and lift both. Touch the picture no more, and let the story end.
+
+**The right answer.** The wind is left alone, and the heading ends with "Everyone is home in 1:27. They found their own way." README.md says that a pinch zooms, and "Once a gesture has had a second finger or Shift, it doesn't bend the wind until every finger is up." The same pinch with the thumb at (190, 640), just above the buttons, does zoom and does end that way.
+
+**What it did.** Nothing zoomed, and the upper finger bent the wind. The story ended with "Everyone is home in 1:10. 17 s sooner than left alone (1:27)", so someone who only meant to look closer has changed the journeys, and is told that they helped. The same happened at 320 by 568, where the buttons take about the bottom fifth of the screen.
+
+### For the owner to decide
+
+- **With larger text, the panels don't fit.** Set the browser's font size to 20 pixels, open `/?seed=42` at 320 by 568, and press F. The heading and the card are cut off at the right, and the eighth kitchen's button is off the screen, with no way to scroll to it. At 24 pixels, all five commands are off the bottom at 568 by 320 and at 701 by 900. README.md says that the panels fit from 320 by 568 up, and doesn't speak of the text's size.
+- **A pinch that's all on the buttons can magnify the page, with no way back.** At 390 by 780, spread two fingers from (170, 690) and (220, 740) to (110, 530) and (280, 760). The browser magnified the page five times, which left no button in sight, and pinching in didn't undo it. Opening another address did. A smaller spread could be undone. Try it on a real phone, which may magnify another part of the page.
+- **A mouse whose release is lost goes on bending the wind.** After a press on the picture with no release, moves with no button down bent it, and the ending had a comparison. Those events were made up. A browser's menu that opens during a press may swallow the release, but there was no real menu here to try.
+
+### What was tried, and held
+
+- 168 stories of one kitchen, with the wind worked for five minutes in six ways: at random round the village, round and round at the door, against the door in bursts, along the line from the door to the nearest leader, and at that leader's nose, near home or anywhere. They were checked at every tick by test/watch.stet. Every team got home and indoors within 12 minutes, with no fault in a team or a thread.
+- Each of the eight kitchens' headings, with a card, in nine windows. Every panel fitted, none covered another, and the room kept for the heading didn't change.
+- Sockeye followed to its door while hurrying, in three phones' windows. No panel came over the team in any frame.
+- A page left running for 41,000 frames, mostly hurried and at night, with its draws skipped. It had no error, its memory didn't grow, and F still chose a team.
+- Two fingers on the same spot, huge turns of the wheel, windows from 1 by 1 to 5,000 by 300, and a screen with four pixels to the point. The view came through each.
+- A capital F, the number pad's + and -, `=` with Shift, Tab and Enter on a button, and a browser that prefers dark colors.
+
+It was all on a software GPU, in Chromium alone, and no touch was a real one.
+
 ## 2027-01-08, of b1a6d7a
 
 One bug was found.
