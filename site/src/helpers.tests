@@ -1,7 +1,7 @@
 // What the page's tests share. A seed always plays out the same way, so a test works out where
 // something is from a Valley of its own, and then looks there in the page's picture.
 import shading { Rgb, Vec2, vec2 }
-import test_tabs { BrowserTab, css, open_blank_tab, wait }
+import test_tabs { BoundingBox, BrowserTab, css, open_blank_tab, wait }
 import ./camera { Camera }
 import ./lens { Lens }
 import ./ticks
@@ -35,6 +35,10 @@ pub fn whole_view(tab: BrowserTab, size: Vec2) -> Lens {
   var camera = Camera()
   camera.fit(size, F32(tab.bounding_box(css(".headroom")).height))
   camera.lens(size)
+}
+
+pub fn middle_of(box: BoundingBox) -> Vec2 {
+  vec2(F32(box.x + box.width / 2), F32(box.y + box.height / 2))
 }
 
 // Draws the next two frames.

@@ -1,7 +1,7 @@
 import shading { Vec2, vec2 }
 import test_tabs { BoundingBox, css, wait }
 import ./country { Country }
-import ./helpers { open_storm, valley_after, whole_view }
+import ./helpers { middle_of, open_storm, valley_after, whole_view }
 import ./lens { Lens }
 import ./mind { Habit }
 import ./names
@@ -192,8 +192,4 @@ test "both pointers are beside the followed team, and lie over every panel" {
   tab.press("escape")
   wait(100ms)
   expect tab.count(css(".mark, .pointers")) == 0
-}
-
-fn middle_of(box: BoundingBox) -> Vec2 {
-  vec2(F32(box.x + box.width / 2), F32(box.y + box.height / 2))
 }
