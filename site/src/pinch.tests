@@ -82,3 +82,116 @@ test "a pinch that's all on the buttons zooms the valley in and out, and a tap s
   tab.tap("Pause")
   expect is_paused(tab)
 }
+
+// A followed team's mark grows with the view, so this needs no picture.
+fn mark_size(tab: BrowserTab) -> F64 { tab.bounding_box(css(".mark .edge")).width }
+
+// Follows Alcor, who is home in 0:18, from far enough out that following it afresh would show.
+fn open_paused_story() -> BrowserTab {
+  tab = open_storm("/?seed=42&out=1", phone, has_touch: true)
+  for key in ["p", "f", "-", "-"] { tab.press(key) }
+  wait(2s)
+  tab
+}
+
+// One place on each kind of thing that the page has, and on each command.
+fn landing_places(tab: BrowserTab) -> List<Vec2> {
+  parts = ["canvas", "header", "aside", ".kitchens li:first-child :disabled", ".kitchens :enabled"]
+  boxes = parts.map(part => tab.bounding_box(css(part))) + tab.bounding_boxes(css(".tools button"))
+  tools = tab.bounding_box(css(".tools"))
+  boxes.map(box => middle_of(box)) + [vec2(F32(tools.x + 2), F32(tools.y + 10))]
+}
+
+fn expect_untouched(tab: BrowserTab) {
+  expect is_paused(tab) and tab.attribute("Hurry", "aria-pressed") == "false"
+  expect tab.address() == "/?seed=42&out=1" and tab.texts(css("aside h2")) == ["Alcor"]
+  tab.press("p")
+  expect ending(tab) == ["Everyone is home in 0:18.", "They found their own way."]
+}
+
+// Each pinch zooms out by as much as + then zooms in, and the view has time to glide part way.
+test "two fingers zoom wherever they land, and neither press a button nor bend the wind" {
+  set_time_limit(20m)
+  tab = open_paused_story()
+  (main, places) = (css("main"), landing_places(tab))
+  for first in places {
+    for second in places.filter(place => (place - first).length() > 80) {
+      before = mark_size(tab)
+      end = first.mix(second, F32(1) / 1.5)
+      tab.finger_down(main, F64(first.x), F64(first.y))
+      tab.finger_down(main, F64(second.x), F64(second.y), finger: 2)
+      tab.finger_move(main, F64(end.x), F64(end.y), finger: 2)
+      tab.finger_up(finger: 2)
+      tab.finger_up()
+      wait(300ms)
+      expect (first, second, 1.15 < before / mark_size(tab) < 1.5) == (first, second, true)
+      tab.press("+")
+      wait(300ms)
+    }
+  }
+
+  expect_untouched(tab)
+}
+
+test "a second finger that only taps presses nothing, and stops the first from bending the wind" {
+  set_time_limit(15m)
+  tab = open_paused_story()
+  (main, before) = (css("main"), mark_size(tab))
+  for place in landing_places(tab) {
+    tab.finger_down(main, 100.0, 300.0)
+    tab.finger_down(main, F64(place.x), F64(place.y), finger: 2)
+    tab.finger_up(finger: 2)
+    tab.finger_move(main, 100.0, 200.0)
+    tab.finger_up()
+    wait(100ms)
+    expect (mark_size(tab) - before).abs() < 1
+  }
+
+  expect_untouched(tab)
+}
+
+test "an arrow doesn't bend the wind during a pinch" {
+  set_time_limit(15m)
+  tab = open_paused_story()
+  tab.finger_down(css("main"), 100.0, 300.0)
+  tab.finger_down(css("main"), 200.0, 300.0, finger: 2)
+  tab.key_down("left")
+  wait(200ms)
+  tab.finger_up(finger: 2)
+  wait(200ms)
+  tab.key_up("left")
+  tab.finger_up()
+  expect_untouched(tab)
+}
+
+test "a finger or a mouse that slides off the buttons does nothing" {
+  set_time_limit(15m)
+  tab = open_paused_story()
+  (main, before) = (css("main"), mark_size(tab))
+  for place in tab.bounding_boxes(css("button")).map(box => middle_of(box)) {
+    tab.finger_down(main, F64(place.x), F64(place.y))
+    tab.finger_move(main, 200.0, 300.0)
+    tab.finger_up()
+    tab.point_at(main, F64(place.x), F64(place.y))
+    tab.pointer_down()
+    tab.point_at(main, 200.0, 300.0)
+    tab.pointer_up()
+  }
+
+  wait(300ms)
+  expect (mark_size(tab) - before).abs() < 1
+  expect_untouched(tab)
+}
+
+// A browser gives a pinch on a trackpad as the wheel with Ctrl held.
+test "a pinch on a trackpad zooms the valley, wherever the pointer is" {
+  set_time_limit(15m)
+  tab = open_paused_story()
+  tab.key_down("ctrl")
+  for part in ["canvas", ".kitchens", ".tools"] {
+    before = mark_size(tab)
+    tab.scroll_by(css(part), 0, -20)
+    wait(2s)
+    expect (part, mark_size(tab) > before + 1) == (part, true)
+  }
+}
