@@ -6,9 +6,9 @@
 
 - **Drag** to bend the wind, and carry a smell to a straggler. The last sixteen are circled in the color that they need.
 - **Tap a team** to meet its leader and follow it to its door. A kitchen's button follows its farthest team, and F the farthest of all. Escape lets go.
-- **Scroll or pinch** to zoom. Two fingers, or a drag with Shift held, move the view, unless it's following a team. A finger that moves before a second one lands is a drag until then.
+- **Scroll or pinch** to zoom. Two fingers, or a drag with Shift held, move the view, unless it's following a team. Two fingers are a pinch wherever on the page they land, so they press no button and never magnify the page. The wheel and a trackpad work over the buttons too. A finger that moves on the picture before a second one lands is a drag until then.
 - **Hold an arrow key** to bend the wind toward that side of the screen, at the middle of the view, as a steady drag there would. Two arrows give the diagonal, and opposite ones cancel. It stops when the key is let go, when the page loses the focus or opens the browser's menu, or when Ctrl, Alt or Cmd is pressed.
-- **With Shift,** the arrows move the view, unless it's following a team. An arrow that has had Shift doesn't bend the wind until it's pressed afresh.
+- **With Shift,** the arrows move the view, unless it's following a team. An arrow that has had Shift doesn't bend the wind until it's pressed afresh. Nor does any arrow bend it during a pinch.
 - `+` (or `=`) and `-` zoom about the middle of the view, and T follows the team that's out and nearest to it. With Ctrl, Alt or Cmd, these keys and the arrows are left to the browser.
 - P pauses, H hurries, and N starts another storm. Each has a button too.
 - `/?seed=7` chooses the country and its storm. `/?out=5` leaves only the five nearest teams out, for a short story.
@@ -63,7 +63,7 @@ The rules of smelling, steering, doors, rocks, pots and threads are proved of th
 - A team runs upwind on the scent, and across the wind off it, whichever way that blows. The open snow is level, so it gives no hint of home.
 - Each ribbon leaves its own door, widens with its pots, and goes round the rocks.
 - The same seed gives the same country and storm, speck for speck. That's compared at 10 to 144 frames a second, hurried, paused, and while following and zooming.
-- A drag bends the wind under the pointer, in any view, and wears off. The wheel and a pinch zoom, and a drag with Shift moves the view. Once a gesture has had a second finger or Shift, it doesn't bend the wind until every finger is up.
+- A drag bends the wind under the pointer, in any view, and wears off. The wheel and a pinch zoom, and a drag with Shift moves the view. Once a gesture has had a second finger or Shift, it doesn't bend the wind until every finger is up. Pinches are tried from the picture, the heading, the card and the buttons, in either order. It's the browser that keeps two fingers from pressing a button, and only Chromium has been tried, with emulated touch.
 - The keys do as is said above, in a wide window or a tall one, and an arrow is about as strong at 30 frames a second as at 144. Any other key that's held acts once. That the browser's menu stops an arrow isn't tested.
 - Times, places, finds and comparisons match known figures for seeds 7 and 42, in whole storms and in one kitchen's, with uneven, hurried and paused frames, and for a team that's kept out for twelve minutes. A screen reader's live regions have none of the running figures.
 - Each pointer shows when it should, leads the right way in a wide window or a tall one, and stays in the window. The ribbon's ignores strays and doesn't waver. In a real storm it's within 30 degrees of a plain search at least nine times in ten. Where a ribbon forks into two parts that are about as near, it may keep to the farther, or lie between them.

@@ -3,7 +3,11 @@
 
 :root { --font-heading: "Iowan Old Style", Palatino, Georgia, serif; }
 html, body { height: 100%; overflow: hidden; background: #eef1f5; }
-canvas { position: fixed; inset: 0; width: 100%; height: 100%; touch-action: none; cursor: grab; }
+
+/* Fingers zoom the valley wherever they land, so the browser mustn't take them to zoom the page. */
+* { touch-action: none; }
+
+canvas { position: fixed; inset: 0; width: 100%; height: 100%; cursor: grab; }
 canvas:active { cursor: grabbing; }
 
 main { --ink: #2b3442; --faint-ink: #586475; --paper: rgb(255 255 255 / 0.88); color: var(--ink); user-select: none; }

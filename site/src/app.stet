@@ -124,16 +124,20 @@ view Page() {
       toolbar.press_key(event)
     }
     on.keyup={controls.release_key(event)}
+    on.mount={controls.hear_fingers_off_picture(element)}
+    on.pointermove={controls.move(event)}
+    on.pointerup={controls.lift(event)}
+    on.pointercancel={controls.cancel(event)}
+    on.wheel={controls.turn_wheel(event)}
   >
+    // The empty handler keeps a drag on the picture when it passes over a button or out of the
+    // window.
     <canvas
       role="img"
       aria-label="A blizzard from above. Ribbons of colored scent stream from a hidden village, and sled teams follow them home."
       on.mount={@screen = element}
       on.pointerdown={controls.press(event)}
-      on.pointermove={controls.move(event)}
-      on.pointerup={controls.lift(event)}
-      on.pointercancel={controls.cancel(event)}
-      on.wheel={controls.turn_wheel(event)}
+      on.pointermove={}
     ></canvas>
     <div class="headroom"></div>
     if @bearings is some(bearings) { <Mark compass={bearings}/> }

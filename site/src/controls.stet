@@ -1,4 +1,5 @@
 // What a person does on the page, which is kept as a list of wishes until the next frame.
+import browser
 import ./arrows { Arrows }
 import ./hand { Hand }
 import ./world { Wish }
@@ -21,11 +22,30 @@ pub fn forget_wishes() { @wishes.clear() }
 
 // `seconds` is how long the frame has lasted.
 pub fn take_wishes(seconds: F32) -> List<Wish> {
-  if @keys.wish(seconds) is some(wish) { ask(wish) }
+  if @keys.wish(seconds) is some(wish)
+      and not (wish is :bend_middle(_) and @fingers.is_pinching()) {
+    ask(wish)
+  }
+
   if @wishes.is_empty() { [] } else { replace(edit @wishes, []) }
 }
 
 pub fn press(event: PointerEvent) { @fingers.press(event) }
+
+// An `on.pointerdown` on the whole page would capture the pointer, and lose a click that slips.
+pub fn hear_fingers_off_picture(whole_page: HTMLElement) {
+  whole_page.on_pointerdown(event => {
+    if event.pointer_type != "touch" or event.target?.as<HTMLCanvasElement>() is not none { return }
+    finger = PointerEvent {
+      id: event.pointer_id,
+      touch: true,
+      x: event.client_x,
+      y: event.client_y,
+    }
+
+    @fingers.press(finger, is_on_picture: false)
+  })
+}
 
 pub fn move(event: PointerEvent) {
   if @fingers.move(event) is some(wish) { ask(wish) }

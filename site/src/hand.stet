@@ -1,30 +1,39 @@
-// What a person's fingers or mouse are doing on the picture, and what they mean by it.
+// What a person's fingers or mouse are doing on the page, and what they mean by it.
 import shading { Vec2, vec2 }
 import extra/gestures { Motion, Pointers }
 import ./world { Wish }
 
 // Fingers leave the glass one at a time, and Shift may be let go before the button. So a gesture
-// that `is_moving_view` goes on doing that until every pointer is up.
-pub type Hand { pointers: Pointers = Pointers(), is_moving_view: Bool = false }
+// that has become a slide or a pinch goes on moving the view until every pointer is up.
+type Gesture = on_button | drag | slide | pinch
+
+pub type Hand { pointers: Pointers = Pointers(), gesture: Gesture = :drag }
 
 pub fn Hand.new() -> Hand { Hand {} }
 
-pub fn Hand.press(edit self, event: PointerEvent) {
+// A finger that lands off the picture means nothing, unless it turns out to be half of a pinch.
+pub fn Hand.press(edit self, event: PointerEvent, is_on_picture: Bool = true) {
   if event.button != 0 { return }
   @pointers.press(event)
-  @is_moving_view = @pointers.count() > 1
+  @gesture = if @pointers.count() > 1 { :pinch } else if is_on_picture { :drag } else { :on_button }
 }
+
+pub fn Hand.is_pinching(self) -> Bool { @gesture == :pinch and @pointers.count() > 0 }
 
 // One pointer bends the wind. Two fingers, or a drag with Shift held, move the view.
 pub fn Hand.move(edit self, event: PointerEvent) -> Wish? {
   motion = try @pointers.move(event)
-  if event.shift { @is_moving_view = true }
-  if @is_moving_view { return move_view(motion) }
-  Wish.bend(pixels(motion.x, motion.y), pixels(motion.dx, motion.dy))
+  if event.shift and @gesture == :drag { @gesture = :slide }
+  match @gesture {
+    :on_button => none
+    :drag => Wish.bend(pixels(motion.x, motion.y), pixels(motion.dx, motion.dy))
+    :slide | :pinch => move_view(motion)
+  }
 }
 
 pub fn Hand.lift(edit self, event: PointerEvent) -> Wish? {
-  if @pointers.lift(event) { Wish.pick(pixels(event.x, event.y)) } else { none }
+  is_tap = @pointers.lift(event)
+  if is_tap and @gesture != :on_button { Wish.pick(pixels(event.x, event.y)) } else { none }
 }
 
 pub fn Hand.cancel(edit self, event: PointerEvent) { @pointers.cancel(event) }

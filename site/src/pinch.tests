@@ -195,3 +195,14 @@ test "a pinch on a trackpad zooms the valley, wherever the pointer is" {
     expect (part, mark_size(tab) > before + 1) == (part, true)
   }
 }
+
+test "a click that slips a little still presses its button" {
+  set_time_limit(8m)
+  tab = open_storm()
+  wait(200ms)
+  tab.point_at("Pause", 10.0, 16.0)
+  tab.pointer_down()
+  tab.point_at("Pause", 20.0, 16.0)
+  tab.pointer_up()
+  expect is_paused(tab)
+}
