@@ -48,9 +48,44 @@ await withChromium(async (openTab) => {
   await tab.touch([[300, 160], [300, 140]]);
   await tab.press("h");
   await tab.playUntil("left alone");
+
+  // The page is left with the mouse down, and never hears it let go.
+  const mouse = (type, x, button) => tab.send("Input.dispatchMouseEvent", { type, x, y: 160, button });
+  await mouse("mousePressed", 300, "left");
   await start(tab, "/?seed=7");
+  await mouse("mouseReleased", 300, "left");
   await goToKeptPage(tab, -1);
+  await mouse("mouseMoved", 350, "none");
   assert.deepEqual(await words(), ["3 of 36 salmon teams still out"]);
   await tab.playUntil("Everyone is home");
   assert.deepEqual(await tab.texts(".count, .verdict"), ["Everyone is home in 1:27.", "They found their own way."]);
+});
+
+// The entries are made by typing, by N, and by adding a fragment, which doesn't load the page again.
+await withChromium(async (openTab) => {
+  console.log("From any entry in the history to any other, the story starts from its opening.");
+  const tab = await openTab();
+  await tab.visit("/?seed=42&out=1");
+  await tab.visit("/?seed=42&out=1#door");
+  await tab.press("n");
+  await tab.visit("/?seed=42&out=1&kitchen=trout");
+  const openings = [1, 1, 288, 1].map((out) => `${out} of 288 teams still out`);
+
+  // This makes each of the twelve moves once.
+  let here = 3;
+  const stale = [];
+  for (const there of [0, 1, 0, 2, 0, 3, 1, 2, 1, 3, 2, 3]) {
+    await tab.press("f");
+    await tab.play(1.5);
+    await tab.go(there - here);
+    await tab.play(0.3);
+    const words = await tab.texts(".count, aside h2");
+    await tab.press("f");
+    await tab.play(0.2);
+    const seen = [...words, (await tab.texts(".figures li"))[0]].join();
+    if (seen !== `${openings[there]},Out 0:00`) stale.push(`${here} to ${there}: ${seen}`);
+    here = there;
+  }
+
+  assert.deepEqual(stale, []);
 });
