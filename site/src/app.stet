@@ -47,6 +47,9 @@ var left_alone: Logbook? = none
 // see that one has gone before the next has come.
 var gpus_lost = 0
 
+// How often Back or Forward has come to this page, since it was loaded.
+var returns = 0
+
 live seed = read_number(router.query("seed") else "") else 1
 live out = read_number(router.query("out") else "") else valley.team_count
 live only = Smell.from_address(router.query("kitchen") else "")
@@ -67,10 +70,17 @@ task find_gpu {
   }
 }
 
+// A browser may keep a page that's left, frozen, and show it again. And two addresses may give the
+// same story.
+task count_returns {
+  window.on_pageshow(event => if event.persisted { @returns += 1 })
+  window.on_popstate(_ => @returns += 1)
+}
+
 // Without a GPU, the storm waits where it is.
 task play {
   run while @screen is some(canvas)
-  restart on @seed, @out, @only
+  restart on @seed, @out, @only, @returns
 
   var world = World(@seed, out: @out, only: @only)
   var picture: Picture? = none, losses_seen = @gpus_lost

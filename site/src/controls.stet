@@ -16,6 +16,14 @@ task let_go_of_keys {
   }
 }
 
+// Nor is a pointer that's lifted after the page has been left, and the page may be come back to.
+task let_go_of_pointers {
+  loop {
+    await Window.wait_for(["pagehide"])
+    @fingers = Hand()
+  }
+}
+
 pub fn ask(wish: Wish) { @wishes.push(wish) }
 
 pub fn forget_wishes() { @wishes.clear() }
