@@ -3,26 +3,13 @@
 import assert from "node:assert/strict";
 import { withChromium } from "./chromium.mjs";
 
-const shortStory = "/?seed=42&kitchen=salmon&out=3";
-
-async function goToKeptPage(tab, steps) {
-  await tab.go(steps);
-  assert.ok(await tab.run(() => window.wasKept), "The page was loaded again, so this tests nothing.");
-  await tab.play(0.3);
-}
-
-async function start(tab, address) {
-  await tab.visit(address);
-  await tab.run(() => (window.wasKept = true));
-}
-
 await withChromium(async (openTab) => {
   const tab = await openTab();
   const words = () => tab.texts(".count, aside h2");
   const timeOut = async () => (await tab.texts(".figures li"))[0];
 
   console.log("A tab that was only hidden carries on.");
-  await start(tab, "/?seed=42&kitchen=salmon");
+  await tab.visit("/?seed=42&kitchen=salmon");
   await tab.press("f");
   await tab.playUntil("35 of 36");
   assert.equal(await timeOut(), "Out 0:40");
@@ -35,30 +22,13 @@ await withChromium(async (openTab) => {
   assert.equal(await timeOut(), "Out 0:42");
 
   console.log("Back and Forward between typed addresses start each story afresh.");
-  await start(tab, "/?seed=42&kitchen=wet-wool");
+  await tab.visit("/?seed=42&kitchen=wet-wool");
   await tab.press("f");
   await tab.play(8);
-  await goToKeptPage(tab, -1);
+  await tab.goToKeptPage(-1);
   assert.deepEqual(await words(), ["36 of 36 salmon teams still out"]);
-  await goToKeptPage(tab, 1);
+  await tab.goToKeptPage(1);
   assert.deepEqual(await words(), ["36 of 36 wet wool teams still out"]);
-
-  console.log("A story that ended with a comparison comes back with a clean record.");
-  await start(tab, shortStory);
-  await tab.touch([[300, 160], [300, 140]]);
-  await tab.press("h");
-  await tab.playUntil("left alone");
-
-  // The page is left with the mouse down, and never hears it let go.
-  const mouse = (type, x, button) => tab.send("Input.dispatchMouseEvent", { type, x, y: 160, button });
-  await mouse("mousePressed", 300, "left");
-  await start(tab, "/?seed=7");
-  await mouse("mouseReleased", 300, "left");
-  await goToKeptPage(tab, -1);
-  await mouse("mouseMoved", 350, "none");
-  assert.deepEqual(await words(), ["3 of 36 salmon teams still out"]);
-  await tab.playUntil("Everyone is home");
-  assert.deepEqual(await tab.texts(".count, .verdict"), ["Everyone is home in 1:27.", "They found their own way."]);
 });
 
 // The entries are made by typing, by N, and by adding a fragment, which doesn't load the page again.

@@ -73,6 +73,7 @@ class Tab {
   async visit(address) {
     await this.send("Page.navigate", { url: this.origin + address });
     await this.arrive(this.origin + address);
+    await this.run(() => (window.wasVisited = true));
   }
 
   // -1 is Back, and 1 is Forward.
@@ -81,6 +82,12 @@ class Tab {
     const entry = entries[currentIndex + steps];
     await this.send("Page.navigateToHistoryEntry", { entryId: entry.id });
     await this.arrive(entry.url);
+  }
+
+  async goToKeptPage(steps) {
+    await this.go(steps);
+    if (!(await this.run(() => window.wasVisited))) throw new Error("The page was loaded again, so this tests nothing.");
+    await this.play(0.3);
   }
 
   // Between two pages, there's none to ask.
