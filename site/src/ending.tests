@@ -2,6 +2,7 @@
 import shading { Vec2, vec2, white }
 import test_tabs { BrowserTab, becomes_true, css, wait }
 import ./helpers { develop, look, open_storm, whole_view }
+import ./lens { Lens }
 import ./panels { covered_lodges, crowded_windows }
 import ./smell { Smell }
 import ./valley { TeamId, Valley }
@@ -70,12 +71,21 @@ test "a kitchen's button and a tap choose a thread, which is bright while the ot
 
 test "an upright phone shows every lodge, and the chosen thread reaching its door" {
   set_time_limit(30m)
-  phones = [vec2(320, 568), vec2(390, 780)]
-  var model = Valley(42, out: 3, only: :salmon)
-  tab = open_storm("/?seed=42&kitchen=salmon&out=3", phones[0])
+  watch_eddy_in([vec2(320, 568), vec2(390, 780)])
+}
+
+test "a wide window shows every lodge, and the chosen thread reaching its door" {
+  set_time_limit(45m)
+  watch_eddy_in([vec2(568, 320), vec2(844, 390), vec2(1280, 640)])
+}
+
+fn watch_eddy_in(sizes: [Vec2]) {
+  var model = Valley(42, out: 3, only: :salmon), opening_views = List<Lens>()
+  tab = open_storm("/?seed=42&kitchen=salmon&out=3", sizes[0])
   tab.press("p")
-  for size in phones {
+  for size in sizes {
     show_in(tab, size)
+    opening_views.push(whole_view(tab, size))
     expect covered_lodges(tab, size, model.land) == []
     expect Smell.all.all(
       smell => not look(tab, model.land.lodge(smell), whole_view(tab, size)).is_snow()
@@ -91,12 +101,14 @@ test "an upright phone shows every lodge, and the chosen thread reaching its doo
   // The sled was farther off than this when Eddy was let in.
   door = model.land.door(:salmon)
   last_stretch = model.trail(eddy).marks.filter(mark => 4 < (mark.at - door).length() < 28)
-  for size in phones {
+  for k, size in sizes {
     show_in(tab, size)
+    (lens, heading) = (whole_view(tab, size), tab.bounding_box(css("header")))
     expect card(tab) == "Eddy, Home in 1:27, 3rd of 3, 6 finds"
-    expect covered_lodges(tab, size, model.land) == []
+    expect covered_lodges(tab, size, model.land) == [] and lens == opening_views[k]
     expect last_stretch.size >= 3 and last_stretch.all(mark => {
-      look(tab, mark.at, whole_view(tab, size)).is_near(Smell.salmon.color().mix(white, 0.08))
+      F64(lens.uv_of(mark.at).y * size.y) > heading.y + heading.height
+        and look(tab, mark.at, lens).is_near(Smell.salmon.color().mix(white, 0.08))
     })
   }
 
