@@ -100,7 +100,7 @@ fn room_for_team(window: Vec2) -> BoundingBox {
 }
 
 test "in any window, the panels fit, and cover neither one another, a followed team nor the village" {
-  set_time_limit(8m)
+  set_time_limit(20m)
   tab = open_storm(each("/", "/?kitchen=spruce-tea"))
   wait(200ms)
   tab.click(css("button", showing: "spruce tea"))
@@ -109,28 +109,33 @@ test "in any window, the panels fit, and cover neither one another, a followed t
   // No habit takes more words than this one.
   expect tab.texts(css(".habit")) == [Habit.headlong.description]
   expect crowded_windows(tab, true) == []
+
+  // The card stays while the whole valley is shown.
+  for _ in 0..8 { tab.press("-") }
+  wait(200ms)
+  expect crowded_windows(tab, false) == []
 }
 
+// If a team `is_close`, it's being followed from close up, and otherwise the whole valley is shown.
 // The sizes run from the smallest phone's, and lie on both sides of each limit in style.css.
-pub fn crowded_windows(tab: test_tabs.BrowserTab, is_following: Bool) -> List<(Int, Int)> {
+pub fn crowded_windows(tab: test_tabs.BrowserTab, is_close: Bool) -> List<(Int, Int)> {
   // Every country is shown the same way, and this one has a lodge almost as far west as can be.
   land = Country(42)
   var crowded = List<(Int, Int)>()
-  for long in [568, 640, 700, 701, 844, 1150, 1151, 1920] {
+  for long in [568, 640, 700, 701, 721, 844, 1150, 1151, 1920] {
     for short in [320, 375, 480, 481, 568, 570, 571, 700, 701, 1080].filter(side => side <= long) {
       for (width, height) in [(long, short), (short, long)] {
         tab.resize(width, height)
+        window = vec2(F32(width), F32(height))
         panels = tab.bounding_boxes(css("header, aside, .kitchens, .tools"))
-        if not is_tidy(panels, vec2(F32(width), F32(height)), is_following) {
-          crowded.push((width, height))
-        }
+        hides_lodge = not is_close and not covered_lodges(tab, window, land).is_empty()
+        if hides_lodge or not is_tidy(panels, window, is_close) { crowded.push((width, height)) }
 
         // If the top row outgrew the room that's kept for it, a new word or card would move the
         // view.
         if height > width {
           kept = if width <= 480 { 100.0 } else if width <= 700 { 116.0 } else { 216.0 }
           expect (width, height, tab.bounding_box(css(".headroom")).height) == (width, height, kept)
-          expect covered_lodges(tab, vec2(F32(width), F32(height)), land) == []
         }
 
         // Only a window that's too large for a phone's has to tell of the keys.
@@ -162,12 +167,12 @@ pub fn covered_lodges(tab: test_tabs.BrowserTab, window: Vec2, land: Country) ->
   })
 }
 
-fn is_tidy(panels: [BoundingBox], window: Vec2, is_following: Bool) -> Bool {
+fn is_tidy(panels: [BoundingBox], window: Vec2, is_close: Bool) -> Bool {
   panels.size == 4 and panels.all(box => {
     0 <= box.x <= F64(window.x) - box.width
       and 0 <= box.y <= F64(window.y) - box.height
       and panels.count(other => other.overlaps(box)) == 1
-      and not (is_following and box.overlaps(room_for_team(window)))
+      and not (is_close and box.overlaps(room_for_team(window)))
   })
 }
 
