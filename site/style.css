@@ -20,10 +20,16 @@ h2 { font: 400 1.5rem/1.2 var(--font-heading); }
 main { position: fixed; inset: 0; display: grid; grid-template: "heading card" auto ". ." 1fr "footer footer" auto / 1fr auto; align-items: start; }
 header, aside, footer { position: relative; pointer-events: none; }
 
-/* This is as tall as the top row, and an upright window shows the village below it. It has room
-   for all that the row will hold, so that the view stays still as the words and the card change. */
+/* The village is shown clear of this. It has room for all that the heading will hold, and in an
+   upright window the whole top row, so that the view stays still as the words and the card change. */
 .headroom { grid-area: heading; align-self: stretch; pointer-events: none; }
 @media (orientation: portrait) { .headroom { min-height: 13.5rem; } }
+@media (orientation: landscape) {
+  .headroom { position: fixed; top: 0; left: 0; width: 23rem; height: 10.5rem; }
+  @media (max-width: 720px) { .headroom { height: 11.5rem; } }
+  @media (max-width: 700px) { .headroom { width: 19rem; height: 8rem; } }
+  @media (max-height: 480px) { .headroom { width: 19rem; height: 6.5rem; } }
+}
 
 header { grid-area: heading; justify-self: start; margin: 1.1rem 0.5rem 0 1.1rem; padding: 0.6rem 1rem; }
 .count, .figures { font-variant-numeric: tabular-nums; }
@@ -91,9 +97,10 @@ footer button:enabled:hover, .tools [aria-pressed="true"] { background: rgb(120 
   .headroom { min-height: 6.25rem; }
 }
 
-/* In a low window, the team has a lane between the heading and the card. */
+/* In a low window, a followed team has a lane between the heading and the card. The heading is
+   taller for it, so it spreads out again when the whole valley is shown. */
 @media (max-height: 570px) and (orientation: landscape) {
-  header, aside { max-width: 33vw; }
+  .close-up header, aside { max-width: 33vw; }
 }
 
 /* A phone has neither the keys nor the room to tell of them. */

@@ -41,6 +41,7 @@ var screen: HTMLCanvasElement? = none
 var has_gpu: Bool? = none
 var news: Report? = none
 var bearings: Compass? = none
+var is_following_closely = false
 var left_alone: Logbook? = none
 
 // A picture is lost with its GPU. These are counted, since a hidden tab has no frame in which to
@@ -101,12 +102,16 @@ task play {
 
     (width, height) = Window.size()
     headroom = page.rect(".headroom") else panic("it's drawn with the canvas")
-    world.resize(vec2(F32(width), F32(height)), headroom: F32(headroom.height))
+    world.resize(
+      vec2(F32(width), F32(height)),
+      headroom: vec2(F32(headroom.width), F32(headroom.height)),
+    )
     for wish in wishes { world.grant(wish) }
     world.advance(seconds, speed: toolbar.speed)
     latest = world.report(left_alone: @left_alone)
     if @news != latest { @news = latest }
     @bearings = world.compass()
+    @is_following_closely = world.is_following_closely()
 
     graphics.resize_to_display(canvas)
     if picture is none { picture = Picture(world.valley) }
@@ -129,6 +134,7 @@ task compare {
 view Page() {
   <main
     class={if @news?.is_night == true { "dark" } else { "light" }}
+    class.close-up={@is_following_closely}
     on.keydown={
       controls.press_key(event)
       toolbar.press_key(event)

@@ -1,7 +1,7 @@
 import test_tabs { css, open_tab, wait }
 import ./country { Country }
 import ./draw/islands
-import ./helpers { develop, look, look_closely, open_storm, valley_after, whole_view }
+import ./helpers { develop, look, look_closely, open_storm, pixel_of, valley_after, whole_view }
 import ./smell { Smell }
 
 with test_tabs
@@ -113,9 +113,10 @@ test "a drag carries a smell to where the gale would never take it" {
   develop(tab)
   expect north_of_village.all(place => look(tab, place).is_snow())
 
-  tab.point_at(css("canvas"), F64(door.x) * 0.6, 260.0)
+  x = F64(pixel_of(door, whole_view(tab)).x)
+  tab.point_at(css("canvas"), x, 260.0)
   tab.pointer_down()
-  for y in reverse 1..13 { tab.point_at(css("canvas"), F64(door.x) * 0.6, F64(y * 20)) }
+  for y in reverse 1..13 { tab.point_at(css("canvas"), x, F64(y * 20)) }
   tab.pointer_up()
   wait(2s)
   develop(tab)
@@ -179,7 +180,14 @@ test "the last straggler is circled, and once it's home the snow clears to a moo
   expect boulders.count(place => look(tab, place).b > 160) * 3 > boulders.size * 2
   woods =
     islands.plant_spruces(model.land).filter(tree => 5 < tree.at.x < 100 and 5 < tree.at.y < 200)
-  expect woods.size > 5 and woods.all(tree => look_closely(tab, tree.at + vec2(1, 1)).b < 90)
+  expect woods.size > 5
+
+  // A spruce is dark on the side away from the moon. Where two overlap, the later one is on top.
+  for tree in woods {
+    top = woods.last_where(other => (other.at - tree.at).length() < other.radius / 2)
+      else panic("a tree covers itself")
+    expect look_closely(tab, top.at + vec2(1, 1)).b < 90
+  }
 
   // The journey is brighter than the ground on either side of it.
   marks =

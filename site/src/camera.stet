@@ -1,6 +1,6 @@
 // Where a person is looking. The view glides toward wherever it's been sent.
 import shading { Vec2, clamp, exp, vec2 }
-import ./country { village_edge }
+import ./country { village_corner }
 import ./field
 import ./lens { Lens, middle }
 
@@ -20,13 +20,15 @@ pub fn Camera.new() -> Camera { Camera {} }
 
 pub fn Camera.lens(self, window: Vec2) -> Lens { Lens(window, center: @center, zoom: @zoom) }
 
+// Zooming in and out again may not come to quite the same number.
+pub fn Camera.is_widest(self) -> Bool { @goal_zoom < @widest_zoom * 1.01 }
+
 // If the whole valley was being shown, it still is. A closer view stays where it was.
-pub fn Camera.fit(edit self, window: Vec2, headroom: F32) {
+pub fn Camera.fit(edit self, window: Vec2, headroom: Vec2) {
   widest = widest_view(window, headroom)
   if widest == (@widest_center, @widest_zoom) { return }
 
-  // Zooming in and out again may not come to quite the same number.
-  was_widest = @goal_zoom < @widest_zoom * 1.01
+  was_widest = @is_widest()
   (@widest_center, @widest_zoom) = widest
   if was_widest or @goal_zoom < @widest_zoom {
     @draw_back()
@@ -34,17 +36,31 @@ pub fn Camera.fit(edit self, window: Vec2, headroom: F32) {
   }
 }
 
-// A tall window has the village at its top, where `headroom` pixels are kept for the panels. So the
-// valley is moved down and shrunk, just enough to fit from the village on into what's left.
-fn widest_view(window: Vec2, headroom: F32) -> (Vec2, F32) {
+// `headroom` is the size of the window's top left corner that's kept for the panels. The village is
+// at the top of a tall window, so the valley moves east, which is down. In a wide one it moves east
+// or south, whichever shrinks it less, or else moves it less.
+fn widest_view(window: Vec2, headroom: Vec2) -> (Vec2, F32) {
   plain = Lens(window)
-  if not plain.is_turned { return (middle, 1) }
+  (pixels, kept) = (plain.turn(window), plain.turn(headroom))
+  east = make_room(field.width, village_corner.x, pixels.x, kept.x, plain.pixel)
+  south = make_room(field.height, village_corner.y, pixels.y, kept.y, plain.pixel)
+  if plain.is_turned or (east.pixel, east.shift) <= (south.pixel, south.shift) {
+    (middle - vec2(east.shift, 0), plain.pixel / east.pixel)
+  } else {
+    (middle - vec2(0, south.shift), plain.pixel / south.pixel)
+  }
+}
 
+// The width of a pixel, and how far the valley is from the window's middle. Both are in paces.
+data Fit { pixel: F32, shift: F32 }
+
+// Along one axis, this shrinks and moves the valley just enough to fit, from the village on, into
+// the pixels that aren't `kept`.
+fn make_room(valley: F32, village: F32, pixels: F32, kept: F32, plain_pixel: F32) -> Fit {
   // The panels can fill a tiny window, and the valley has to go somewhere.
-  room = max(window.y - headroom, window.y / 2)
-  pixel = max(plain.pixel, (field.width - village_edge) / room)
-  east = min(middle.x, village_edge + (room - window.y / 2) * pixel)
-  (vec2(east, middle.y), plain.pixel / pixel)
+  room = max(pixels - kept, pixels / 2)
+  pixel = max(plain_pixel, (valley - village) / room)
+  Fit { pixel, shift: max(valley / 2 - village - (room - pixels / 2) * pixel, 0) }
 }
 
 pub fn Camera.draw_back(edit self) { (@goal, @goal_zoom) = (@widest_center, @widest_zoom) }

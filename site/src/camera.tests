@@ -13,8 +13,9 @@ test "zooming keeps the place under the pointer still, and zooming out shows eve
 }
 
 const phone = vec2(320, 568)
+const heading = vec2(300, 100)
 
-fn fitted(window: Vec2, headroom: F32) -> Camera {
+fn fitted(window: Vec2, headroom: Vec2) -> Camera {
   var camera = Camera()
   camera.fit(window, headroom)
   camera
@@ -27,8 +28,8 @@ test "a tall window has the village below the headroom, and the rest of the vall
 ) {
   width = 320 + F32(wider) * 4
   window = vec2(width, max(width + 1, 568) + F32(taller) * 4)
-  lens = fitted(window, F32(headroom)).lens(window)
-  (northwest, southeast) = (lens.uv_of(vec2(village_edge, 0)), lens.uv_of(vec2(1600, 900)))
+  lens = fitted(window, vec2(width, F32(headroom))).lens(window)
+  (northwest, southeast) = (lens.uv_of(vec2(village_corner.x, 0)), lens.uv_of(vec2(1600, 900)))
   expect northwest.y * window.y > F32(headroom) - 0.01 and northwest.x > -0.0001
   expect southeast.x < 1.0001 and southeast.y < 1.0001
 
@@ -36,22 +37,42 @@ test "a tall window has the village below the headroom, and the rest of the vall
   expect southeast.x > 0.9999 or southeast.y > 0.9999
 }
 
-test "every lodge and its yard are east of the village's edge" {
-  land = Country(each(u32(1), 2, 7, 42))
-  expect Smell.all.all(smell => land.lodge(smell).x - 28 > village_edge)
+test "a wide window has the village beside or below the headroom, and all the valley in sight" (
+  wider: u8,
+  taller: u8,
+  headroom: (u8, u8),
+) {
+  height = 320 + F32(taller) * 2
+  window = vec2(max(height, 568) + F32(wider) * 6, height)
+  kept = vec2(F32(headroom.0), F32(headroom.1)) / 255 * (window / 2)
+  lens = fitted(window, kept).lens(window)
+  (northwest, southeast) = (lens.uv_of(Vec2.zero()), lens.uv_of(vec2(1600, 900)))
+  expect min(northwest.x, northwest.y) > -0.0001 and max(southeast.x, southeast.y) < 1.0001
+  gap = lens.uv_of(village_corner) * window - kept
+  expect max(gap.x, gap.y) > -0.01
+
+  // A valley that's any larger can't do both, even against the window's far corner.
+  larger = window - (vec2(1600, 900) - village_corner) / (lens.pixel * 0.99) - kept
+  expect lens.pixel == Lens(window).pixel or max(larger.x, larger.y) < 0
 }
 
-test "a wide window, a square one and one with room to spare keep the plain view" {
-  window = each(vec2(568, 320), vec2(700, 700), vec2(320, 900))
-  expect fitted(window, 100).lens(window) == Lens(window)
+test "every lodge and its yard are east and south of the village's corner" {
+  land = Country(each(u32(1), 2, 7, 42))
+  expect Smell.all.all(smell => land.lodge(smell).x - 28 > village_corner.x)
+  expect Smell.all.all(smell => land.lodge(smell).y - 28 > village_corner.y)
+}
+
+test "a window whose village is already clear keeps the plain view" {
+  window = each(vec2(1280, 720), vec2(1400, 320), vec2(700, 700), vec2(320, 900))
+  expect fitted(window, heading).lens(window) == Lens(window)
 }
 
 test "a window that the panels fill still has a view" {
-  expect 0 < fitted(vec2(50, 100), each(F32(100), 500)).lens(vec2(50, 100)).pixel < 40
+  expect 0 < fitted(vec2(50, 100), vec2(50, each(F32(100), 500))).lens(vec2(50, 100)).pixel < 40
 }
 
 test "the whole valley is shown the same way, however the view came to it" {
-  var camera = fitted(phone, 100)
+  var camera = fitted(phone, heading)
   whole = camera.lens(phone)
   camera.zoom_about(vec2(1200, 300), 1.7, vec2(50, 50))
   camera.glide(100)
@@ -59,9 +80,9 @@ test "the whole valley is shown the same way, however the view came to it" {
     "escape" => camera.draw_back()
     "zoom out" => camera.zoom_about(vec2(0, 0), 0.5, vec2(-90, 0))
     else => {
-      camera.fit(vec2(568, 320), 100)
+      camera.fit(vec2(568, 320), Vec2.zero())
       camera.zoom_about(middle, 0.6801, Vec2.zero())
-      camera.fit(phone, 100)
+      camera.fit(phone, heading)
     }
   }
 
@@ -71,11 +92,11 @@ test "the whole valley is shown the same way, however the view came to it" {
 }
 
 test "headroom leaves a close view as it was" {
-  var camera = fitted(phone, each(F32(0), 100))
+  var camera = fitted(phone, each(Vec2.zero(), heading))
   camera.zoom_to(7)
   camera.aim(vec2(135, 300))
   camera.glide(100)
-  camera.fit(phone, 130)
+  camera.fit(phone, vec2(300, 130))
   shown = camera.lens(phone)
   expect (shown.center - vec2(135, 300)).length() < 0.01
   expect (shown.pixel - Lens(phone, zoom: 7).pixel).abs() < 0.0001

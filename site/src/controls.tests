@@ -1,7 +1,7 @@
 import shading { vec2 }
 import test_tabs { css, wait }
 import ./country { Country }
-import ./helpers { develop, look, open_storm, valley_after }
+import ./helpers { develop, look, open_storm, pixel_of, valley_after, whole_view }
 import ./lens
 import ./names
 import ./smell { Smell }
@@ -17,11 +17,10 @@ test "the wheel zooms, and a drag with Shift moves the view" {
   wait(3s)
 
   // At the closest zoom a pace is 7.2 pixels. Four drags bring a team to the middle of the window.
-  model = valley_after(0)
-  aside = model.ids_out().filter(id => (model.team(id).middle() - lens.middle).length() > 80)
-  id = aside.min_by(id => (model.team(id).middle() - lens.middle).length())
-    else panic("everyone is out")
-  drag = (lens.middle - model.team(id).middle()) * (7.2 / 4)
+  (model, center) = (valley_after(0), whole_view(tab).center)
+  aside = model.ids_out().filter(id => (model.team(id).middle() - center).length() > 80)
+  id = aside.min_by(id => (model.team(id).middle() - center).length()) else panic("everyone is out")
+  drag = (center - model.team(id).middle()) * (7.2 / 4)
   tab.key_down("shift")
   for _ in 0..4 {
     tab.point_at(css("canvas"), 480.0, 270.0)
@@ -46,9 +45,9 @@ test "the finger that's left after a pinch doesn't bend the wind" {
   land = Country(1)
   door =
     Smell.all.map(smell => land.door(smell)).min_by(at => at.y) else panic("there are no doors")
-  (canvas, x) = (css("canvas"), F64(door.x) * 0.6)
   tab = open_storm(has_touch: true)
   wait(200ms)
+  (canvas, x) = (css("canvas"), F64(pixel_of(door, whole_view(tab)).x))
   tab.finger_down(canvas, x, 260.0)
   tab.finger_down(canvas, x + 200.0, 260.0, finger: 2)
   tab.finger_move(canvas, x + 100.0, 260.0, finger: 2)
@@ -79,7 +78,7 @@ test "the left arrow blows a smell west, until it's let go or the page loses the
   tab.key_up("shift")
   wait(2s)
   tab.press("p")
-  view = lens.Lens(helpers.window, center: vec2(189, 450), zoom: 12)
+  view = lens.Lens(helpers.window, center: vec2(189, whole_view(tab).center.y), zoom: 12)
   upwind = List.filled_by(20, k => vec2(172, F32(k) + 414))
   for loses_focus in [true, false] {
     tab.key_down("left")

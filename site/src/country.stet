@@ -11,9 +11,11 @@ pub const lodge_radius: F32 = 15
 // Where a lodge's southern doorpost stands in its wall, from its middle. The other mirrors it.
 pub const doorpost = vec2((lodge_radius * lodge_radius - 4 * 4).sqrt(), 4)
 
-// No lodge's middle is west of the first row, and no dog sleeps in a yard west of the edge.
+// No lodge's middle is west of the first row or north of the first place, and no dog sleeps in a
+// yard that's west or north of the corner.
 const first_row: F32 = 120
-pub const village_edge = first_row - lodge_radius * 2
+const first_place: F32 = 248
+pub const village_corner = vec2(first_row, first_place) - lodge_radius * 2
 
 const ridge_count = 7
 const boulder_count = 24
@@ -64,7 +66,7 @@ fn place_lodges(edit rng: Rng) -> List<Vec2> {
   var lodges = List<Vec2>()
   for place in 0..Smell.all.size {
     x = F32(place % 2) * 95 + between(edit rng, first_row, first_row + 40)
-    lodges.push(vec2(x, F32(place) * 56 + between(edit rng, 248, 260)))
+    lodges.push(vec2(x, F32(place) * 56 + between(edit rng, first_place, first_place + 12)))
   }
 
   rng.shuffle(edit lodges)

@@ -1,7 +1,7 @@
 // The page once everyone is home.
 import shading { Vec2, vec2, white }
 import test_tabs { BrowserTab, becomes_true, css, wait }
-import ./helpers { develop, look, open_storm, whole_view }
+import ./helpers { develop, look, open_storm, pixel_of, whole_view }
 import ./lens { Lens }
 import ./panels { covered_lodges, crowded_windows }
 import ./smell { Smell }
@@ -62,7 +62,8 @@ test "a kitchen's button and a tap choose a thread, which is bright while the ot
     if near.all(mark => mark.thrill < 0.5) { expect seen.r > 190 }
   }
 
-  tab.point_at(css("canvas"), F64(other[0].at.x * 0.6), F64(other[0].at.y * 0.6))
+  on_other = pixel_of(other[0].at, whole_view(tab))
+  tab.point_at(css("canvas"), F64(on_other.x), F64(on_other.y))
   tab.pointer_down()
   tab.pointer_up()
   wait(100ms)
@@ -107,7 +108,7 @@ fn watch_eddy_in(sizes: [Vec2]) {
     expect card(tab) == "Eddy, Home in 1:27, 3rd of 3, 6 finds"
     expect covered_lodges(tab, size, model.land) == [] and lens == opening_views[k]
     expect last_stretch.size >= 3 and last_stretch.all(mark => {
-      F64(lens.uv_of(mark.at).y * size.y) > heading.y + heading.height
+      F64(pixel_of(mark.at, lens).y) > heading.y + heading.height
         and look(tab, mark.at, lens).is_near(Smell.salmon.color().mix(white, 0.08))
     })
   }

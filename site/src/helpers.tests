@@ -31,14 +31,19 @@ pub fn valley_after(seconds: Int, seed: u32 = 1) -> Valley {
 }
 
 // How the page shows the whole valley, in a window of this size.
-pub fn whole_view(tab: BrowserTab, size: Vec2) -> Lens {
+pub fn whole_view(tab: BrowserTab, size: Vec2 = window) -> Lens {
+  headroom = tab.bounding_box(css(".headroom"))
   var camera = Camera()
-  camera.fit(size, F32(tab.bounding_box(css(".headroom")).height))
+  camera.fit(size, vec2(F32(headroom.width), F32(headroom.height)))
   camera.lens(size)
 }
 
 pub fn middle_of(box: BoundingBox) -> Vec2 {
   vec2(F32(box.x + box.width / 2), F32(box.y + box.height / 2))
+}
+
+pub fn pixel_of(place: Vec2, lens: Lens) -> Vec2 {
+  lens.uv_of(place) * lens.turn(lens.size) / lens.pixel
 }
 
 // Draws the next two frames.
@@ -48,16 +53,18 @@ pub fn develop(tab: BrowserTab) {
   tab.set_gpu_drawing(false)
 }
 
-pub fn look(tab: BrowserTab, place: Vec2, lens: Lens = Lens(window)) -> Seen {
-  at = lens.uv_of(place) * lens.turn(lens.size) / lens.pixel
+// With no lens, these look at the whole valley in the usual window.
+pub fn look(tab: BrowserTab, place: Vec2, lens: Lens? = none) -> Seen {
+  at = pixel_of(place, lens else whole_view(tab))
   color = tab.color_at(css("canvas"), F64(at.x), F64(at.y))
   Seen { r: color.r, g: color.g, b: color.b }
 }
 
 // The darkest of the four pixels round a place, for a thing too thin to be sure of filling one.
-pub fn look_closely(tab: BrowserTab, place: Vec2, lens: Lens = Lens(window)) -> Seen {
+pub fn look_closely(tab: BrowserTab, place: Vec2, lens: Lens? = none) -> Seen {
+  view = lens else whole_view(tab)
   corners = [vec2(-1, -1), vec2(1, -1), vec2(-1, 1), vec2(1, 1)]
-  pixels = corners.map(corner => look(tab, place + corner * (lens.pixel / 2), lens))
+  pixels = corners.map(corner => look(tab, place + corner * (view.pixel / 2), view))
   pixels.min_by(seen => seen.r + seen.g + seen.b) else panic("there are four pixels")
 }
 

@@ -1,7 +1,7 @@
 import shading { Vec2, vec2 }
 import test_tabs { BoundingBox, css, wait }
 import ./country { Country }
-import ./helpers { middle_of, open_storm, valley_after, whole_view }
+import ./helpers { middle_of, open_storm, pixel_of, valley_after, whole_view }
 import ./lens { Lens }
 import ./mind { Habit }
 import ./names
@@ -58,7 +58,7 @@ test "a kitchen's button introduces its farthest leader, and a tap any other" {
   tab.reload()
   tab.set_gpu_drawing(false)
   wait(200ms)
-  ember = model.households[0].teams[0].middle() * 0.6
+  ember = pixel_of(model.households[0].teams[0].middle(), whole_view(tab))
   tab.point_at(css("canvas"), F64(ember.x), F64(ember.y))
   tab.pointer_down()
   tab.pointer_up()
@@ -136,6 +136,11 @@ pub fn crowded_windows(tab: test_tabs.BrowserTab, is_close: Bool) -> List<(Int, 
         if height > width {
           kept = if width <= 480 { 100.0 } else if width <= 700 { 116.0 } else { 216.0 }
           expect (width, height, tab.bounding_box(css(".headroom")).height) == (width, height, kept)
+        } else if not is_close {
+          (room, heading) = (tab.bounding_box(css(".headroom")), panels[0])
+          fits =
+            heading.x + heading.width <= room.width and heading.y + heading.height <= room.height
+          expect (width, height, fits) == (width, height, true)
         }
 
         // Only a window that's too large for a phone's has to tell of the keys.
@@ -155,7 +160,7 @@ pub fn covered_lodges(tab: test_tabs.BrowserTab, window: Vec2, land: Country) ->
   // This takes in the open door's leaves.
   reach = F64(20 / lens.pixel)
   Smell.all.filter(smell => {
-    at = lens.uv_of(land.lodge(smell)) * window
+    at = pixel_of(land.lodge(smell), lens)
     box = BoundingBox {
       x: F64(at.x) - reach,
       y: F64(at.y) - reach,

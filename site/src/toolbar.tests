@@ -1,6 +1,6 @@
 import shading { vec2 }
 import test_tabs { css, wait }
-import ./helpers { open_storm, valley_after }
+import ./helpers { open_storm, valley_after, whole_view }
 import ./names
 
 with test_tabs
@@ -109,8 +109,10 @@ test "+, = and - zoom once a press, and T follows the team that's nearest to the
 
   tab.press("t")
   wait(200ms)
-  leaders =
-    [2, 3, 4].map(steps => leader_nearest_to(vec2(800 + 400 / 0.6 / F32(1.5).powi(steps), 450)))
+  whole = whole_view(tab)
+  leaders = [2, 3, 4].map(
+    steps => leader_nearest_to(whole.center + vec2(400 * whole.pixel / F32(1.5).powi(steps), 0))
+  )
   expect Set.of(leaders).size == 3 and tab.texts(css("aside h2")) == [leaders[1]]
 }
 

@@ -49,8 +49,8 @@ pub fn World.new(seed: u32, out: Int = valley.team_count, only: Smell? = none) -
   World { logbook: Logbook(opening), valley: opening }
 }
 
-// These are in the page's pixels. `headroom` is how far down the panels at the top may reach.
-pub fn World.resize(edit self, window: Vec2, headroom: F32 = 0) {
+// These are in the page's pixels. `headroom` is how far across and down the heading may reach.
+pub fn World.resize(edit self, window: Vec2, headroom: Vec2 = Vec2.zero()) {
   claim identical(@valley, old @valley) and identical(@logbook, old @logbook)
 
   @window = window.max(vec2(1, 1))
@@ -229,6 +229,10 @@ fn World.move_view(edit self, seconds: F32) {
 
 pub fn World.report(self, left_alone: Logbook? = none) -> Report {
   Report(@valley, @logbook, @followed, left_alone)
+}
+
+pub fn World.is_following_closely(self) -> Bool {
+  @followed is not none and @valley.teams_out() > 0 and not @camera.is_widest()
 }
 
 // Once everyone is home, a chosen team is marked by its thread instead.
