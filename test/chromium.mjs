@@ -1,5 +1,5 @@
 // Opens the built site in an ordinary Chromium, by its DevTools protocol. That's for what a page
-// test's tab doesn't have, such as a back/forward cache.
+// test's tab doesn't have, such as a back/forward cache and a setting for the font's size.
 import { spawn } from "node:child_process";
 import { once } from "node:events";
 import { mkdtemp, readFile, rm } from "node:fs/promises";
@@ -106,6 +106,10 @@ class Tab {
 
   resize(width, height) {
     return this.send("Emulation.setDeviceMetricsOverride", { width, height, deviceScaleFactor: 1, mobile: true });
+  }
+
+  setFontSize(pixels) {
+    return this.send("Page.setFontSizes", { fontSizes: { standard: pixels } });
   }
 
   // Each finger is a list of the places that it goes through. They all land before any moves.
