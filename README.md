@@ -17,6 +17,8 @@
 
 The village is at the left of a wide window, and at the top of one that's taller than it's wide. The whole valley is moved and shrunk just enough that no panel covers a lodge, though a thread may still pass under a panel on its way. Room is kept for the night's heading and card from the start, so the view stays still when they come. In a low window, the heading narrows while a team is followed from close up.
 
+The panels fit any window from 320 by 568 up, either way round, with the browser's font size at 16 to 24 pixels. The text grows with that setting as far as the window has room, and is never smaller than it is at 16. So it doesn't grow at all at 320 by 568, grows as if the setting were at most 19.5 at 390 by 780 and 20 at 1280 by 720, and follows it all the way at 1920 by 1080.
+
 ## Journeys
 
 Times are the storm's own, from the story's opening, with the seconds rounded down.
@@ -70,7 +72,7 @@ The rules of smelling, steering, doors, rocks, pots and threads are proved of th
 - Each pointer shows when it should, leads the right way in a wide window or a tall one, and stays in the window. The ribbon's ignores strays and doesn't waver. In a real storm it's within 30 degrees of a plain search at least nine times in ten. Where a ribbon forks into two parts that are about as near, it may keep to the farther, or lie between them.
 - Taps, keys and buttons choose as is said above, and the chosen thread is bright while the others dim.
 - If the browser takes its GPU away, the storm waits and is then drawn again, even if the tab was hidden meanwhile.
-- In windows from 320 by 568 up, either way round, the panels fit, and cover neither one another nor a followed team. They fit with a comparison showing too. They cover no lodge when the whole valley is shown, by day or by night.
+- In windows from 320 by 568 up, either way round, the panels fit, and cover neither one another nor a followed team. They fit with a comparison showing too. They cover no lodge when the whole valley is shown, by day or by night. test/panels_fit.mjs tries that with a touch screen and larger fonts, and slow/every_window.mjs in many more windows, outside the gate. The room that's kept for the heading was measured with one machine's typefaces, and much wider ones could outgrow it.
 - Going back or forward starts a story afresh, even if the browser kept the page in its back/forward cache, and a hidden tab carries on. The .mjs scripts in test/ try that in an ordinary Chromium.
 - A short story leaves out the nearest teams, and just the last sixteen are circled.
 - The picture has the smells, gaps, dogs, sleds, tracks, lodges, stragglers' rings and the night where they should be, and the page's counts and names are right. The northern lights, the loose flakes, the fading of other smells while a team is followed, the ring at a leader's nose, the colors of the mark and pointers, and the heading's backing have only been looked at.

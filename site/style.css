@@ -2,6 +2,13 @@
 @palette { color: #4a5a70 }
 
 :root { --font-heading: "Iowan Old Style", Palatino, Georgia, serif; }
+
+/* Every panel's size is in rems, and each layout needs a window that's so many rems each way. So a
+   rem grows with the browser's font size only as far as the window has room. There's always room
+   for 16 pixels. */
+html { font-size: min(1rem, max(16px, var(--largest-rem))); --largest-rem: min(100vw / 45, 100dvh / 36); }
+@media (orientation: portrait) { html { --largest-rem: min(100vw / 36, 100dvh / 46); } }
+
 html, body { height: 100%; overflow: hidden; background: #eef1f5; }
 
 /* Fingers zoom the valley wherever they land, so the browser mustn't take them to zoom the page. */
@@ -75,6 +82,7 @@ footer button:enabled:hover, .tools [aria-pressed="true"] { background: rgb(120 
 }
 
 @media (max-width: 700px), (max-height: 480px) {
+  html { --largest-rem: min(100dvmin / 20, 100dvmax / 35.5); }
   header { margin: 0.5rem 0.3rem 0 0.5rem; padding: 0.4rem 0.6rem; }
   header, aside { font-size: 0.8rem; line-height: 1.3; }
   .hint, .figures { font-size: 0.75rem; }
@@ -87,9 +95,19 @@ footer button:enabled:hover, .tools [aria-pressed="true"] { background: rgb(120 
   .kitchens .dot, .kitchens small { margin: 0; font-size: 0.65rem; }
 }
 
-@media (max-width: 700px) and (orientation: portrait) {
+/* Here the kitchens' buttons count their pots too, and have to stay in one row with the commands. */
+@media (min-width: 1151px) and (max-height: 480px) {
+  html { --largest-rem: min(100vw / 60, 100dvh / 20); }
+}
+
+/* With larger text, the card leaves the heading's side in a wider window too. */
+@media (max-width: 700px) and (orientation: portrait), (max-width: 43.75em) and (orientation: portrait) {
   main { grid-template: "heading" auto "." 1fr "card" auto "footer" auto / 1fr; }
-  aside { margin: 0 auto 0.3rem; width: 19rem; }
+  aside { margin: 0 auto 0.3rem; }
+}
+
+@media (max-width: 700px) and (orientation: portrait) {
+  aside { width: 19rem; }
   .headroom { min-height: 7.25rem; }
 }
 

@@ -59,7 +59,7 @@ async function showWholeValley(tab) {
   await tab.play(3);
 }
 
-export async function sweep(tab, screens, hasFrames) {
+export async function sweep(tab, screens, hasFrames = false) {
   const seen = [];
   for (const { width, height, font } of screens) {
     await tab.setFontSize(font);
@@ -79,22 +79,22 @@ export function checkPanels(windows, fonts, hasTouch) {
 
     // In the first of these a pace is a pixel.
     const screens = [[1600, 900], ...windows].flatMap(([width, height]) => fonts.map((font) => ({ width, height, font })));
-    await tab.visit("/?seed=42");
-    await tab.press("p");
-    await tab.press("f");
-    await tab.play(0.2);
-    const closeUp = await sweep(tab, screens, false);
+    const follow = async (address) => {
+      await tab.visit(address);
+      await tab.press("p");
+      await tab.press("f");
+      await tab.play(0.2);
+      return sweep(tab, screens);
+    };
+
+    const longestHeading = await follow("/?seed=42&kitchen=seaweed-soup");
+    const longestHabit = await follow("/?kitchen=spruce-tea");
+    const closeUp = await follow("/?seed=42");
     await showWholeValley(tab);
     const byDay = await sweep(tab, screens, true);
     await tab.press("t");
     await showWholeValley(tab);
     const otherTeam = await sweep(tab, screens, true);
-
-    // This has the longest heading by day.
-    await tab.visit("/?seed=42&kitchen=seaweed-soup");
-    await tab.press("f");
-    await tab.play(0.2);
-    const oneKitchen = await sweep(tab, screens, false);
 
     await tab.visit("/?seed=42&out=1");
     await tab.resize(568, 320);
@@ -103,12 +103,12 @@ export function checkPanels(windows, fonts, hasTouch) {
     await tab.playUntil("left alone");
     await tab.press("f");
     await tab.play(0.2);
-    const compared = await sweep(tab, screens, false);
+    const compared = await sweep(tab, screens);
 
     const faults = screens.flatMap((screen, k) => {
       const lodges = villageOnScreen(screen, [byDay[k].team, otherTeam[k].team], [byDay[0].team, otherTeam[0].team]);
       const found = [
-        ...[closeUp, oneKitchen].flatMap((seen) => faultsOf(seen[k], screen, roomForTeam(screen))),
+        ...[longestHeading, longestHabit, closeUp].flatMap((seen) => faultsOf(seen[k], screen, roomForTeam(screen))),
         ...[byDay, otherTeam, compared].flatMap((seen) => faultsOf(seen[k], screen, lodges)),
       ];
 
