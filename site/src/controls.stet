@@ -16,7 +16,7 @@ task let_go_of_keys {
   }
 }
 
-// Nor is a pointer that's lifted after the page has been left, and the page may be come back to.
+// A page that Back or Forward returns to hasn't heard of the pointers that were lifted meanwhile.
 task let_go_of_pointers {
   loop {
     await Window.wait_for(["pagehide"])
