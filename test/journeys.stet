@@ -5,9 +5,8 @@ import /site/src/world { World }
 import ./cards { card, card_of, compare, without_finds }
 
 fn main() -> u8 {
-  storms =
-    parallel.map([42, 7], seed => if seed == 42 { follow_sockeye() } else { follow_nobody() })
-  compare(storms[0] + storms[1])
+  (first, second) = parallel.both_complete(() => follow_sockeye(), () => follow_nobody())
+  compare(first + second)
 }
 
 // Each of these gives what was seen, beside what should have been.

@@ -3,6 +3,7 @@ import shading { vec2 }
 import /site/src/logbook { Logbook }
 import /site/src/report { Report }
 import /site/src/valley { Valley }
+import ./cards { card }
 
 fn main() -> u8 {
   var valley = Valley(42, out: 1), log = Logbook(valley), ticks = 0, finds = List<Int>()
@@ -15,9 +16,10 @@ fn main() -> u8 {
     if valley.team(id).since_found == 0 { finds.push(ticks) }
   }
 
-  card = Report(valley, log, id, none).followed?.figures.join(", ") else "nobody"
-  Console.print("{card}, after {ticks} ticks and {finds.size} finds")
+  seen = card(Report(valley, log, id, none))
+  Console.print("{seen}, after {ticks} ticks and {finds.size} finds")
   is_covered = valley.trail(id).marks.size == 1200 and finds[0] < ticks - 12_000
   is_counted = ticks / 20 == 12 * 60 + 3 and finds.size == 9
-  if is_covered and is_counted and card == "Home in 12:03, 1st of 1, 9 finds" { 0 } else { 1 }
+  is_shown = seen == "Alcor (bilberry jam): Home in 12:03, 1st of 1, 9 finds"
+  if is_covered and is_counted and is_shown { 0 } else { 1 }
 }

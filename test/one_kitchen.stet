@@ -2,10 +2,11 @@
 import parallel
 import /site/src/world { World }
 import ./cards { card, card_of, compare, without_finds }
+import ./stories { finish }
 
 fn main() -> u8 {
-  stories = parallel.map([42, 7], seed => if seed == 42 { salmon() } else { wet_wool() })
-  compare(stories[0] + stories[1])
+  (first, second) = parallel.both_complete(() => salmon(), () => wet_wool())
+  compare(first + second)
 }
 
 // Each of these gives what was seen, beside what should have been.
@@ -13,7 +14,7 @@ fn salmon() -> List<(Text, Text)> {
   var world = World(42, only: :salmon)
   world.grant(:follow_straggler(none))
   opening = world.report()
-  while world.valley.teams_out() > 0 { world.advance(0.1, speed: 4) }
+  finish(edit world, frame: 0.1, speed: 4)
   followed = card(world.report())
   world.grant(:follow_straggler(none))
   night = world.report()
@@ -37,7 +38,7 @@ fn salmon() -> List<(Text, Text)> {
 fn wet_wool() -> List<(Text, Text)> {
   var world = World(7, out: 100, only: :wool)
   opening = world.report()
-  while world.valley.teams_out() > 0 { world.advance(0.1, speed: 4) }
+  finish(edit world, frame: 0.1, speed: 4)
   world.grant(:follow_straggler(none))
   night = world.report()
   [

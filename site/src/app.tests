@@ -1,7 +1,8 @@
 import test_tabs { css, open_tab, wait }
+import /test/stories { pixel_of, played_out, valley_after }
 import ./country { Country }
 import ./draw/islands
-import ./helpers { develop, look, look_closely, open_storm, pixel_of, valley_after, whole_view }
+import ./helpers { develop, look, look_closely, open_storm, whole_view }
 import ./smell { Smell }
 
 with test_tabs
@@ -167,7 +168,7 @@ test "the last straggler is circled, and once it's home the snow clears to a moo
   ring = List.filled_by(12, k => model.team(last).middle() + shading.direction(F32(k) / 2) * 25.9)
   expect ring.count(place => not look_closely(tab, place).is_snow()) >= 10
 
-  while model.teams_out() > 0 { model.step() }
+  model = played_out(model)
   tab.press("h")
   expect test_tabs.becomes_true(1m, () => tab.has_text(css(".count"), "Everyone is home in "))
   wait(4s)

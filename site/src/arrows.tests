@@ -1,3 +1,4 @@
+import /test/stories { settle_view, tap_place }
 import ./ticks
 import ./valley { Valley }
 import ./world { World }
@@ -80,8 +81,8 @@ fn following_in_open_snow(window: Vec2) -> World {
   valley = copy world.valley
   id = valley.ids_out().max_by(id => valley.land.distance_to_rock(valley.team(id).nose()))
     else panic("everyone starts out")
-  world.grant(:pick(world.scene().lens.uv_of(valley.team(id).middle()) * window))
-  world.advance(10, speed: 0)
+  tap_place(edit world, valley.team(id).middle())
+  settle_view(edit world)
   world
 }
 
@@ -121,11 +122,11 @@ test "with Shift, the arrows move the view that way, unless it's following a tea
   var world = World(1), arrows = Arrows()
   world.resize(window)
   world.grant(:zoom(window / 2, 6, Vec2.zero()))
-  world.advance(10, speed: 0)
+  settle_view(edit world)
   before = world.scene().lens
   _ = arrows.press(key("ArrowRight", shift: true))
   play(edit world, arrows, 0.5, 30)
-  world.advance(10, speed: 0)
+  settle_view(edit world)
   expect (before.uv_of(world.scene().lens.center) * window - window / 2 - vec2(200, 0)).length() < 1
 
   var followed = following_in_open_snow(window), untouched = following_in_open_snow(window)

@@ -1,3 +1,4 @@
+import /test/stories { settle_view }
 import ./needle { nearest_thick }
 import ./world { World }
 
@@ -13,7 +14,7 @@ test "the pointers lead toward the village, which is left in a wide window and u
   world.resize(window)
   expect world.compass() is none
   world.grant(:follow_straggler(none))
-  world.advance(100, speed: 0)
+  settle_view(edit world)
   (shown, lens, id) = (compass_of(world), world.scene().lens, world.followed else panic("it's out"))
   expect shown.smell == :salmon and way(shown.door).dot(village) > 0.9
 

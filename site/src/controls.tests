@@ -1,7 +1,8 @@
 import shading { vec2 }
 import test_tabs { css, wait }
+import /test/stories { pixel_of, valley_after }
 import ./country { Country }
-import ./helpers { develop, look, open_storm, pixel_of, valley_after, whole_view }
+import ./helpers { develop, look, open_storm, whole_view }
 import ./lens
 import ./names
 import ./smell { Smell }

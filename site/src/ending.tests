@@ -1,7 +1,8 @@
 // The page once everyone is home.
 import shading { Vec2, vec2, white }
 import test_tabs { BrowserTab, becomes_true, css, wait }
-import ./helpers { develop, look, open_storm, pixel_of, whole_view }
+import /test/stories { alcor, eddy, pixel_of, played_out }
+import ./helpers { develop, look, open_storm, whole_view }
 import ./lens { Lens }
 import ./panels { covered_lodges, crowded_windows }
 import ./smell { Smell }
@@ -9,8 +10,6 @@ import ./valley { TeamId, Valley }
 
 with test_tabs
 
-const alcor = TeamId { smell: :bilberry, number: 6 }
-const eddy = TeamId { smell: :salmon, number: 16 }
 const squall = TeamId { smell: :bilberry, number: 33 }
 
 fn hurry_to_the_end(tab: BrowserTab) {
@@ -39,8 +38,7 @@ test "a kitchen's button and a tap choose a thread, which is bright while the ot
   tab.press("p")
   wait(1s)
 
-  var model = Valley(42, out: 12)
-  while model.teams_out() > 0 { model.step() }
+  model = played_out(Valley(42, out: 12))
   marks = model.trail(squall).marks[1..].filter(mark => mark.at.x > 300)
   other = model.trail(alcor).marks
     .filter(mark => mark.thrill == 1 and marks.all(own => (own.at - mark.at).length() > 12))
@@ -81,7 +79,8 @@ test "a wide window shows every lodge, and the chosen thread reaching its door" 
 }
 
 fn watch_eddy_in(sizes: [Vec2]) {
-  var model = Valley(42, out: 3, only: :salmon), opening_views = List<Lens>()
+  model = played_out(Valley(42, out: 3, only: :salmon))
+  var opening_views = List<Lens>()
   tab = open_storm("/?seed=42&kitchen=salmon&out=3", sizes[0])
   tab.press("p")
   for size in sizes {
@@ -97,7 +96,6 @@ fn watch_eddy_in(sizes: [Vec2]) {
   hurry_to_the_end(tab)
   wait(4s)
   tab.click(css("button", showing: "salmon"))
-  while model.teams_out() > 0 { model.step() }
 
   // The sled was farther off than this when Eddy was let in.
   door = model.land.door(:salmon)

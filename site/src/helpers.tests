@@ -2,10 +2,9 @@
 // something is from a Valley of its own, and then looks there in the page's picture.
 import shading { Rgb, Vec2, vec2 }
 import test_tabs { BoundingBox, BrowserTab, css, open_blank_tab, wait }
+import /test/stories { pixel_of }
 import ./camera { Camera }
 import ./lens { Lens }
-import ./ticks
-import ./valley { Valley }
 
 pub const window = vec2(960, 540)
 
@@ -24,12 +23,6 @@ pub fn open_storm(address: Str = "/", size: Vec2 = window, has_touch: Bool = fal
   tab
 }
 
-pub fn valley_after(seconds: Int, seed: u32 = 1) -> Valley {
-  var valley = Valley(seed)
-  for _ in 0..seconds * ticks.per_second { valley.step() }
-  valley
-}
-
 // How the page shows the whole valley, in a window of this size.
 pub fn whole_view(tab: BrowserTab, size: Vec2 = window) -> Lens {
   headroom = tab.bounding_box(css(".headroom"))
@@ -40,10 +33,6 @@ pub fn whole_view(tab: BrowserTab, size: Vec2 = window) -> Lens {
 
 pub fn middle_of(box: BoundingBox) -> Vec2 {
   vec2(F32(box.x + box.width / 2), F32(box.y + box.height / 2))
-}
-
-pub fn pixel_of(place: Vec2, lens: Lens) -> Vec2 {
-  lens.uv_of(place) * lens.turn(lens.size) / lens.pixel
 }
 
 // Draws the next two frames.

@@ -1,23 +1,22 @@
+import /test/cards { card }
+import /test/stories { alcor }
 import ./report { Report }
 
-const alcor = TeamId { smell: :bilberry, number: 6 }
-
-fn card(valley: Valley, log: Logbook, id: TeamId) -> List<Text> {
-  Report(valley, log, id, none).followed?.figures else panic("it's being followed")
-}
+fn alcors_card(valley: Valley, log: Logbook) -> Text { card(Report(valley, log, alcor, none)) }
 
 test "a team's time and finds run until it's let in, and then its place replaces the distance" {
   set_time_limit(4m)
   var valley = Valley(42, out: 12), log = Logbook(valley)
-  expect log.journeys.size == 12 and card(valley, log, alcor)[0] == "Out 0:00"
+  expect log.journeys.size == 12 and alcors_card(valley, log).contains(": Out 0:00, ")
   for _ in 0..19 { log.play_tick(edit valley) }
-  expect card(valley, log, alcor)[0] == "Out 0:00" and card(valley, log, alcor)[2] == "1 find"
+  expect alcors_card(valley, log).contains(": Out 0:00, ")
+  expect alcors_card(valley, log).ends_with(", 1 find")
   log.play_tick(edit valley)
-  expect card(valley, log, alcor)[0] == "Out 0:01"
+  expect alcors_card(valley, log).contains(": Out 0:01, ")
 
   while not valley.is_home(alcor) { log.play_tick(edit valley) }
   for _ in 0..60 {
-    expect card(valley, log, alcor) == ["Home in 0:18", "2nd of 12", "2 finds"]
+    expect alcors_card(valley, log) == "Alcor (bilberry jam): Home in 0:18, 2nd of 12, 2 finds"
     log.play_tick(edit valley)
   }
 }
@@ -40,7 +39,8 @@ test "teams let in on the same tick share a place, and the next is skipped" {
 
 test "a team that's let in after 12 minutes has 12:00, and all of its finds" {
   log = Logbook { journeys: [Journey { id: alcor, ticks: 14_400, finds: 31 }] }
-  expect card(Valley(42, out: 0), log, alcor) == ["Home in 12:00", "1st of 1", "31 finds"]
+  expect alcors_card(Valley(42, out: 0), log)
+    == "Alcor (bilberry jam): Home in 12:00, 1st of 1, 31 finds"
 }
 
 test "a household's arrivals are in order, and have each of the teams that tied" {

@@ -1,7 +1,8 @@
 import shading { Vec2, vec2 }
 import test_tabs { BoundingBox, css, wait }
+import /test/stories { pixel_of, valley_after }
 import ./country { Country }
-import ./helpers { middle_of, open_storm, pixel_of, valley_after, whole_view }
+import ./helpers { middle_of, open_storm, whole_view }
 import ./lens { Lens }
 import ./mind { Habit }
 import ./names

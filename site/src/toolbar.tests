@@ -1,6 +1,7 @@
 import shading { vec2 }
 import test_tabs { css, wait }
-import ./helpers { open_storm, valley_after, whole_view }
+import /test/stories { valley_after }
+import ./helpers { open_storm, whole_view }
 import ./names
 
 with test_tabs

@@ -1,19 +1,14 @@
 import shading { vec2 }
+import /test/stories { valley_after }
 import ./household { lost_at }
 import ./plume
 import ./specks { Speck }
 
-fn valley_after(seed: u32, seconds: Int) -> Valley {
-  var valley = Valley(seed)
-  for _ in 0..seconds * ticks.per_second { valley.step() }
-  valley
-}
-
 test "the same seed plays out the same way, speck for speck" {
   set_time_limit(2m)
-  first = valley_after(5, 3)
-  expect first == valley_after(5, 3)
-  expect first.households != valley_after(6, 3).households
+  first = valley_after(3, seed: 5)
+  expect first == valley_after(3, seed: 5)
+  expect first.households != valley_after(3, seed: 6).households
 }
 
 test "a leader gets a whiff exactly when a speck of its own smell touches its nose" {
@@ -88,7 +83,7 @@ test "the snow doesn't begin to clear until the last team is home" {
 
 test "the smells go round the rocks, and not over them" {
   set_time_limit(4m)
-  valley = valley_after(each(u32(1), 2), 15)
+  valley = valley_after(15, seed: each(u32(1), 2))
   all = valley.households.flat_map(household => household.plume.specks.list())
   on_rock = all.count(speck => valley.land.distance_to_rock(speck.at) < -3)
   expect all.size > 20_000 and on_rock * 1000 < all.size

@@ -1,3 +1,6 @@
+import /test/cards { card }
+import /test/stories { alcor, finish, settle_view, tap_place }
+
 fn wide_world() -> World {
   var world = World(1)
   world.resize(vec2(800, 450))
@@ -101,7 +104,7 @@ test "a drag bends the wind under the pointer, and the way that it goes, in any 
   northward.bend(vec2(600, 450), vec2(0, -30))
   world.resize(window)
   world.grant(:zoom(window / 2, scale, vec2(0, 0)))
-  world.advance(100, speed: 0)
+  settle_view(edit world)
   world.grant(:bend(pointer, stroke))
   is_the_same = world.valley.wind == northward
   expect is_the_same
@@ -110,16 +113,16 @@ test "a drag bends the wind under the pointer, and the way that it goes, in any 
 test "the keys zoom about the middle of the view, within the wheel's limits" {
   var world = wide_world()
   world.grant(:zoom(vec2(200, 150), 3, Vec2.zero()))
-  world.advance(100, speed: 0)
+  settle_view(edit world)
   before = world.lens()
   world.grant(:zoom_middle(1.5))
-  world.advance(100, speed: 0)
+  settle_view(edit world)
   expect (world.lens().center - before.center).length() < 0.01 and before.center.x < 600
   expect (before.pixel / world.lens().pixel - 1.5).abs() < 0.001
 
   for (scale, width) in [(F32(1.5), F32(1600) / 12), (0.6, 1600)] {
     for _ in 0..20 { world.grant(:zoom_middle(scale)) }
-    world.advance(100, speed: 0)
+    settle_view(edit world)
     expect (world.lens().size.x - width).abs() < 0.01
   }
 }
@@ -128,7 +131,7 @@ test "the nearest team to the middle is followed however far off it is, unless i
   var world = World(1, out: 1)
   last = world.valley.ids_out()[0]
   world.grant(:zoom(vec2(0, 450), 12, Vec2.zero()))
-  world.advance(100, speed: 0)
+  settle_view(edit world)
   world.grant(:follow_nearest)
   expect world.followed == last and world.lens().center.x < 200
 
@@ -138,27 +141,11 @@ test "the nearest team to the middle is followed however far off it is, unless i
   expect is_the_same
 }
 
-// Plays on until the tick in which the last door opens.
-fn finish(edit world: World) {
-  while world.valley.teams_out() > 0 { world.advance(ticks.seconds / 2) }
-}
-
-fn card(world: World) -> Text {
-  leader = world.report().followed else return "nobody"
-  "{leader.name}: {leader.figures.join(", ")}"
-}
-
-fn tap(edit world: World, place: Vec2) {
-  world.grant(:pick(world.lens().uv_of(place) * world.window))
-}
-
 fn look_closest_at(edit world: World, place: Vec2) {
   world.camera.zoom_to(12)
   world.camera.aim(place)
-  world.advance(100, speed: 0)
+  settle_view(edit world)
 }
-
-const alcor = TeamId { smell: :bilberry, number: 6 }
 
 test "once everyone is home, buttons, keys and taps choose a team, and leave the view alone" {
   set_time_limit(8m)
@@ -175,42 +162,42 @@ test "once everyone is home, buttons, keys and taps choose a team, and leave the
   // The team that was being followed stays chosen as the view draws back.
   expect world.lens().size.x < 300
   world.advance(3)
-  world.advance(100, speed: 0)
+  settle_view(edit world)
   expect world.followed == alcor and world.lens() == Lens(world.window)
 
   world.grant(:overview)
   world.grant(:zoom(vec2(1200, 300), 3, Vec2.zero()))
-  world.advance(100, speed: 0)
+  settle_view(edit world)
   var unchosen = copy world
   for expected in [
-    "Squall: Home in 1:07, 9th of 12, 6 finds",
-    "Sirius: Home in 0:49, 5th of 12, 4 finds",
-    "Alcor: Home in 0:18, 2nd of 12, 2 finds",
-    "Squall: Home in 1:07, 9th of 12, 6 finds",
+    "Squall (bilberry jam): Home in 1:07, 9th of 12, 6 finds",
+    "Sirius (bilberry jam): Home in 0:49, 5th of 12, 4 finds",
+    "Alcor (bilberry jam): Home in 0:18, 2nd of 12, 2 finds",
+    "Squall (bilberry jam): Home in 1:07, 9th of 12, 6 finds",
   ] {
     world.grant(:follow_straggler(:bilberry))
     world.grant(:follow_straggler(:salmon))
-    expect card(world) == expected
+    expect card(world.report()) == expected
   }
 
   for _ in 0..2 {
     world.grant(:follow_straggler(none))
-    expect card(world).contains("Home in 1:44, 12th of 12")
+    expect card(world.report()).contains("Home in 1:44, 12th of 12")
   }
 
-  world.advance(100, speed: 0)
-  unchosen.advance(100, speed: 0)
+  settle_view(edit world)
+  settle_view(edit unchosen)
   view = unchosen.lens()
   expect world.lens() == view and view.center.x > 1000
   world.grant(:slide(vec2(-300, 0)))
-  world.advance(100, speed: 0)
+  settle_view(edit world)
   expect (world.lens().center.x - (view.center.x - 100)).abs() < 0.1 and world.followed is not none
 
   check_taps(edit world)
   world.grant(:overview)
-  world.advance(100, speed: 0)
+  settle_view(edit world)
   world.grant(:follow_straggler(none))
-  tap(edit world, vec2(1550, 450))
+  tap_place(edit world, vec2(1550, 450))
   expect world.followed is none
 }
 
@@ -233,7 +220,7 @@ fn check_taps(edit world: World) {
     for pixels in [F32(0), 29, -29, 31, -31] {
       look_closest_at(edit world, middle)
       world.grant(:follow_straggler(none))
-      tap(edit world, middle + aside * (pixels * world.lens().pixel))
+      tap_place(edit world, middle + aside * (pixels * world.lens().pixel))
       expect world.followed == if pixels.abs() < 30 { some(id) } else { none }
     }
 
@@ -255,12 +242,12 @@ test "a kitchen's short story places its teams among themselves, and their threa
   finish(edit world)
   expect world.report().headline == "Everyone is home in 1:27."
   for expected in [
-    "Eddy: Home in 1:27, 3rd of 3, 6 finds",
-    "Skiff: Home in 0:56, 2nd of 3, 3 finds",
-    "Lure: Home in 0:32, 1st of 3, 4 finds",
+    "Eddy (salmon): Home in 1:27, 3rd of 3, 6 finds",
+    "Skiff (salmon): Home in 0:56, 2nd of 3, 3 finds",
+    "Lure (salmon): Home in 0:32, 1st of 3, 4 finds",
   ] {
     world.grant(:follow_straggler(:salmon))
-    expect card(world) == expected
+    expect card(world.report()) == expected
   }
 
   // From this close a tap reaches 2.5 paces, and no sled was within 20 when its team was let in.
@@ -271,13 +258,13 @@ test "a kitchen's short story places its teams among themselves, and their threa
     for mark in marks.filter(mark => 6 < (mark.at - door).length() < 20) {
       look_closest_at(edit world, door)
       world.followed = none
-      tap(edit world, mark.at)
+      tap_place(edit world, mark.at)
       expect world.followed == id
     }
   }
 
   world.followed = none
-  tap(edit world, door)
+  tap_place(edit world, door)
   expect world.followed?.smell == :salmon
 }
 
@@ -313,15 +300,15 @@ test "a story in which the wind was bent is compared with the same one left alon
   expect world.report(left_alone: untouched).verdict == "13 s sooner than left alone (1:44)"
   expect not world.report(left_alone: untouched).is_comparing
   for (id, figures, comparison) in [
-    (alcor, "Alcor: Home in 1:01, 8th of 12", "43 s later than left alone (0:18)"),
+    (alcor, "Alcor (bilberry jam): Home in 1:01, 8th of 12", "43 s later than left alone (0:18)"),
     (
       TeamId { smell: :spruce, number: 4 },
-      "Larch: Home in 0:57, 7th of 12",
+      "Larch (spruce tea): Home in 0:57, 7th of 12",
       "The same as left alone (0:57)",
     ),
   ] {
     world.followed = id
-    expect card(world).starts_with(figures) and world.report().followed?.comparison is none
+    expect card(world.report()).starts_with(figures) and world.report().followed?.comparison is none
     expect world.report(left_alone: untouched).followed?.comparison == comparison
   }
 }
