@@ -1,10 +1,8 @@
 // The stories that the page's address chooses.
 import test_tabs { BrowserTab, css, wait }
-import ./helpers { open_storm }
+import ./helpers { eddys_story, headline, open_storm }
 
 with test_tabs
-
-fn count(tab: BrowserTab) -> Text { tab.texts(css(".count")).join("") }
 
 fn usable_kitchens(tab: BrowserTab) -> List<Text> { tab.texts(css("button:enabled .smell")) }
 
@@ -14,7 +12,7 @@ test "the heading names the kitchen that the address does, and counts its teams 
   tab.press("p")
   tab.press("f")
   wait(200ms)
-  expect count(tab) == "36 of 36 salmon teams still out" and usable_kitchens(tab) == ["salmon"]
+  expect headline(tab) == "36 of 36 salmon teams still out" and usable_kitchens(tab) == ["salmon"]
   expect tab.texts(css("aside h2")) == ["Sockeye"]
   expect tab.texts(css(".figures li"))[1] == "1,463 paces from the door"
 
@@ -28,7 +26,7 @@ test "the heading names the kitchen that the address does, and counts its teams 
     tab.visit(address)
     tab.set_gpu_drawing(false)
     wait(200ms)
-    expect count(tab) == words
+    expect headline(tab) == words
   }
 
   expect tab.texts(css(".verdict")) == ["Nobody went out."] and usable_kitchens(tab) == []
@@ -36,17 +34,19 @@ test "the heading names the kitchen that the address does, and counts its teams 
 
 test "N starts a whole storm, and going back begins the kitchen's story again" {
   set_time_limit(8m)
-  tab = open_storm("/?seed=42&kitchen=salmon&out=3")
+  tab = open_storm(eddys_story)
   tab.press("f")
   wait(1.5s)
-  expect count(tab) == "3 of 36 salmon teams still out" and tab.has_text(css("aside"), "Out 0:01")
+  expect headline(tab) == "3 of 36 salmon teams still out"
+    and tab.has_text(css("aside"), "Out 0:01")
   tab.press("n")
   wait(200ms)
-  expect count(tab) == "288 of 288 teams still out" and not tab.address().contains("kitchen")
+  expect headline(tab) == "288 of 288 teams still out" and not tab.address().contains("kitchen")
   tab.back()
   tab.press("f")
   wait(200ms)
-  expect count(tab) == "3 of 36 salmon teams still out" and tab.has_text(css("aside"), "Out 0:00")
+  expect headline(tab) == "3 of 36 salmon teams still out"
+    and tab.has_text(css("aside"), "Out 0:00")
 }
 
 // A test's random numbers are always the same, and this is the seed that N comes up with first. So
@@ -65,6 +65,6 @@ test "going back or forward to an address that differs only in its kitchen start
     if is_back { tab.back() } else { tab.forward() }
     wait(200ms)
     teams = if is_back { "36 of 36 seaweed soup teams" } else { "288 of 288 teams" }
-    expect count(tab) == "{teams} still out" and tab.count(css("aside")) == 0
+    expect headline(tab) == "{teams} still out" and tab.count(css("aside")) == 0
   }
 }

@@ -2,7 +2,7 @@ import test_tabs { css, open_tab, wait }
 import /test/stories { pixel_of, played_out, valley_after }
 import ./country { Country }
 import ./draw/islands
-import ./helpers { develop, look, look_closely, open_storm, whole_view }
+import ./helpers { develop, drag, look, look_closely, open_storm, whole_view }
 import ./smell { Smell }
 
 with test_tabs
@@ -114,11 +114,8 @@ test "a drag carries a smell to where the gale would never take it" {
   develop(tab)
   expect north_of_village.all(place => look(tab, place).is_snow())
 
-  x = F64(pixel_of(door, whole_view(tab)).x)
-  tab.point_at(css("canvas"), x, 260.0)
-  tab.pointer_down()
-  for y in reverse 1..13 { tab.point_at(css("canvas"), x, F64(y * 20)) }
-  tab.pointer_up()
+  x = pixel_of(door, whole_view(tab)).x
+  drag(tab, List.filled_by(13, k => vec2(x, 260 - F32(k) * 20)))
   wait(2s)
   develop(tab)
   expect north_of_village.any(place => not look(tab, place).is_snow())

@@ -2,7 +2,7 @@ import shading { vec2 }
 import test_tabs { css, wait }
 import /test/stories { pixel_of, valley_after }
 import ./country { Country }
-import ./helpers { develop, look, open_storm, whole_view }
+import ./helpers { develop, drag, look, open_storm, tap, whole_view }
 import ./lens
 import ./names
 import ./smell { Smell }
@@ -21,21 +21,13 @@ test "the wheel zooms, and a drag with Shift moves the view" {
   (model, center) = (valley_after(0), whole_view(tab).center)
   aside = model.ids_out().filter(id => (model.team(id).middle() - center).length() > 80)
   id = aside.min_by(id => (model.team(id).middle() - center).length()) else panic("everyone is out")
-  drag = (center - model.team(id).middle()) * (7.2 / 4)
+  (middle, stroke) = (helpers.window / 2, (center - model.team(id).middle()) * (7.2 / 4))
   tab.key_down("shift")
-  for _ in 0..4 {
-    tab.point_at(css("canvas"), 480.0, 270.0)
-    tab.pointer_down()
-    tab.point_at(css("canvas"), F64(480 + drag.x), F64(270 + drag.y))
-    tab.pointer_up()
-  }
-
+  for _ in 0..4 { drag(tab, [middle, middle + stroke]) }
   tab.key_up("shift")
   wait(3s)
   expect tab.count(css("aside")) == 0
-  tab.point_at(css("canvas"), 480.0, 270.0)
-  tab.pointer_down()
-  tab.pointer_up()
+  tap(tab, middle)
   wait(200ms)
   expect tab.texts(css("aside h2")) == [names.leader(id.smell, id.number)]
 }

@@ -2,7 +2,10 @@
 import shading { Vec2, vec2, white }
 import test_tabs { BrowserTab, becomes_true, css, wait }
 import /test/stories { alcor, eddy, pixel_of, played_out }
-import ./helpers { develop, look, open_storm, whole_view }
+import ./helpers {
+  alcors_story, develop, drag, eddys_story, headline, hurry_to_the_end, look, open_storm, phone,
+  resize, shown_card, small_phone, tap, whole_view,
+}
 import ./lens { Lens }
 import ./panels { covered_lodges, crowded_windows }
 import ./smell { Smell }
@@ -12,27 +15,16 @@ with test_tabs
 
 const squall = TeamId { smell: :bilberry, number: 33 }
 
-fn hurry_to_the_end(tab: BrowserTab) {
-  tab.press("h")
-  expect becomes_true(2m, () => tab.has_text(css(".count"), "Everyone is home"))
-}
-
-fn drag(tab: BrowserTab) {
-  tab.point_at(css("canvas"), 800.0, 400.0)
-  tab.pointer_down()
-  tab.point_at(css("canvas"), 800.0, 380.0)
-  tab.pointer_up()
-}
-
-fn card(tab: BrowserTab) -> Text { tab.texts(css("aside h2, .figures li")).join(", ") }
+// This counts as bending the wind, but is too far downwind to matter to a team that's near home.
+fn touch_the_wind(tab: BrowserTab) { drag(tab, [vec2(800, 400), vec2(800, 380)]) }
 
 test "a kitchen's button and a tap choose a thread, which is bright while the others dim" {
   set_time_limit(15m)
   tab = open_storm("/?seed=42&out=12")
   hurry_to_the_end(tab)
-  expect tab.texts(css(".count")) == ["Everyone is home in 1:44."]
+  expect headline(tab) == "Everyone is home in 1:44."
   expect tab.is_disabled(css("button", showing: "salmon"))
-  drag(tab)
+  touch_the_wind(tab)
   wait(4s)
   expect tab.texts(css(".verdict")) == ["They found their own way."]
   tab.press("p")
@@ -47,7 +39,7 @@ test "a kitchen's button and a tap choose a thread, which is bright while the ot
 
   tab.click(css("button", showing: "bilberry jam"))
   develop(tab)
-  expect card(tab) == "Squall, Home in 1:07, 9th of 12, 6 finds"
+  expect shown_card(tab) == "Squall (bilberry jam): Home in 1:07, 9th of 12, 6 finds"
   expect other.size > 3
     and other.sum(mark => look(tab, mark.at).total()) + other.size * 10 < undimmed
   for k in 0..marks.size - 1 by 5 {
@@ -60,17 +52,14 @@ test "a kitchen's button and a tap choose a thread, which is bright while the ot
     if near.all(mark => mark.thrill < 0.5) { expect seen.r > 190 }
   }
 
-  on_other = pixel_of(other[0].at, whole_view(tab))
-  tab.point_at(css("canvas"), F64(on_other.x), F64(on_other.y))
-  tab.pointer_down()
-  tab.pointer_up()
+  tap(tab, pixel_of(other[0].at, whole_view(tab)))
   wait(100ms)
-  expect card(tab) == "Alcor, Home in 0:18, 2nd of 12, 2 finds"
+  expect shown_card(tab) == "Alcor (bilberry jam): Home in 0:18, 2nd of 12, 2 finds"
 }
 
 test "an upright phone shows every lodge, and the chosen thread reaching its door" {
   set_time_limit(30m)
-  watch_eddy_in([vec2(320, 568), vec2(390, 780)])
+  watch_eddy_in([small_phone, phone])
 }
 
 test "a wide window shows every lodge, and the chosen thread reaching its door" {
@@ -81,7 +70,7 @@ test "a wide window shows every lodge, and the chosen thread reaching its door" 
 fn watch_eddy_in(sizes: [Vec2]) {
   model = played_out(Valley(42, out: 3, only: :salmon))
   var opening_views = List<Lens>()
-  tab = open_storm("/?seed=42&kitchen=salmon&out=3", sizes[0])
+  tab = open_storm(eddys_story, sizes[0])
   tab.press("p")
   for size in sizes {
     show_in(tab, size)
@@ -103,7 +92,7 @@ fn watch_eddy_in(sizes: [Vec2]) {
   for k, size in sizes {
     show_in(tab, size)
     (lens, heading) = (whole_view(tab, size), tab.bounding_box(css("header")))
-    expect card(tab) == "Eddy, Home in 1:27, 3rd of 3, 6 finds"
+    expect shown_card(tab) == "Eddy (salmon): Home in 1:27, 3rd of 3, 6 finds"
     expect covered_lodges(tab, size, model.land) == [] and lens == opening_views[k]
     expect last_stretch.size >= 3 and last_stretch.all(mark => {
       F64(pixel_of(mark.at, lens).y) > heading.y + heading.height
@@ -115,14 +104,14 @@ fn watch_eddy_in(sizes: [Vec2]) {
 }
 
 fn show_in(tab: BrowserTab, size: Vec2) {
-  tab.resize(size.x.to_int_clamped(1, 4000), size.y.to_int_clamped(1, 4000))
+  resize(tab, size)
   develop(tab)
 }
 
 // One team is out, and this ends in the frame in which its door opens.
 fn play_with_a_drag(tab: BrowserTab) {
   tab.press("t")
-  drag(tab)
+  touch_the_wind(tab)
   tab.press("h")
   for _ in 0..600 {
     if tab.has_text(css(".count"), "Everyone is home") { return }
@@ -132,18 +121,18 @@ fn play_with_a_drag(tab: BrowserTab) {
 
 test "the comparison is worked out even while paused, and another storm has none of it" {
   set_time_limit(15m)
-  tab = open_storm("/?seed=42&out=1")
+  tab = open_storm(alcors_story)
   play_with_a_drag(tab)
   tab.press("p")
   expect tab.texts(css(".verdict")) == ["Working out whether you helped…"]
   wait(300ms)
-  expect tab.texts(css(".count")) == ["Everyone is home in 0:18."]
+  expect headline(tab) == "Everyone is home in 0:18."
   expect tab.texts(css(".verdict")) == List.filled(2, "The same as left alone (0:18)")
   expect crowded_windows(tab, false) == []
 
   // The same story is played again untouched, by way of another storm.
   tab.press("n")
-  expect tab.texts(css(".count")) == ["288 of 288 teams still out"]
+  expect headline(tab) == "288 of 288 teams still out"
   expect tab.count(css("aside")) == 0 and not tab.has_text(css("header"), "left alone")
   tab.back()
   expect becomes_true(1m, () => tab.has_text(css(".count"), "Everyone is home"))
@@ -154,7 +143,7 @@ test "the comparison is worked out even while paused, and another storm has none
 
 test "a comparison that's still being worked out never reaches the next storm" {
   set_time_limit(15m)
-  tab = open_storm("/?seed=42&out=1")
+  tab = open_storm(alcors_story)
   play_with_a_drag(tab)
   expect tab.texts(css(".verdict")) == ["Working out whether you helped…"]
   tab.press("f")

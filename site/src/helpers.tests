@@ -1,12 +1,20 @@
 // What the page's tests share. A seed always plays out the same way, so a test works out where
 // something is from a Valley of its own, and then looks there in the page's picture.
 import shading { Rgb, Vec2, vec2 }
-import test_tabs { BoundingBox, BrowserTab, css, open_blank_tab, wait }
+import test_tabs { BoundingBox, BrowserTab, becomes_true, css, open_blank_tab, wait }
+import /test/cards { card_line }
 import /test/stories { pixel_of }
 import ./camera { Camera }
 import ./lens { Lens }
+import ./smell { Smell }
 
 pub const window = vec2(960, 540)
+pub const phone = vec2(390, 780)
+pub const small_phone = vec2(320, 568)
+
+// Left alone, these end in 0:18 and 1:27.
+pub const alcors_story = "/?seed=42&out=1"
+pub const eddys_story = "/?seed=42&kitchen=salmon&out=3"
 
 // A color on the screen, from 0 to 255.
 pub data Seen { r: Int, g: Int, b: Int }
@@ -16,11 +24,56 @@ pub fn open_storm(address: Str = "/", size: Vec2 = window, has_touch: Bool = fal
   tab = open_blank_tab()
   tab.add_gpu()
   if has_touch { tab.add_touch_screen() }
-  tab.resize(size.x.to_int_clamped(1, 4000), size.y.to_int_clamped(1, 4000))
+  resize(tab, size)
   tab.set_frame_rate(10)
   tab.visit(address)
   tab.set_gpu_drawing(false)
   tab
+}
+
+pub fn resize(tab: BrowserTab, size: Vec2) {
+  tab.resize(size.x.to_int_clamped(1, 4000), size.y.to_int_clamped(1, 4000))
+}
+
+// These two use the mouse. Their places are in the window's pixels.
+pub fn tap(tab: BrowserTab, at: Vec2) { drag(tab, [at]) }
+
+pub fn drag(tab: BrowserTab, path: [Vec2]) {
+  for k, at in path {
+    tab.point_at(css("main"), F64(at.x), F64(at.y))
+    if k == 0 { tab.pointer_down() }
+  }
+
+  tab.pointer_up()
+}
+
+pub fn is_on(tab: BrowserTab, button: Str) -> Bool {
+  match tab.attribute(button, "aria-pressed") {
+    some("true") => true
+    some("false") => false
+    else => panic("that button is neither on nor off")
+  }
+}
+
+pub fn headline(tab: BrowserTab) -> Text { tab.texts(css(".count")).join("|") }
+
+// The card as test/cards.stet writes it. The color of its dot tells the household.
+pub fn shown_card(tab: BrowserTab) -> Text {
+  [name] = tab.texts(css("aside h2")) else return "nobody"
+  color = tab.attribute(css("aside .dot circle"), "fill")
+  smell = Smell.all.first_where(smell => {
+    (red, green, blue) = smell.bytes()
+    color == "rgb({red} {green} {blue})"
+  }) else panic("the dot has no household's color")
+
+  card_line(name, smell, tab.texts(css(".figures li")))
+}
+
+// Turns Hurry on, and gives the heading's two sentences once everyone is home.
+pub fn hurry_to_the_end(tab: BrowserTab) -> ignorable List<Text> {
+  tab.press("h")
+  expect becomes_true(2m, () => tab.has_text(css(".count"), "Everyone is home"))
+  tab.texts(css("header .count, header .verdict"))
 }
 
 // How the page shows the whole valley, in a window of this size.

@@ -2,7 +2,7 @@ import shading { Vec2, vec2 }
 import test_tabs { BoundingBox, css, wait }
 import /test/stories { pixel_of, valley_after }
 import ./country { Country }
-import ./helpers { middle_of, open_storm, whole_view }
+import ./helpers { headline, middle_of, open_storm, tap, whole_view }
 import ./lens { Lens }
 import ./mind { Habit }
 import ./names
@@ -15,16 +15,13 @@ test "the page counts the teams that are out, and the pots on each stove" {
   set_time_limit(8m)
   tab = open_storm(size: vec2(1280, 720))
   wait(300ms)
-  expect tab.texts(css(".count")) == ["288 of 288 teams still out"]
+  expect headline(tab) == "288 of 288 teams still out"
   expect tab.texts(css(".kitchens small")) == List.filled(8, "36 out, 1 pot")
   expect tab.texts(css(".smell"))[..2] == ["woodsmoke", "wet wool"]
 
   var model = valley_after(0)
   while model.teams_out() == 288 { model.step() }
-  expect test_tabs.becomes_true(
-    1m,
-    () => tab.texts(css(".count")) == ["287 of 288 teams still out"],
-  )
+  expect test_tabs.becomes_true(1m, () => headline(tab) == "287 of 288 teams still out")
   for place, household in model.households {
     tally = if household.opened_at is none { "36 out, 1 pot" } else { "35 out, 2 pots" }
     expect tab.texts(css(".kitchens small"))[place] == tally
@@ -59,10 +56,7 @@ test "a kitchen's button introduces its farthest leader, and a tap any other" {
   tab.reload()
   tab.set_gpu_drawing(false)
   wait(200ms)
-  ember = pixel_of(model.households[0].teams[0].middle(), whole_view(tab))
-  tab.point_at(css("canvas"), F64(ember.x), F64(ember.y))
-  tab.pointer_down()
-  tab.pointer_up()
+  tap(tab, pixel_of(model.households[0].teams[0].middle(), whole_view(tab)))
   wait(100ms)
   expect tab.texts(css("aside h2")) == ["Ember"]
 }

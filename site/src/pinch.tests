@@ -1,15 +1,14 @@
 // Two fingers, wherever on the page they land.
 import shading { Vec2, vec2 }
-import test_tabs { BrowserTab, becomes_true, css, wait }
+import test_tabs { BrowserTab, css, wait }
 import ./country { Country }
-import ./helpers { develop, look, middle_of, open_storm, whole_view }
+import ./helpers {
+  alcors_story, develop, drag, eddys_story, hurry_to_the_end, is_on, look, middle_of, open_storm,
+  phone, small_phone, whole_view,
+}
 import ./smell { Smell }
 
 with test_tabs
-
-const short_story = "/?seed=42&kitchen=salmon&out=3"
-const phone = vec2(390, 780)
-const small_phone = vec2(320, 568)
 
 // Where a finger lands, and where it's lifted.
 data Stroke { from: Vec2, to: Vec2 }
@@ -35,14 +34,6 @@ fn shows_whole_valley(tab: BrowserTab, size: Vec2) -> Bool {
   Smell.all.all(smell => not look(tab, land.lodge(smell), lens).is_snow())
 }
 
-fn is_paused(tab: BrowserTab) -> Bool { tab.attribute("Pause", "aria-pressed") == "true" }
-
-fn ending(tab: BrowserTab) -> List<Text> {
-  tab.press("h")
-  expect becomes_true(2m, () => tab.has_text(css(".count"), "Everyone is home"))
-  tab.texts(css("header .count, header .verdict"))
-}
-
 const left_alone: List<Text> = ["Everyone is home in 1:27.", "They found their own way."]
 
 test "a pinch with a thumb on the kitchens' row zooms, and leaves the wind alone" {
@@ -50,27 +41,27 @@ test "a pinch with a thumb on the kitchens' row zooms, and leaves the wind alone
   finger = Stroke { from: vec2(200, 420), to: vec2(240, 200) }
   thumb = Stroke { from: vec2(190, 705), to: vec2(170, 725) }
   (first, second) = each((finger, thumb), (thumb, finger))
-  tab = open_storm(short_story, phone, has_touch: true)
+  tab = open_storm(eddys_story, phone, has_touch: true)
   wait(200ms)
   pinch(tab, first, second)
   expect not shows_whole_valley(tab, phone) and tab.count(css("aside")) == 0
-  expect ending(tab) == left_alone
+  expect hurry_to_the_end(tab) == left_alone
 }
 
 test "a pinch with a thumb on Pause zooms, and doesn't pause" {
   set_time_limit(15m)
-  tab = open_storm(short_story, small_phone, has_touch: true)
+  tab = open_storm(eddys_story, small_phone, has_touch: true)
   wait(200ms)
   pause = middle_of(tab.bounding_box("Pause"))
   pinch(tab, Stroke { from: vec2(160, 330), to: vec2(190, 150) }, Stroke { from: pause, to: pause })
   expect not shows_whole_valley(tab, small_phone) and tab.count(css("aside")) == 0
-  expect not is_paused(tab)
-  expect ending(tab) == left_alone
+  expect not is_on(tab, "Pause")
+  expect hurry_to_the_end(tab) == left_alone
 }
 
 test "a pinch that's all on the buttons zooms the valley in and out, and a tap still pauses" {
   set_time_limit(15m)
-  tab = open_storm(short_story, phone, has_touch: true)
+  tab = open_storm(eddys_story, phone, has_touch: true)
   wait(200ms)
   buttons = tab.bounding_boxes(css("button"))
   upper = Stroke { from: vec2(170, 690), to: vec2(110, 530) }
@@ -78,9 +69,9 @@ test "a pinch that's all on the buttons zooms the valley in and out, and a tap s
   pinch(tab, upper, lower)
   expect not shows_whole_valley(tab, phone) and tab.bounding_boxes(css("button")) == buttons
   pinch(tab, Stroke { from: upper.to, to: upper.from }, Stroke { from: lower.to, to: lower.from })
-  expect shows_whole_valley(tab, phone) and not is_paused(tab)
+  expect shows_whole_valley(tab, phone) and not is_on(tab, "Pause")
   tab.tap("Pause")
-  expect is_paused(tab)
+  expect is_on(tab, "Pause")
 }
 
 // A followed team's mark grows with the view, so this needs no picture.
@@ -88,7 +79,7 @@ fn mark_size(tab: BrowserTab) -> F64 { tab.bounding_box(css(".mark .edge")).widt
 
 // Follows Alcor, who is home in 0:18, from far enough out that following it afresh would show.
 fn open_paused_story() -> BrowserTab {
-  tab = open_storm("/?seed=42&out=1", phone, has_touch: true)
+  tab = open_storm(alcors_story, phone, has_touch: true)
   for key in ["p", "f", "-", "-"] { tab.press(key) }
   wait(2s)
   tab
@@ -103,10 +94,10 @@ fn landing_places(tab: BrowserTab) -> List<Vec2> {
 }
 
 fn expect_untouched(tab: BrowserTab) {
-  expect is_paused(tab) and tab.attribute("Hurry", "aria-pressed") == "false"
-  expect tab.address() == "/?seed=42&out=1" and tab.texts(css("aside h2")) == ["Alcor"]
+  expect is_on(tab, "Pause") and not is_on(tab, "Hurry")
+  expect tab.address() == alcors_story and tab.texts(css("aside h2")) == ["Alcor"]
   tab.press("p")
-  expect ending(tab) == ["Everyone is home in 0:18.", "They found their own way."]
+  expect hurry_to_the_end(tab) == ["Everyone is home in 0:18.", "They found their own way."]
 }
 
 // Each pinch zooms out by as much as + then zooms in, and the view has time to glide part way.
@@ -172,10 +163,7 @@ test "a finger or a mouse that slides off the buttons does nothing" {
     tab.finger_down(main, F64(place.x), F64(place.y))
     tab.finger_move(main, 200.0, 300.0)
     tab.finger_up()
-    tab.point_at(main, F64(place.x), F64(place.y))
-    tab.pointer_down()
-    tab.point_at(main, 200.0, 300.0)
-    tab.pointer_up()
+    drag(tab, [place, vec2(200, 300)])
   }
 
   wait(300ms)
@@ -204,5 +192,5 @@ test "a click that slips a little still presses its button" {
   tab.pointer_down()
   tab.point_at("Pause", 20.0, 16.0)
   tab.pointer_up()
-  expect is_paused(tab)
+  expect is_on(tab, "Pause")
 }

@@ -1,7 +1,7 @@
 import shading { vec2 }
 import test_tabs { css, wait }
 import /test/stories { valley_after }
-import ./helpers { open_storm, whole_view }
+import ./helpers { headline, is_on, open_storm, whole_view }
 import ./names
 
 with test_tabs
@@ -13,17 +13,17 @@ test "the storm can be paused, hurried and swapped for another" {
   tab.click("Hurry")
   tab.click("Pause")
   wait(8s)
-  expect tab.texts(css(".count")) == ["288 of 288 teams still out"]
-  expect tab.attribute("Pause", "aria-pressed") == "true"
+  expect headline(tab) == "288 of 288 teams still out"
+  expect is_on(tab, "Pause")
   tab.press("p")
   wait(5s)
   left = valley_after(20).teams_out()
-  expect left < 288 and tab.texts(css(".count")) == ["{left} of 288 teams still out"]
+  expect left < 288 and headline(tab) == "{left} of 288 teams still out"
 
   tab.click("Another storm")
   wait(300ms)
   expect tab.address().contains("?seed=")
-  expect tab.texts(css(".count")) == ["288 of 288 teams still out"]
+  expect headline(tab) == "288 of 288 teams still out"
 }
 
 test "keys follow a straggler and let it go, and the buttons fit on a phone" {
@@ -49,7 +49,7 @@ test "holding P down pauses the storm, and leaves it paused" {
   tab.key_down("p")
   tab.key_repeat("p")
   tab.key_up("p")
-  expect tab.attribute("Pause", "aria-pressed") == "true"
+  expect is_on(tab, "Pause")
 }
 
 // All that shows, but for the card's figures, which run on whatever is pressed.
@@ -76,7 +76,7 @@ test "every command's key does no more when it's held than when it's pressed" {
     tab.key_up(key)
   }
 
-  expect tab.address() != "/" and tab.attribute("Hurry", "aria-pressed") == "true"
+  expect tab.address() != "/" and is_on(tab, "Hurry")
 }
 
 // The name of the leader that T should pick, in a storm that was paused as it opened.
