@@ -104,6 +104,10 @@ class Tab {
     for (const type of ["keyDown", "keyUp"]) await this.send("Input.dispatchKeyEvent", { type, key });
   }
 
+  mouse(type, x, y, button) {
+    return this.send("Input.dispatchMouseEvent", { type, x, y, button });
+  }
+
   resize(width, height) {
     return this.send("Emulation.setDeviceMetricsOverride", { width, height, deviceScaleFactor: 1, mobile: true });
   }

@@ -11,12 +11,11 @@ await withChromium(async (openTab) => {
   await tab.playUntil("left alone");
 
   // The page is left with the mouse down, and never hears it let go.
-  const mouse = (type, x, button) => tab.send("Input.dispatchMouseEvent", { type, x, y: 160, button });
-  await mouse("mousePressed", 300, "left");
+  await tab.mouse("mousePressed", 300, 160, "left");
   await tab.visit("/?seed=7");
-  await mouse("mouseReleased", 300, "left");
+  await tab.mouse("mouseReleased", 300, 160, "left");
   await tab.goToKeptPage(-1);
-  await mouse("mouseMoved", 350, "none");
+  await tab.mouse("mouseMoved", 350, 160, "none");
   assert.deepEqual(await tab.texts(".count, aside h2"), ["3 of 36 salmon teams still out"]);
   await tab.playUntil("Everyone is home");
   assert.deepEqual(await tab.texts(".count, .verdict"), ["Everyone is home in 1:27.", "They found their own way."]);

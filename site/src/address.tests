@@ -1,6 +1,6 @@
 // The stories that the page's address chooses.
 import test_tabs { BrowserTab, css, wait }
-import ./helpers { eddys_story, headline, open_storm }
+import ./helpers { eddys_story, headline, open_storm, shown_card }
 
 with test_tabs
 
@@ -66,5 +66,26 @@ test "going back or forward to an address that differs only in its kitchen start
     wait(200ms)
     teams = if is_back { "36 of 36 seaweed soup teams" } else { "288 of 288 teams" }
     expect headline(tab) == "{teams} still out" and tab.count(css("aside")) == 0
+  }
+}
+
+test "a seed may be any u32, and a number that's out of range is ignored" {
+  set_time_limit(15m)
+  tern = "Tern (seaweed soup): Out 0:00, 1,444 paces from the door, no finds"
+  tab = open_storm()
+  for (address, farthest) in [
+    ("/", tern),
+    ("/?seed=-1", tern),
+    ("/?seed=4294967296", tern),
+    ("/?out=-1", tern),
+    ("/?seed=4294967295", "Smelt (salmon): Out 0:00, 1,467 paces from the door, no finds"),
+    ("/?seed=0", "Comet (bilberry jam): Out 0:00, 1,435 paces from the door, no finds"),
+  ] {
+    tab.visit(address)
+    tab.set_gpu_drawing(false)
+    tab.press("p")
+    tab.press("f")
+    wait(200ms)
+    expect headline(tab) == "288 of 288 teams still out" and shown_card(tab) == farthest
   }
 }

@@ -2,7 +2,9 @@ import shading { vec2 }
 import test_tabs { css, wait }
 import /test/stories { pixel_of, valley_after }
 import ./country { Country }
-import ./helpers { develop, drag, look, open_storm, tap, whole_view }
+import ./helpers {
+  alcors_story, develop, drag, ends_as_bent, is_on, look, middle_of, open_storm, tap, whole_view,
+}
 import ./lens
 import ./names
 import ./smell { Smell }
@@ -91,4 +93,24 @@ test "the left arrow blows a smell west, until it's let go or the page loses the
     expect not upwind.any(place => is_reddened(look(tab, place, view)))
     if loses_focus { tab.key_up("left") }
   }
+}
+
+test "a drag that's let go over Pause bends the wind, and doesn't pause" {
+  set_time_limit(15m)
+  tab = open_storm(alcors_story)
+  wait(200ms)
+  drag(tab, [vec2(800, 400), middle_of(tab.bounding_box("Pause"))])
+  expect not is_on(tab, "Pause") and ends_as_bent(tab)
+}
+
+test "the browser's menu stops an arrow that's held" {
+  set_time_limit(15m)
+  opens_menu = each(true, false)
+  tab = open_storm(alcors_story)
+  wait(200ms)
+  tab.key_down("left")
+  if opens_menu { tab.right_click(css("canvas")) }
+  wait(1s)
+  tab.key_up("left")
+  expect ends_as_bent(tab) == not opens_menu
 }

@@ -18,6 +18,17 @@ const squall = TeamId { smell: :bilberry, number: 33 }
 // This counts as bending the wind, but is too far downwind to matter to a team that's near home.
 fn touch_the_wind(tab: BrowserTab) { drag(tab, [vec2(800, 400), vec2(800, 380)]) }
 
+test "README.md's example plays as it's told there" {
+  set_time_limit(15m)
+  tab = open_storm(eddys_story)
+  wait(200ms)
+  expect headline(tab) == "3 of 36 salmon teams still out"
+  expect hurry_to_the_end(tab) == ["Everyone is home in 1:27.", "They found their own way."]
+  tab.press("f")
+  wait(200ms)
+  expect shown_card(tab) == "Eddy (salmon): Home in 1:27, 3rd of 3, 6 finds"
+}
+
 test "a kitchen's button and a tap choose a thread, which is bright while the others dim" {
   set_time_limit(15m)
   tab = open_storm("/?seed=42&out=12")

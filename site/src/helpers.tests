@@ -76,6 +76,18 @@ pub fn hurry_to_the_end(tab: BrowserTab) -> ignorable List<Text> {
   tab.texts(css("header .count, header .verdict"))
 }
 
+// Plays Alcor's story out, and tells from its verdict whether the wind was bent. No bend in these
+// tests changes Alcor's time.
+pub fn ends_as_bent(tab: BrowserTab) -> Bool {
+  expect hurry_to_the_end(tab)[0] == "Everyone is home in 0:18."
+  expect becomes_true(10s, () => not tab.has_text(css("header"), "Working out"))
+  match tab.texts(css("header .verdict")) {
+    ["The same as left alone (0:18)"] => true
+    ["They found their own way."] => false
+    else => panic("Alcor's story has another verdict")
+  }
+}
+
 // How the page shows the whole valley, in a window of this size.
 pub fn whole_view(tab: BrowserTab, size: Vec2 = window) -> Lens {
   headroom = tab.bounding_box(css(".headroom"))

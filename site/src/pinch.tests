@@ -3,8 +3,8 @@ import shading { Vec2, vec2 }
 import test_tabs { BrowserTab, css, wait }
 import ./country { Country }
 import ./helpers {
-  alcors_story, develop, drag, eddys_story, hurry_to_the_end, is_on, look, middle_of, open_storm,
-  phone, small_phone, whole_view,
+  alcors_story, develop, drag, eddys_story, ends_as_bent, hurry_to_the_end, is_on, look, middle_of,
+  open_storm, phone, small_phone, whole_view,
 }
 import ./smell { Smell }
 
@@ -74,6 +74,20 @@ test "a pinch that's all on the buttons zooms the valley in and out, and a tap s
   expect is_on(tab, "Pause")
 }
 
+test "a finger that moves on the picture is a drag until a second one lands" {
+  set_time_limit(15m)
+  tab = open_storm(alcors_story, phone, has_touch: true)
+  wait(200ms)
+  main = css("main")
+  tab.finger_down(main, 200.0, 560.0)
+  tab.finger_move(main, 260.0, 560.0)
+  tab.finger_down(main, 190.0, 705.0, finger: 2)
+  tab.finger_move(main, 290.0, 460.0)
+  tab.finger_move(main, 170.0, 725.0, finger: 2)
+  for finger in [1, 2] { tab.finger_up(finger: finger) }
+  expect ends_as_bent(tab)
+}
+
 // A followed team's mark grows with the view, so this needs no picture.
 fn mark_size(tab: BrowserTab) -> F64 { tab.bounding_box(css(".mark .edge")).width }
 
@@ -97,7 +111,7 @@ fn expect_untouched(tab: BrowserTab) {
   expect is_on(tab, "Pause") and not is_on(tab, "Hurry")
   expect tab.address() == alcors_story and tab.texts(css("aside h2")) == ["Alcor"]
   tab.press("p")
-  expect hurry_to_the_end(tab) == ["Everyone is home in 0:18.", "They found their own way."]
+  expect not ends_as_bent(tab)
 }
 
 // Each pinch zooms out by as much as + then zooms in, and the view has time to glide part way.

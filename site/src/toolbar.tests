@@ -1,7 +1,7 @@
 import shading { vec2 }
 import test_tabs { css, wait }
 import /test/stories { valley_after }
-import ./helpers { headline, is_on, open_storm, whole_view }
+import ./helpers { alcors_story, headline, is_on, open_storm, shown_card, whole_view }
 import ./names
 
 with test_tabs
@@ -24,6 +24,18 @@ test "the storm can be paused, hurried and swapped for another" {
   wait(300ms)
   expect tab.address().contains("?seed=")
   expect headline(tab) == "288 of 288 teams still out"
+}
+
+test "another storm has no card and isn't paused, but is still hurried" {
+  set_time_limit(8m)
+  tab = open_storm(alcors_story)
+  for key in ["p", "h", "f"] { tab.press(key) }
+  wait(200ms)
+  expect shown_card(tab).starts_with("Alcor") and is_on(tab, "Pause")
+  tab.press("n")
+  wait(200ms)
+  expect headline(tab) == "288 of 288 teams still out" and tab.count(css("aside")) == 0
+  expect not is_on(tab, "Pause") and is_on(tab, "Hurry")
 }
 
 test "keys follow a straggler and let it go, and the buttons fit on a phone" {
