@@ -3,11 +3,74 @@
 
 :root { --font-heading: "Iowan Old Style", Palatino, Georgia, serif; }
 
-/* Every panel's size is in rems, and each layout needs a window that's so many rems each way. So a
-   rem grows with the browser's font size only as far as the window has room. There's always room
-   for 16 pixels. */
-html { font-size: min(1rem, max(16px, var(--largest-rem))); --largest-rem: min(100vw / 45, 100dvh / 36); }
-@media (orientation: portrait) { html { --largest-rem: min(100vw / 36, 100dvh / 46); } }
+/* THE LAYOUTS. Every window has exactly one of the eight below, and each gives two sizes.
+
+   --rems-across and --rems-down are the smallest window that the layout is sure to fit in. The
+   panels are sized in rems, so a rem grows with the browser's font size only until the window is
+   that small. It can always be 16 pixels.
+
+   --headroom-width and --headroom-height are the top left corner that the village is shown clear
+   of. They're enough for all that the heading will ever say, so the view stays still as it changes.
+
+   Each "reaches" is how far the heading went from that corner, at its largest: on a touch screen,
+   and with a comparison showing. If you reword or restyle the heading, measure those again. If you
+   change the size of any panel, run src/panels.tests, test/panels_fit.mjs and slow/every_window.mjs. */
+
+/* Wide. The heading reaches 22.4 by 9.9. With the card and their margins, that's 45 across. 36
+   down is just over 570 pixels, which is the least at which a followed team is below them both. */
+@media (orientation: landscape) and (height > 480px) and (width > 720px) {
+  html { --rems-across: 45; --rems-down: 36; --headroom-width: 23rem; --headroom-height: 10.5rem; }
+}
+
+/* Barely wide. The card squeezes the heading, so a hint wraps, and it reaches 11.1 down. */
+@media (orientation: landscape) and (height > 480px) and (700px < width <= 720px) {
+  html { --rems-across: 45; --rems-down: 36; --headroom-width: 23rem; --headroom-height: 11.5rem; }
+}
+
+/* Small and wide. The compact heading reaches 18.8 by 6.8. Compact panels are made for the smallest
+   phone, whose 568 by 320 pixels are 35.5 by 20 rems. */
+@media (orientation: landscape) and (height > 480px) and (width <= 700px) {
+  html { --rems-across: 35.5; --rems-down: 20; --headroom-width: 19rem; --headroom-height: 8rem; }
+}
+
+/* A phone on its side. The compact heading doesn't tell of the keys, and reaches 17.3 by 5.9. */
+@media (orientation: landscape) and (height <= 480px) and (width < 1151px) {
+  html { --rems-across: 35.5; --rems-down: 20; --headroom-width: 19rem; --headroom-height: 6.5rem; }
+}
+
+/* Long and low. The heading is a phone's, but the kitchens' buttons count their pots. They have to
+   stay in one row with the commands, which is 50 across at the opening, and longer with more pots. */
+@media (orientation: landscape) and (height <= 480px) and (width >= 1151px) {
+  html { --rems-across: 60; --rems-down: 20; --headroom-width: 19rem; --headroom-height: 6.5rem; }
+}
+
+/* Upright. The headroom is the whole top row, so it has no width. The heading reaches 11.1 down and
+   a card 10.5, and the rest is spare for their lines to wrap. Larger text sends the card to the
+   bottom. At 36 across, 46 down leaves room for it and the footer below a followed team, and 42
+   doesn't. */
+@media (orientation: portrait) and (width > 700px) {
+  html { --rems-across: 36; --rems-down: 46; --headroom-height: 13.5rem; }
+}
+
+/* Small and upright. The compact heading has the top row to itself, and reaches 6.8 down. */
+@media (orientation: portrait) and (480px < width <= 700px) {
+  html { --rems-across: 20; --rems-down: 35.5; --headroom-height: 7.25rem; }
+}
+
+/* An upright phone. The compact heading doesn't tell of the keys, and reaches 5.9 down. */
+@media (orientation: portrait) and (width <= 480px) {
+  html { --rems-across: 20; --rems-down: 35.5; --headroom-height: 6.25rem; }
+}
+
+html { font-size: min(1rem, max(16px, min(100vw / var(--rems-across), 100dvh / var(--rems-down)))); }
+
+/* This is empty, and is there for the page to measure. */
+.headroom { grid-area: heading; align-self: stretch; min-height: var(--headroom-height); pointer-events: none; }
+@media (orientation: landscape) {
+  .headroom { position: fixed; top: 0; left: 0; width: var(--headroom-width); height: var(--headroom-height); }
+}
+
+/* THE PAGE, as it is in a wide window. */
 
 html, body { height: 100%; overflow: hidden; background: #eef1f5; }
 
@@ -26,17 +89,6 @@ h2 { font: 400 1.5rem/1.2 var(--font-heading); }
 /* The panels share a grid, so none covers another. Its middle is left for a followed team. */
 main { position: fixed; inset: 0; display: grid; grid-template: "heading card" auto ". ." 1fr "footer footer" auto / 1fr auto; align-items: start; }
 header, aside, footer { position: relative; pointer-events: none; }
-
-/* The village is shown clear of this. It has room for all that the heading will hold, and in an
-   upright window the whole top row, so that the view stays still as the words and the card change. */
-.headroom { grid-area: heading; align-self: stretch; pointer-events: none; }
-@media (orientation: portrait) { .headroom { min-height: 13.5rem; } }
-@media (orientation: landscape) {
-  .headroom { position: fixed; top: 0; left: 0; width: 23rem; height: 10.5rem; }
-  @media (max-width: 720px) { .headroom { height: 11.5rem; } }
-  @media (max-width: 700px) { .headroom { width: 19rem; height: 8rem; } }
-  @media (max-height: 480px) { .headroom { width: 19rem; height: 6.5rem; } }
-}
 
 header { grid-area: heading; justify-self: start; margin: 1.1rem 0.5rem 0 1.1rem; padding: 0.6rem 1rem; }
 .count, .figures { font-variant-numeric: tabular-nums; }
@@ -76,13 +128,16 @@ footer button:enabled:hover, .tools [aria-pressed="true"] { background: rgb(120 
 .to-ribbon { transition: opacity 0.3s ease-in; }
 @starting-style { .to-ribbon { opacity: 0; } }
 
+/* WHAT CHANGES in a smaller window. */
+
+/* The kitchens' buttons have no room to count their pots. */
 @media (max-width: 1150px) {
   .kitchens button { padding-inline: 0.35rem; font-size: 0.75rem; }
   .kitchens .pots { display: none; }
 }
 
+/* The panels are compact, in every layout but the wide, the barely wide and the upright. */
 @media (max-width: 700px), (max-height: 480px) {
-  html { --largest-rem: min(100dvmin / 20, 100dvmax / 35.5); }
   header { margin: 0.5rem 0.3rem 0 0.5rem; padding: 0.4rem 0.6rem; }
   header, aside { font-size: 0.8rem; line-height: 1.3; }
   .hint, .figures { font-size: 0.75rem; }
@@ -95,12 +150,8 @@ footer button:enabled:hover, .tools [aria-pressed="true"] { background: rgb(120 
   .kitchens .dot, .kitchens small { margin: 0; font-size: 0.65rem; }
 }
 
-/* Here the kitchens' buttons count their pots too, and have to stay in one row with the commands. */
-@media (min-width: 1151px) and (max-height: 480px) {
-  html { --largest-rem: min(100vw / 60, 100dvh / 20); }
-}
-
-/* With larger text, the card leaves the heading's side in a wider window too. */
+/* The card has no room beside the heading, and goes to the bottom. 43.75em is 700 pixels at the
+   usual font size, and more at a larger one. */
 @media (max-width: 700px) and (orientation: portrait), (max-width: 43.75em) and (orientation: portrait) {
   main { grid-template: "heading" auto "." 1fr "card" auto "footer" auto / 1fr; }
   aside { margin: 0 auto 0.3rem; }
@@ -108,11 +159,6 @@ footer button:enabled:hover, .tools [aria-pressed="true"] { background: rgb(120 
 
 @media (max-width: 700px) and (orientation: portrait) {
   aside { width: 19rem; }
-  .headroom { min-height: 7.25rem; }
-}
-
-@media (max-width: 480px) and (orientation: portrait) {
-  .headroom { min-height: 6.25rem; }
 }
 
 /* In a low window, a followed team has a lane between the heading and the card. The heading is
