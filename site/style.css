@@ -13,8 +13,9 @@
    of. They're enough for all that the heading will ever say, so the view stays still as it changes.
 
    Each "reaches" is how far the heading went from that corner, at its largest: on a touch screen,
-   and with a comparison showing. If you reword or restyle the heading, measure those again. If you
-   change the size of any panel, run src/panels.tests, test/panels_fit.mjs and slow/every_window.mjs. */
+   and with a comparison showing. If you reword or restyle the heading, run src/layout.tests, which
+   tells how far it now reaches wherever it has outgrown its headroom. If you change the size of any
+   panel, run the other checks that are listed there too. */
 
 /* Wide. The heading reaches 22.4 by 9.9. With the card and their margins, that's 45 across. 36
    down is just over 570 pixels, which is the least at which a followed team is below them both. */

@@ -6,8 +6,8 @@ import ./helpers {
   alcors_story, develop, drag, eddys_story, headline, hurry_to_the_end, look, open_storm, phone,
   resize, shown_card, small_phone, tap, whole_view,
 }
+import ./layout { covered_lodges, layout_faults, panel_boxes }
 import ./lens { Lens }
-import ./panels { covered_lodges, crowded_windows }
 import ./smell { Smell }
 import ./valley { TeamId, Valley }
 
@@ -85,11 +85,10 @@ fn watch_eddy_in(sizes: [Vec2]) {
   tab.press("p")
   for size in sizes {
     show_in(tab, size)
-    opening_views.push(whole_view(tab, size))
-    expect covered_lodges(tab, size, model.land) == []
-    expect Smell.all.all(
-      smell => not look(tab, model.land.lodge(smell), whole_view(tab, size)).is_snow()
-    )
+    lens = whole_view(tab, size)
+    opening_views.push(lens)
+    expect covered_lodges(panel_boxes(tab), lens, model.land) == []
+    expect Smell.all.all(smell => not look(tab, model.land.lodge(smell), lens).is_snow())
   }
 
   tab.press("p")
@@ -104,7 +103,7 @@ fn watch_eddy_in(sizes: [Vec2]) {
     show_in(tab, size)
     (lens, heading) = (whole_view(tab, size), tab.bounding_box(css("header")))
     expect shown_card(tab) == "Eddy (salmon): Home in 1:27, 3rd of 3, 6 finds"
-    expect covered_lodges(tab, size, model.land) == [] and lens == opening_views[k]
+    expect covered_lodges(panel_boxes(tab), lens, model.land) == [] and lens == opening_views[k]
     expect last_stretch.size >= 3 and last_stretch.all(mark => {
       F64(pixel_of(mark.at, lens).y) > heading.y + heading.height
         and look(tab, mark.at, lens).is_near(Smell.salmon.color().mix(white, 0.08))
@@ -139,7 +138,7 @@ test "the comparison is worked out even while paused, and another storm has none
   wait(300ms)
   expect headline(tab) == "Everyone is home in 0:18."
   expect tab.texts(css(".verdict")) == List.filled(2, "The same as left alone (0:18)")
-  expect crowded_windows(tab, false) == []
+  expect layout_faults(tab, :whole_valley) == []
 
   // The same story is played again untouched, by way of another storm.
   tab.press("n")

@@ -1,13 +1,9 @@
-import shading { Vec2, vec2 }
-import test_tabs { BoundingBox, css, wait }
+import shading { vec2 }
+import test_tabs { css, wait }
 import /test/stories { pixel_of, valley_after }
-import ./country { Country }
 import ./helpers { headline, middle_of, open_storm, tap, whole_view }
-import ./lens { Lens }
-import ./mind { Habit }
+import ./layout { panel_boxes }
 import ./names
-import ./smell { Smell }
-import ./team { link }
 
 with test_tabs
 
@@ -78,104 +74,6 @@ test "the card has a leader's figures, which a screen reader isn't told as they 
   expect tab.texts(announced) == said and said.has("Casting about for salmon.")
 }
 
-test "on a phone that's on its side, the leader's card doesn't cover the leader" {
-  set_time_limit(8m)
-  tab = open_storm(size: vec2(667, 375))
-  tab.press("f")
-  wait(200ms)
-  leader = BoundingBox { x: 333, y: 187, width: 1, height: 1 }
-  expect not tab.bounding_box(css("aside")).overlaps(leader)
-}
-
-// The square that a followed team keeps within, whichever way it's facing.
-fn room_for_team(window: Vec2) -> BoundingBox {
-  reach = F64(link * 5 / Lens(window, zoom: 7).pixel)
-  (x, y) = (F64(window.x) / 2, F64(window.y) / 2)
-  BoundingBox { x: x - reach, y: y - reach, width: reach * 2, height: reach * 2 }
-}
-
-test "in any window, the panels fit, and cover neither one another, a followed team nor the village" {
-  set_time_limit(20m)
-  tab = open_storm(each("/", "/?kitchen=spruce-tea"))
-  wait(200ms)
-  tab.click(css("button", showing: "spruce tea"))
-  wait(200ms)
-
-  // No habit takes more words than this one.
-  expect tab.texts(css(".habit")) == [Habit.headlong.description]
-  expect crowded_windows(tab, true) == []
-
-  // The card stays while the whole valley is shown.
-  for _ in 0..8 { tab.press("-") }
-  wait(200ms)
-  expect crowded_windows(tab, false) == []
-}
-
-// If a team `is_close`, it's being followed from close up, and otherwise the whole valley is shown.
-// The sizes run from the smallest phone's, and lie on both sides of each limit in style.css.
-pub fn crowded_windows(tab: test_tabs.BrowserTab, is_close: Bool) -> List<(Int, Int)> {
-  // Every country is shown the same way, and this one has a lodge almost as far west as can be.
-  land = Country(42)
-  var crowded = List<(Int, Int)>()
-  for long in [568, 640, 700, 701, 721, 844, 1150, 1151, 1920] {
-    for short in [320, 375, 480, 481, 568, 570, 571, 700, 701, 1080].filter(side => side <= long) {
-      for (width, height) in [(long, short), (short, long)] {
-        tab.resize(width, height)
-        window = vec2(F32(width), F32(height))
-        panels = tab.bounding_boxes(css("header, aside, .kitchens, .tools"))
-        hides_lodge = not is_close and not covered_lodges(tab, window, land).is_empty()
-        if hides_lodge or not is_tidy(panels, window, is_close) { crowded.push((width, height)) }
-
-        // If the top row outgrew the room that's kept for it, a new word or card would move the
-        // view.
-        if height > width {
-          kept = if width <= 480 { 100.0 } else if width <= 700 { 116.0 } else { 216.0 }
-          expect (width, height, tab.bounding_box(css(".headroom")).height) == (width, height, kept)
-        } else if not is_close {
-          (room, heading) = (tab.bounding_box(css(".headroom")), panels[0])
-          fits =
-            heading.x + heading.width <= room.width and heading.y + heading.height <= room.height
-          expect (width, height, fits) == (width, height, true)
-        }
-
-        // Only a window that's too large for a phone's has to tell of the keys.
-        expect tab.is_visible(css(".keys")) == (short > 480)
-      }
-    }
-  }
-
-  crowded
-}
-
-// The lodges that a panel covers any part of, when the whole valley is shown.
-pub fn covered_lodges(tab: test_tabs.BrowserTab, window: Vec2, land: Country) -> List<Smell> {
-  lens = whole_view(tab, window)
-  panels = tab.bounding_boxes(css("header, aside, .kitchens, .tools"))
-
-  // This takes in the open door's leaves.
-  reach = F64(20 / lens.pixel)
-  Smell.all.filter(smell => {
-    at = pixel_of(land.lodge(smell), lens)
-    box = BoundingBox {
-      x: F64(at.x) - reach,
-      y: F64(at.y) - reach,
-      width: reach * 2,
-      height: reach * 2,
-    }
-
-    panels.any(panel => panel.overlaps(box))
-  })
-}
-
-fn is_tidy(panels: [BoundingBox], window: Vec2, is_close: Bool) -> Bool {
-  panels.size == 4 and panels.all(box => {
-    0 <= box.x <= F64(window.x) - box.width
-      and 0 <= box.y <= F64(window.y) - box.height
-      and panels.count(other => other.overlaps(box)) == 1
-      and not (is_close and box.overlaps(room_for_team(window)))
-  })
-}
-
 test "both pointers are beside the followed team, and lie over every panel" {
   set_time_limit(8m)
   (size, village) = each((vec2(568, 320), vec2(-1, 0)), (vec2(320, 568), vec2(0, -1)))
@@ -184,7 +82,7 @@ test "both pointers are beside the followed team, and lie over every panel" {
   tab.press("f")
   wait(2s)
   mark = tab.bounding_box(css(".mark .edge"))
-  panels = tab.bounding_boxes(css("header, aside, .kitchens, .tools"))
+  panels = panel_boxes(tab)
   for name in ["The way to its door", "The way to its ribbon"] {
     pointer = tab.bounding_box(test_tabs.role(:img, name))
     offset = middle_of(pointer) - middle_of(mark)
