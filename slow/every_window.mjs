@@ -8,5 +8,5 @@ const shorts = [320, 390, 480, 481, 568, 570, 571, 640, 700, 701, 780, 864, 1080
 const wide = longs.flatMap((long) => [...shorts.filter((short) => short < long), long - 1, long].map((short) => [long, short]));
 const windows = wide.flatMap(([long, short]) => [[long, short], [short, long]]);
 for (const hasTouch of [false, true]) {
-  for (const font of [17, 20, 24]) await checkPanels(windows, [16, font], hasTouch);
+  for (const font of [17, 20, 24]) await checkPanels(windows, { largerFonts: [font], hasTouch });
 }

@@ -2,7 +2,7 @@
 // With the browser's font set larger, the panels still fit, and the text grows where there's room.
 import assert from "node:assert/strict";
 import { withChromium } from "./chromium.mjs";
-import { faultsOf, roomForTeam, sweep } from "./panels.mjs";
+import { faultsOf, roomForTeam, screensOf, sweep } from "./panels.mjs";
 
 await withChromium(async (openTab) => {
   const tab = await openTab();
@@ -11,17 +11,23 @@ await withChromium(async (openTab) => {
   await tab.play(2);
   assert.deepEqual(await tab.texts("aside h2"), ["Sockeye"]);
 
-  const windows = [[320, 568], [390, 780], [568, 320], [701, 900]];
-  const screens = windows.flatMap(([width, height]) => [20, 24].map((font) => ({ width, height, font })));
-  for (const [k, seen] of (await sweep(tab, screens)).entries()) {
-    assert.deepEqual([screens[k], ...faultsOf(seen, screens[k], roomForTeam(screens[k]))], [screens[k]]);
+  const screens = screensOf([[320, 568], [390, 780], [568, 320], [701, 900]], [20, 24]);
+  const seenOn = await sweep(tab, screens);
+  for (const screen of screens) {
+    assert.deepEqual([screen, ...faultsOf(seenOn(screen), screen, roomForTeam(screen))], [screen]);
   }
 
-  for (const [width, height] of [[1280, 720], [390, 780], [844, 390], [701, 900]]) {
-    const [usual, larger] = await sweep(tab, [16, 24].map((font) => ({ width, height, font })));
-    assert.ok(larger.fonts.every((size, k) => size > usual.fonts[k] * 1.2), `The text hardly grows at ${width} by ${height}.`);
+  // The size of each piece of text in one window, with the font set to 16 and to 24.
+  async function sizesIn(window) {
+    const pair = screensOf([window], [16, 24]);
+    return pair.map(await sweep(tab, pair)).map((seen) => seen.fonts);
   }
 
-  const [usual, largest] = await sweep(tab, [16, 24].map((font) => ({ width: 1920, height: 1080, font })));
-  assert.ok(largest.fonts.every((size, k) => Math.abs(size - usual.fonts[k] * 1.5) < 0.01));
+  for (const window of [[1280, 720], [390, 780], [844, 390], [701, 900]]) {
+    const [usual, larger] = await sizesIn(window);
+    assert.ok(larger.every((size, k) => size > usual[k] * 1.2), `The text hardly grows at ${window.join(" by ")}.`);
+  }
+
+  const [usual, largest] = await sizesIn([1920, 1080]);
+  assert.ok(largest.every((size, k) => Math.abs(size - usual[k] * 1.5) < 0.01));
 });

@@ -3,4 +3,4 @@
 import { checkPanels } from "./panels.mjs";
 
 const windows = [[568, 320], [700, 400], [700, 481], [700, 700], [701, 481], [701, 702], [900, 701], [1151, 860]];
-await checkPanels(windows.flatMap(([long, short]) => [[long, short], [short, long]]), [16, 18, 24], true);
+await checkPanels(windows.flatMap(([long, short]) => [[long, short], [short, long]]), { largerFonts: [18, 24], hasTouch: true });
