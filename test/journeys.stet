@@ -27,7 +27,7 @@ fn follow_sockeye() -> List<(Text, Text)> {
 // The frames are of every length, and a third each are paused, plain and hurried.
 fn follow_nobody() -> List<(Text, Text)> {
   var world = World(7), rng = random.new(1)
-  while world.valley.teams_out() > 0 {
+  while not world.valley.is_everyone_home() {
     world.advance(F32(rng.float()) * 0.1, speed: [0, 1, 4][rng.below(3)])
   }
 

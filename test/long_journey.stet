@@ -8,7 +8,7 @@ import ./cards { card }
 fn main() -> u8 {
   var valley = Valley(42, out: 1), log = Logbook(valley), ticks = 0, finds = List<Int>()
   id = valley.ids_out()[0]
-  while valley.teams_out() > 0 {
+  while not valley.is_everyone_home() {
     // After its first find, its smell is blown the other way for nearly eleven minutes.
     if 15 <= ticks < 13_050 { valley.bend_wind(valley.land.door(id.smell), vec2(-45, 0)) }
     log.play_tick(edit valley)

@@ -18,13 +18,13 @@ pub fn valley_after(seconds: Int, seed: u32 = 1) -> Valley {
 
 // The valley as the last door opens.
 pub fn played_out(take valley: Valley) -> Valley {
-  while valley.teams_out() > 0 { valley.step() }
+  while not valley.is_everyone_home() { valley.step() }
   valley
 }
 
 // Plays frames until the last door opens. The usual frame is too short to go a tick past that.
 pub fn finish(edit world: World, frame: F32 = 0.025, speed: Int = 1) {
-  while world.valley.teams_out() > 0 { world.advance(frame, speed: speed) }
+  while not world.valley.is_everyone_home() { world.advance(frame, speed: speed) }
 }
 
 // The view glides, even while the storm is paused. So one long paused frame brings it to rest, and

@@ -46,7 +46,7 @@ fn play(seed: u32, hand: Hand) -> Outcome {
     drag = if seconds < dragging_seconds { hand.drag(edit rng) } else { [] }
     for (at, stroke) in drag { valley.bend_wind(at, stroke) }
     if play_watched(edit valley, 1) is some(fault) { return Outcome { seconds, fault } }
-    if valley.teams_out() == 0 { return Outcome { seconds, fault: see_indoors(edit valley) } }
+    if valley.is_everyone_home() { return Outcome { seconds, fault: see_indoors(edit valley) } }
   }
 
   Outcome { seconds: most_minutes * 60, fault: "{valley.teams_out()} teams are still out" }

@@ -161,7 +161,7 @@ view Page() {
       <Heading news={news}/>
       if news.followed is some(leader) { <LeaderCard leader={leader}/> }
       <footer>
-        <Kitchens tallies={news.tallies} is_over={news.teams_out == 0}/>
+        <Kitchens tallies={news.tallies} is_everyone_home={news.is_everyone_home}/>
         <Toolbar/>
       </footer>
     }

@@ -48,7 +48,7 @@ test "the ribbon's pointer shows while a team is lost, the door's while it's out
   world.grant(:follow_straggler(:bilberry))
   world.advance(0.1)
   var seen = Set<(Bool, Bool)>()
-  while world.valley.teams_out() > 0 {
+  while not world.valley.is_everyone_home() {
     doing = world.report().followed?.doing else panic("it's being followed")
     showing = (compass_of(world).door is not none, compass_of(world).ribbon is not none)
     expect showing == (doing != :home, doing is :casting | :singing)

@@ -40,9 +40,9 @@ pub fn Logbook.play_tick(edit self, edit valley: Valley) {
   // No bend before the last door is forgotten, and none after it counts.
   claim valley.wind.was_bent == start.wind.was_bent
   claim @was_meddled_with
-    == (if start.teams_out() > 0 { start.wind.was_bent } else { old @was_meddled_with })
+    == (if start.is_everyone_home() { old @was_meddled_with } else { start.wind.was_bent })
 
-  if valley.teams_out() > 0 { @was_meddled_with = valley.wind.was_bent }
+  if not valley.is_everyone_home() { @was_meddled_with = valley.wind.was_bent }
   before = @journeys.map(journey => state_of(valley, journey.id))
   valley.step()
   for k, was in before {
@@ -74,12 +74,12 @@ pub fn left_alone(seed: u32, out: Int, only: Smell?) -> Logbook {
   spec opening = Valley(seed, out: out, only: only)
   claim any last_tick: Int {
     untouched(opening, Logbook(opening), last_tick - opening.tick) is some((end, record))
-      and end.teams_out() == 0
+      and end.is_everyone_home()
       and identical(result, record)
   }
 
   var valley = Valley(seed, out: out, only: only), log = Logbook(valley)
-  while valley.teams_out() > 0 {
+  while not valley.is_everyone_home() {
     invariant valley.tick >= opening.tick
     invariant identical(
       some((valley, log)),

@@ -8,7 +8,7 @@ pub view Heading(news: Report) {
     <h1>"The Smell of Home"</h1>
     <p class="count">{news.headline}</p>
     <p class="verdict" role="status">{news.verdict else ""}</p>
-    if news.teams_out > 0 {
+    if not news.is_everyone_home {
       <p class="hint">"Drag to bend the wind. Tap a team to follow it."</p>
       <p class="hint keys">
         <span>"Arrow keys bend it too, or with Shift move the view. "</span>
@@ -47,16 +47,20 @@ pub view LeaderCard(leader: Leader) {
   </aside>
 }
 
-pub view Kitchens(tallies: [Tally], is_over: Bool) {
-  <ul class="kitchens" class.over={is_over} aria-label="Kitchens">
+pub view Kitchens(tallies: [Tally], is_everyone_home: Bool) {
+  <ul class="kitchens" class.over={is_everyone_home} aria-label="Kitchens">
     for tally in tallies {
       <li>
         <button
           class="plain"
           data-tip={
-            if is_over { "Choose its teams, last home first" } else { "Follow its farthest team" }
+            if is_everyone_home {
+              "Choose its teams, last home first"
+            } else {
+              "Follow its farthest team"
+            }
           }
-          disabled={if is_over { not tally.went_out } else { tally.teams_out == 0 }}
+          disabled={if is_everyone_home { not tally.went_out } else { tally.teams_out == 0 }}
           on.click={controls.ask(:follow_straggler(tally.smell))}
         >
           <Dot smell={tally.smell}/>

@@ -24,7 +24,7 @@ pub data Tally { key smell: Smell, teams_out: Int, pots: Int, went_out: Bool }
 // `is_comparing` is true while the page is waiting for the story that was left alone.
 pub data Report {
   tallies: List<Tally>,
-  teams_out: Int,
+  is_everyone_home: Bool,
   headline: Text,
   verdict: Text?,
   is_comparing: Bool,
@@ -33,7 +33,7 @@ pub data Report {
 }
 
 pub fn Report.new(valley: Valley, log: Logbook, followed: TeamId?, left_alone: Logbook?) -> Report {
-  is_over = valley.teams_out() == 0
+  is_everyone_home = valley.is_everyone_home()
   tallies = valley.households.map(household => Tally {
     smell: household.smell,
     teams_out: household.kitchen.teams_out(),
@@ -43,21 +43,21 @@ pub fn Report.new(valley: Valley, log: Logbook, followed: TeamId?, left_alone: L
 
   Report {
     tallies,
-    teams_out: valley.teams_out(),
-    headline: headline(valley.teams_out(), valley.only, log),
-    verdict: if is_over { verdict(log, left_alone) } else { none },
-    is_comparing: is_over and log.was_meddled_with and left_alone is none,
+    is_everyone_home,
+    headline: if is_everyone_home { final_time(log) } else { count_of_teams(valley) },
+    verdict: if is_everyone_home { verdict(log, left_alone) } else { none },
+    is_comparing: is_everyone_home and log.was_meddled_with and left_alone is none,
     followed: followed.map(id => Leader(valley, log, id, left_alone)),
     is_night: valley.calm() > 0.25,
   }
 }
 
-fn headline(teams_out: Int, only: Smell?, log: Logbook) -> Text {
-  if teams_out > 0 {
-    smell = only else return "{teams_out} of {valley.team_count} teams still out"
-    return "{teams_out} of {kitchen.team_count} {smell.label} teams still out"
-  }
+fn count_of_teams(story: Valley) -> Text {
+  smell = story.only else return "{story.teams_out()} of {valley.team_count} teams still out"
+  "{story.teams_out()} of {kitchen.team_count} {smell.label} teams still out"
+}
 
+fn final_time(log: Logbook) -> Text {
   longest = log.longest() else return "Everyone is home."
   "Everyone is home in {clock(ticks.whole_seconds(longest))}."
 }

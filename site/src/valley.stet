@@ -82,6 +82,12 @@ pub fn Valley.teams_out(self) -> Int {
   @households.sum(household => household.kitchen.teams_out())
 }
 
+pub fn Valley.is_everyone_home(self) -> Bool {
+  claim result == are_all_home(@households)
+
+  @teams_out() == 0
+}
+
 pub fn Valley.team(self, id: TeamId) -> read Team { @households[Int(id.smell)].teams[id.number] }
 
 pub fn Valley.trail(self, id: TeamId) -> read Trail { @households[Int(id.smell)].trails[id.number] }
@@ -111,7 +117,7 @@ pub fn Valley.step(edit self) {
     identical(land, @land) and identical(wind, @wind)
   }
 
-  if @teams_out() == 0 { @quiet_ticks += 1 }
+  if @is_everyone_home() { @quiet_ticks += 1 }
   @blow()
   time = @time()
   for edit household in @households {

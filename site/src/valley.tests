@@ -72,7 +72,7 @@ test "the snow doesn't begin to clear until the last team is home" {
   set_time_limit(4m)
   var valley = Valley(1, out: 1)
   expect valley.teams_out() == 1
-  while valley.teams_out() > 0 {
+  while not valley.is_everyone_home() {
     valley.step()
     expect valley.calm() == 0
   }

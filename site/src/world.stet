@@ -71,11 +71,12 @@ pub fn World.grant(edit self, wish: Wish) {
   claim identical(@logbook, old @logbook)
 
   // Once everyone is home, choosing a team doesn't move the view.
-  claim if @valley.teams_out() == 0 and wish is :pick(_) | :follow_nearest | :follow_straggler(_) {
+  claim if @valley.is_everyone_home()
+      and wish is :pick(_) | :follow_nearest | :follow_straggler(_) {
     @followed is none or identical(@camera, old @camera)
   }
 
-  is_over = @valley.teams_out() == 0
+  is_over = @valley.is_everyone_home()
   match wish {
     // A stroke is as strong as it's long on the screen, so the wind still bends from close up.
     :bend(at, stroke) => @valley.bend_wind(@place_at(at), @lens().turn(stroke))
@@ -216,7 +217,7 @@ fn World.move_needle(edit self, seconds: F32, has_ticked: Bool) {
 }
 
 fn World.move_view(edit self, seconds: F32) {
-  if @followed is some(id) and @valley.teams_out() > 0 {
+  if @followed is some(id) and not @valley.is_everyone_home() {
     @camera.aim(@valley.team(id).joints_at(@lag)[0])
   }
 
@@ -232,13 +233,13 @@ pub fn World.report(self, left_alone: Logbook? = none) -> Report {
 }
 
 pub fn World.is_following_closely(self) -> Bool {
-  @followed is not none and @valley.teams_out() > 0 and not @camera.is_widest()
+  @followed is not none and not @valley.is_everyone_home() and not @camera.is_widest()
 }
 
 // Once everyone is home, a chosen team is marked by its thread instead.
 pub fn World.compass(self) -> Compass? {
   id = try @followed
-  if @valley.teams_out() == 0 { return none }
+  if @valley.is_everyone_home() { return none }
   runner = @valley.team(id)
   to_door: Vec2? = if @valley.is_home(id) {
     none

@@ -85,7 +85,7 @@ fn sketch_teams(valley: Valley, followed: TeamId?, scene: Scene) -> Sketch {
     }
   }
 
-  if followed is some(id) and valley.teams_out() == 0 {
+  if followed is some(id) and valley.is_everyone_home() {
     sketch.add_track(tracks.chosen(valley.trail(id), id.smell.color(), scene))
   }
 
