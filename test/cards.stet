@@ -9,7 +9,7 @@ pub fn card_line(name: Str, smell: Smell, figures: [Text]) -> Text {
 }
 
 pub fn card(news: Report) -> Text {
-  leader = news.followed else return "nobody"
+  leader = news.leader else return "nobody"
   card_line(leader.name, leader.smell, leader.figures)
 }
 

@@ -12,9 +12,9 @@ fn main() -> u8 {
 // Each of these gives what was seen, beside what should have been.
 fn follow_sockeye() -> List<(Text, Text)> {
   var world = World(42)
-  world.grant(:follow_straggler(none))
+  world.grant(:select_last(none))
   opening = card(world.report())
-  while world.report().followed?.doing != :home { world.advance(0.1) }
+  while world.report().leader?.doing != :home { world.advance(0.1) }
   let_in = card(world.report())
   while world.valley.calm() < 1 { world.advance(0.1, speed: 4) }
   [
@@ -31,7 +31,7 @@ fn follow_nobody() -> List<(Text, Text)> {
     world.advance(F32(rng.float()) * 0.1, speed: [0, 1, 4][rng.below(3)])
   }
 
-  world.grant(:follow_straggler(none))
+  world.grant(:select_last(none))
   news = world.report()
   [
     (

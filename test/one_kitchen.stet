@@ -12,11 +12,11 @@ fn main() -> u8 {
 // Each of these gives what was seen, beside what should have been.
 fn salmon() -> List<(Text, Text)> {
   var world = World(42, only: :salmon)
-  world.grant(:follow_straggler(none))
+  world.grant(:select_last(none))
   opening = world.report()
   finish(edit world, frame: 0.1, speed: 4)
   followed = card(world.report())
-  world.grant(:follow_straggler(none))
+  world.grant(:select_last(none))
   night = world.report()
   [
     (opening.headline, "36 of 36 salmon teams still out"),
@@ -39,7 +39,7 @@ fn wet_wool() -> List<(Text, Text)> {
   var world = World(7, out: 100, only: :wool)
   opening = world.report()
   finish(edit world, frame: 0.1, speed: 4)
-  world.grant(:follow_straggler(none))
+  world.grant(:select_last(none))
   night = world.report()
   [
     (opening.headline, "36 of 36 wet wool teams still out"),

@@ -36,5 +36,5 @@ pub fn pixel_of(place: Vec2, lens: Lens) -> Vec2 {
 }
 
 pub fn tap_place(edit world: World, place: Vec2) {
-  world.grant(:pick(pixel_of(place, world.scene().lens)))
+  world.grant(:select_at(pixel_of(place, world.scene().lens)))
 }

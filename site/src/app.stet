@@ -159,7 +159,7 @@ view Page() {
     if @bearings is some(bearings) { <Mark compass={bearings}/> }
     if @news is some(news) {
       <Heading news={news}/>
-      if news.followed is some(leader) { <LeaderCard leader={leader}/> }
+      if news.leader is some(leader) { <LeaderCard leader={leader}/> }
       <footer>
         <Kitchens tallies={news.tallies} is_everyone_home={news.is_everyone_home}/>
         <Toolbar/>

@@ -134,9 +134,9 @@ test "from close up, a followed team has five dogs, a sled and a track behind it
   var model = World(1)
   model.resize(helpers.window)
   model.advance(4.0)
-  model.grant(:follow_straggler(none))
+  model.grant(:select_last(none))
   model.advance(4, speed: 0)
-  (lens, id) = (model.scene().lens, model.followed else panic("everyone is still out"))
+  (lens, id) = (model.scene().lens, model.selected else panic("everyone is still out"))
   joints = model.valley.team(id).joints_at(model.scene().lag)
   expect look_closely(tab, joints[0], lens).is_dark()
   expect look_closely(tab, joints[3], lens).is_dark()

@@ -1,6 +1,6 @@
 // Which arrow keys a person is holding, and what they mean by it.
 import shading { Vec2, vec2 }
-import ./world { Wish }
+import ./wish { Wish }
 
 // These are in pixels a second, as a drag is.
 const bending_speed: F32 = 200

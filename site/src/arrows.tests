@@ -92,7 +92,7 @@ test "the up arrow blows a followed leader's wind up the screen, in any window a
   var early = List<Vec2>()
   for frame_rate in [30, 144] {
     var world = following_in_open_snow(window)
-    id = world.followed else panic("it has picked a team")
+    id = world.selected else panic("it has picked a team")
     play(edit world, holding(["ArrowUp"]), 0.5, frame_rate)
     early.push(world.valley.wind.at(world.valley.team(id).nose()))
     play(edit world, holding(["ArrowUp"]), 1.5, frame_rate)
@@ -147,12 +147,12 @@ test "zooming, moving the view and following by keyboard leave the valley as it 
   _ = arrows.press(KeyEvent { key: "ArrowRight", repeat: true })
   play(edit world, arrows, 1, 30)
   arrows.release(key("ArrowRight"))
-  world.grant(:follow_nearest)
+  world.grant(:select_nearest)
 
   view = world.scene().lens
   expect view.size.x < 500 and view.center.x > 900 and view.center.y == 450
   gaps = world.valley.ids_out().map(id => (world.valley.team(id).middle() - view.center).length())
-  id = world.followed else panic("it's following a team")
+  id = world.selected else panic("it's following a team")
   expect (world.valley.team(id).middle() - view.center).length() == gaps.min()
   play(edit untouched, Arrows(), 2, 30)
   is_the_same = world.valley == untouched.valley

@@ -13,9 +13,9 @@ test "the pointers lead toward the village, which is left in a wide window and u
   var world = World(42)
   world.resize(window)
   expect world.compass() is none
-  world.grant(:follow_straggler(none))
+  world.grant(:select_last(none))
   settle_view(edit world)
-  (shown, lens, id) = (compass_of(world), world.scene().lens, world.followed else panic("it's out"))
+  (shown, lens, id) = (compass_of(world), world.scene().lens, world.selected else panic("it's out"))
   expect shown.smell == :salmon and way(shown.door).dot(village) > 0.9
 
   // Sockeye is in the far south, so the tip of its ribbon lies well to one side.
@@ -45,16 +45,16 @@ test "a pointer stays in the window, wherever its team is" (x: u8, y: u8, turn: 
 test "the ribbon's pointer shows while a team is lost, the door's while it's out, and its mark longer" {
   set_time_limit(4m)
   var world = World(42, out: 2)
-  world.grant(:follow_straggler(:bilberry))
+  world.grant(:select_last(:bilberry))
   world.advance(0.1)
   var seen = Set<(Bool, Bool)>()
   while not world.valley.is_everyone_home() {
-    doing = world.report().followed?.doing else panic("it's being followed")
+    doing = world.report().leader?.doing else panic("it's being followed")
     showing = (compass_of(world).door is not none, compass_of(world).ribbon is not none)
     expect showing == (doing != :home, doing is :casting | :singing)
     seen.add(showing)
     world.advance(0.1)
   }
 
-  expect world.compass() is none and world.followed is not none and seen.size == 3
+  expect world.compass() is none and world.chosen() is not none and seen.size == 3
 }

@@ -2,7 +2,7 @@
 import browser
 import ./arrows { Arrows }
 import ./hand { Hand }
-import ./world { Wish }
+import ./wish { Wish }
 
 var wishes: List<Wish> = []
 var fingers = Hand()

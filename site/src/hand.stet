@@ -1,7 +1,7 @@
 // What a person's fingers or mouse are doing on the page, and what they mean by it.
 import shading { Vec2, vec2 }
 import extra/gestures { Motion, Pointers }
-import ./world { Wish }
+import ./wish { Wish }
 
 // Fingers leave the glass one at a time, and Shift may be let go before the button. So a gesture
 // that has become a slide or a pinch goes on moving the view until every pointer is up.
@@ -33,7 +33,7 @@ pub fn Hand.move(edit self, event: PointerEvent) -> Wish? {
 
 pub fn Hand.lift(edit self, event: PointerEvent) -> Wish? {
   is_tap = @pointers.lift(event)
-  if is_tap and @gesture != :on_button { Wish.pick(pixels(event.x, event.y)) } else { none }
+  if is_tap and @gesture != :on_button { Wish.select_at(pixels(event.x, event.y)) } else { none }
 }
 
 pub fn Hand.cancel(edit self, event: PointerEvent) { @pointers.cancel(event) }

@@ -61,5 +61,5 @@ test "a tap picks a team only if it's on the picture" {
   (is_on_picture, finger) = (each(true, false), touch(:thumb, 50))
   var hand = Hand()
   hand.press(finger, is_on_picture: is_on_picture)
-  expect (hand.lift(finger) is some(:pick(_))) == is_on_picture
+  expect (hand.lift(finger) is some(:select_at(_))) == is_on_picture
 }

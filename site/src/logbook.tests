@@ -59,5 +59,5 @@ test "the difference is between the two times as they're shown" {
 
   log = Logbook { ..logbook_of([taken]), was_meddled_with: true }
   news = Report(home, log, log.journeys[0].id, logbook_of([untouched]))
-  expect news.verdict == words and news.followed?.comparison == words
+  expect news.verdict == words and news.leader?.comparison == words
 }

@@ -61,7 +61,7 @@ pub view Kitchens(tallies: [Tally], is_everyone_home: Bool) {
             }
           }
           disabled={if is_everyone_home { not tally.went_out } else { tally.teams_out == 0 }}
-          on.click={controls.ask(:follow_straggler(tally.smell))}
+          on.click={controls.ask(:select_last(tally.smell))}
         >
           <Dot smell={tally.smell}/>
           <span class="smell">{tally.smell.label}</span>

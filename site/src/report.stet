@@ -21,18 +21,19 @@ pub data Leader {
 
 pub data Tally { key smell: Smell, teams_out: Int, pots: Int, went_out: Bool }
 
-// `is_comparing` is true while the page is waiting for the story that was left alone.
+// `is_comparing` is true while the page is waiting for the story that was left alone. `leader` is
+// the selected team's.
 pub data Report {
   tallies: List<Tally>,
   is_everyone_home: Bool,
   headline: Text,
   verdict: Text?,
   is_comparing: Bool,
-  followed: Leader?,
+  leader: Leader?,
   is_night: Bool,
 }
 
-pub fn Report.new(valley: Valley, log: Logbook, followed: TeamId?, left_alone: Logbook?) -> Report {
+pub fn Report.new(valley: Valley, log: Logbook, selected: TeamId?, left_alone: Logbook?) -> Report {
   is_everyone_home = valley.is_everyone_home()
   tallies = valley.households.map(household => Tally {
     smell: household.smell,
@@ -47,7 +48,7 @@ pub fn Report.new(valley: Valley, log: Logbook, followed: TeamId?, left_alone: L
     headline: if is_everyone_home { final_time(log) } else { count_of_teams(valley) },
     verdict: if is_everyone_home { verdict(log, left_alone) } else { none },
     is_comparing: is_everyone_home and log.was_meddled_with and left_alone is none,
-    followed: followed.map(id => Leader(valley, log, id, left_alone)),
+    leader: selected.map(id => Leader(valley, log, id, left_alone)),
     is_night: valley.calm() > 0.25,
   }
 }

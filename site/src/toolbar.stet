@@ -40,11 +40,11 @@ pub fn press_key(event: KeyEvent) {
 
 fn perform(chosen: Action) {
   match chosen {
-    :follow => controls.ask(:follow_straggler(none))
+    :follow => controls.ask(:select_last(none))
     :overview => controls.ask(:overview)
     :zoom_in => controls.ask(:zoom_middle(zoom_step))
     :zoom_out => controls.ask(:zoom_middle(1 / zoom_step))
-    :follow_nearest => controls.ask(:follow_nearest)
+    :follow_nearest => controls.ask(:select_nearest)
     :pause => @is_paused = not @is_paused
     :hurry => @is_hurried = not @is_hurried
     :new_storm => {

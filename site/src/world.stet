@@ -3,43 +3,31 @@ import shading { Vec2, clamp, vec2 }
 import ./camera { Camera }
 import ./compass { Compass }
 import ./draw/scene { Scene }
-import ./draw/strokes { distance_to_line }
 import ./lens { Lens }
 import ./logbook { Logbook }
 import ./needle { Needle }
 import ./report { Report }
+import ./search
 import ./smell { Smell }
-import ./team
 import ./ticks
 import ./valley { TeamId, Valley }
+import ./wish { Wish }
 
 const following_zoom: F32 = 7
 
-// A tap picks a team, or a thread, that's within this many pixels.
+// A tap selects a team, or a thread, that's within this many pixels.
 const tap_reach: F32 = 30
 
-// Something that a person asks for. Places and distances are in the window's pixels.
-pub type Wish =
-  | bend(at: Vec2, stroke: Vec2)
-  | bend_middle(stroke: Vec2)
-  | slide(pixels: Vec2)
-  | zoom(about: Vec2, scale: F32, shift: Vec2)
-  | zoom_middle(scale: F32)
-  | pick(at: Vec2)
-  | follow_nearest
-  | follow_straggler(household: Smell?)
-  | overview
-
 // The valley is kept up to a tick ahead of the clock, and `lag` is by how many seconds. `vividness`
-// has how strongly each smell is drawn, since a followed dog cares only for its own. Once everyone
-// is home, `followed` is the chosen team, and the view no longer goes with it.
+// has how strongly each smell is drawn, since a followed dog cares only for its own. `selected` is
+// the team whose card shows.
 pub type World {
   pub readonly valley: Valley,
   pub readonly logbook: Logbook,
   camera: Camera = Camera(),
   window: Vec2 = vec2(1600, 900),
   lag: F32 = 0,
-  pub readonly followed: TeamId? = none,
+  pub readonly selected: TeamId? = none,
   needle: Needle? = none,
   pub readonly vividness: List<F32> = List.filled(Smell.all.size, 1),
 }
@@ -57,6 +45,16 @@ pub fn World.resize(edit self, window: Vec2, headroom: Vec2 = Vec2.zero()) {
   @camera.fit(@window, headroom)
 }
 
+// While any team is out, the selected one is followed: the view goes with it, and it has a mark.
+pub fn World.followed(self) -> TeamId? {
+  if @valley.is_everyone_home() { none } else { @selected }
+}
+
+// After that it's chosen: its thread is bright, and the view stays where it is.
+pub fn World.chosen(self) -> TeamId? {
+  if @valley.is_everyone_home() { @selected } else { none }
+}
+
 fn World.lens(self) -> Lens { @camera.lens(@window) }
 
 fn World.place_at(self, pixel: Vec2) -> Vec2 { @lens().place_at(pixel / @window) }
@@ -72,11 +70,10 @@ pub fn World.grant(edit self, wish: Wish) {
 
   // Once everyone is home, choosing a team doesn't move the view.
   claim if @valley.is_everyone_home()
-      and wish is :pick(_) | :follow_nearest | :follow_straggler(_) {
-    @followed is none or identical(@camera, old @camera)
+      and wish is :select_at(_) | :select_nearest | :select_last(_) {
+    @selected is none or identical(@camera, old @camera)
   }
 
-  is_over = @valley.is_everyone_home()
   match wish {
     // A stroke is as strong as it's long on the screen, so the wind still bends from close up.
     :bend(at, stroke) => @valley.bend_wind(@place_at(at), @lens().turn(stroke))
@@ -84,78 +81,28 @@ pub fn World.grant(edit self, wish: Wish) {
     :slide(pixels) => @camera.zoom_about(@lens().center, 1, @paces(pixels) * -1)
     :zoom(about, scale, shift) => @camera.zoom_about(@place_at(about), scale, @paces(shift))
     :zoom_middle(scale) => @camera.zoom_about(@lens().center, scale, Vec2.zero())
-    :pick(at) if is_over => @pick_thread(@place_at(at))
-    :follow_nearest if is_over => @followed = @nearest_thread(@lens().center)
-    :follow_straggler(household) if is_over => @choose_latecomer(household)
-    :pick(at) => @pick(@place_at(at))
-    :follow_nearest => {
-      if @nearest_out(@lens().center) is some(nearest) { @follow(nearest) }
-    }
-    :follow_straggler(household) => @follow_straggler(household)
+    :select_at(at) => @tap(@place_at(at))
+    :select_nearest => @select(search.nearest(@valley, @logbook, @lens().center))
+    :select_last(only) => @select(search.last(@valley, @logbook, only, @selected))
     :overview => @show_everything()
   }
 }
 
-fn World.pick(edit self, place: Vec2) {
-  reach = tap_reach * @lens().pixel + team.link * 2
-  if @nearest_out(place) is some(nearest) and @distance(nearest, place) < reach {
-    @follow(nearest)
-  } else if @followed is not none {
-    @show_everything()
-  }
+// A tap that's near no team lets go of the selected one.
+fn World.tap(edit self, place: Vec2) {
+  found = search.within(@valley, @logbook, place, tap_reach * @lens().pixel)
+  if found is none and @selected is not none { @show_everything() } else { @select(found) }
 }
 
-fn World.nearest_out(self, place: Vec2) -> TeamId? {
-  @valley.ids_out().min_by(id => @distance(id, place))
-}
-
-fn World.distance(self, id: TeamId, place: Vec2) -> F32 {
-  (@valley.team(id).middle() - place).length()
-}
-
-fn World.follow_straggler(edit self, household: Smell?) {
-  candidates = @valley.ids_out().filter(id => household is none or household == id.smell)
-  if candidates.max_by(id => @valley.distance_from_home(id)) is some(farthest) { @follow(farthest) }
-}
-
-fn World.pick_thread(edit self, place: Vec2) {
-  reach = tap_reach * @lens().pixel
-  if @nearest_thread(place) is some(nearest) and @distance_to_thread(nearest, place) <= reach {
-    @followed = nearest
-  } else if @followed is not none {
-    @show_everything()
-  }
-}
-
-fn World.nearest_thread(self, place: Vec2) -> TeamId? {
-  @logbook.arrivals(none).min_by(id => @distance_to_thread(id, place))
-}
-
-fn World.distance_to_thread(self, id: TeamId, place: Vec2) -> F32 {
-  marks = @valley.trail(id).marks
-  var nearest = F32.infinity()
-  for k in 1..marks.size {
-    nearest = min(nearest, distance_to_line(place, marks[k - 1].at, marks[k].at))
-  }
-
-  nearest
-}
-
-// A kitchen's button steps back through its teams, and from the first round to the last.
-fn World.choose_latecomer(edit self, household: Smell?) {
-  arrivals = @logbook.arrivals(household)
-  last = arrivals.last() else return
-  position = arrivals.find_where(id => @followed == id) else 0
-  @followed = if household is none or position == 0 { last } else { arrivals[position - 1] }
-}
-
-fn World.follow(edit self, id: TeamId) {
-  (@followed, @needle) = (id, none)
-  @camera.zoom_to(following_zoom)
+// If no team was found, nothing changes.
+fn World.select(edit self, found: TeamId?) {
+  if found is none { return }
+  (@selected, @needle) = (found, none)
+  if @followed() is not none { @camera.zoom_to(following_zoom) }
 }
 
 fn World.show_everything(edit self) {
-  @followed = none
+  @selected = none
   @camera.draw_back()
 }
 
@@ -204,7 +151,7 @@ pub fn World.advance(edit self, seconds: F32, speed: Int = 1) {
 // There's a needle only while the followed team is out and lost.
 fn World.move_needle(edit self, seconds: F32, has_ticked: Bool) {
   var last = @needle.take()
-  id = @followed else return
+  id = @followed() else return
   if @valley.is_home(id) or @valley.team(id).mind.is_on_scent() { return }
   (nose, door) = (@valley.team(id).nose(), @valley.land.door(id.smell))
   smell = @valley.households[Int(id.smell)].plume.specks
@@ -217,29 +164,25 @@ fn World.move_needle(edit self, seconds: F32, has_ticked: Bool) {
 }
 
 fn World.move_view(edit self, seconds: F32) {
-  if @followed is some(id) and not @valley.is_everyone_home() {
-    @camera.aim(@valley.team(id).joints_at(@lag)[0])
-  }
+  if @followed() is some(id) { @camera.aim(@valley.team(id).joints_at(@lag)[0]) }
 
   @camera.glide(seconds)
   for smell in Smell.all {
-    wanted: F32 = if @followed is none or @followed?.smell == smell { 1 } else { 0.25 }
+    wanted: F32 = if @selected is none or @selected?.smell == smell { 1 } else { 0.25 }
     @vividness[Int(smell)] += clamp(wanted - @vividness[Int(smell)], -seconds, seconds)
   }
 }
 
 pub fn World.report(self, left_alone: Logbook? = none) -> Report {
-  Report(@valley, @logbook, @followed, left_alone)
+  Report(@valley, @logbook, @selected, left_alone)
 }
 
 pub fn World.is_following_closely(self) -> Bool {
-  @followed is not none and not @valley.is_everyone_home() and not @camera.is_widest()
+  @followed() is not none and not @camera.is_widest()
 }
 
-// Once everyone is home, a chosen team is marked by its thread instead.
 pub fn World.compass(self) -> Compass? {
-  id = try @followed
-  if @valley.is_everyone_home() { return none }
+  id = try @followed()
   runner = @valley.team(id)
   to_door: Vec2? = if @valley.is_home(id) {
     none

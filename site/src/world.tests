@@ -10,10 +10,10 @@ fn wide_world() -> World {
 test "a tap follows the nearest team, and a tap on empty snow lets it go" {
   var world = wide_world()
   id = TeamId { smell: :salmon, number: 3 }
-  world.grant(:pick(world.valley.team(id).middle() / 2))
-  expect world.followed == id and world.report().followed?.name == "Perch"
-  world.grant(:pick(vec2(10, 225)))
-  expect world.followed is none
+  world.grant(:select_at(world.valley.team(id).middle() / 2))
+  expect world.selected == id and world.report().leader?.name == "Perch"
+  world.grant(:select_at(vec2(10, 225)))
+  expect world.selected is none
 }
 
 test "a followed team stays in view until its door opens" {
@@ -21,12 +21,12 @@ test "a followed team stays in view until its door opens" {
   var world = wide_world(), doings = Set<report.Doing>()
   nearest = world.valley.ids_out().min_by(id => world.valley.distance_from_home(id))
   id = nearest else panic("everyone starts out")
-  world.follow(id)
+  world.select(id)
   world.advance(2)
   for _ in 0..3000 {
     if world.valley.is_home(id) { break }
     world.advance(0.1)
-    doings.add(world.report().followed?.doing else panic("it's being followed"))
+    doings.add(world.report().leader?.doing else panic("it's being followed"))
     expect (world.lens().uv_of(world.valley.team(id).nose()) - 0.5).length() < 0.2
   }
 
@@ -68,17 +68,17 @@ test "following, zooming, pausing and uneven frames don't move a single speck" {
   var world = wide_world(), leaders = Set<TeamId?>(), narrowest = F32.infinity()
   start = world.valley.tick
   wishes: List<Wish> = [
-    :pick(world.valley.team(TeamId { smell: :salmon, number: 3 }).middle() / 2),
+    :select_at(world.valley.team(TeamId { smell: :salmon, number: 3 }).middle() / 2),
     :zoom(vec2(100, 100), 3, vec2(40, -20)),
-    :follow_straggler(:wool),
+    :select_last(:wool),
     :overview,
     :zoom(vec2(700, 50), 0.5, vec2(0, 0)),
-    :follow_straggler(none),
+    :select_last(none),
   ]
 
   for k, wish in wishes {
     world.grant(wish)
-    leaders.add(world.followed)
+    leaders.add(world.selected)
     for seconds in [F32(0.1), 0, 0.003, 0.07, 0.1, 0.016, 0.1, 0.049] { world.advance(seconds) }
     world.advance(0.1, speed: 0)
     world.resize(if k % 2 == 0 { vec2(360, 700) } else { vec2(1920, 1080) })
@@ -132,11 +132,11 @@ test "the nearest team to the middle is followed however far off it is, unless i
   last = world.valley.ids_out()[0]
   world.grant(:zoom(vec2(0, 450), 12, Vec2.zero()))
   settle_view(edit world)
-  world.grant(:follow_nearest)
-  expect world.followed == last and world.lens().center.x < 200
+  world.grant(:select_nearest)
+  expect world.selected == last and world.lens().center.x < 200
 
   var finished = World(1, out: 0)
-  finished.grant(:follow_nearest)
+  finished.grant(:select_nearest)
   is_the_same = finished == World(1, out: 0)
   expect is_the_same
 }
@@ -150,7 +150,7 @@ fn look_closest_at(edit world: World, place: Vec2) {
 test "once everyone is home, buttons, keys and taps choose a team, and leave the view alone" {
   set_time_limit(8m)
   var world = World(42, out: 12)
-  world.follow(alcor)
+  world.select(alcor)
   finish(edit world)
   expect world.report().headline == "Everyone is home in 1:44."
 
@@ -163,7 +163,7 @@ test "once everyone is home, buttons, keys and taps choose a team, and leave the
   expect world.lens().size.x < 300
   world.advance(3)
   settle_view(edit world)
-  expect world.followed == alcor and world.lens() == Lens(world.window)
+  expect world.selected == alcor and world.lens() == Lens(world.window)
 
   world.grant(:overview)
   world.grant(:zoom(vec2(1200, 300), 3, Vec2.zero()))
@@ -175,13 +175,13 @@ test "once everyone is home, buttons, keys and taps choose a team, and leave the
     "Alcor (bilberry jam): Home in 0:18, 2nd of 12, 2 finds",
     "Squall (bilberry jam): Home in 1:07, 9th of 12, 6 finds",
   ] {
-    world.grant(:follow_straggler(:bilberry))
-    world.grant(:follow_straggler(:salmon))
+    world.grant(:select_last(:bilberry))
+    world.grant(:select_last(:salmon))
     expect card(world.report()) == expected
   }
 
   for _ in 0..2 {
-    world.grant(:follow_straggler(none))
+    world.grant(:select_last(none))
     expect card(world.report()).contains("Home in 1:44, 12th of 12")
   }
 
@@ -191,14 +191,14 @@ test "once everyone is home, buttons, keys and taps choose a team, and leave the
   expect world.lens() == view and view.center.x > 1000
   world.grant(:slide(vec2(-300, 0)))
   settle_view(edit world)
-  expect (world.lens().center.x - (view.center.x - 100)).abs() < 0.1 and world.followed is not none
+  expect (world.lens().center.x - (view.center.x - 100)).abs() < 0.1 and world.selected is not none
 
   check_taps(edit world)
   world.grant(:overview)
   settle_view(edit world)
-  world.grant(:follow_straggler(none))
+  world.grant(:select_last(none))
   tap_place(edit world, vec2(1550, 450))
-  expect world.followed is none
+  expect world.selected is none
 }
 
 // In a window this large, the middle of a thread's long stitch is over 30 pixels from either mark.
@@ -219,14 +219,14 @@ fn check_taps(edit world: World) {
     (middle, aside) = (from.mix(to, 0.5), (to - from).normalize_or_zero().perpendicular())
     for pixels in [F32(0), 29, -29, 31, -31] {
       look_closest_at(edit world, middle)
-      world.grant(:follow_straggler(none))
+      world.grant(:select_last(none))
       tap_place(edit world, middle + aside * (pixels * world.lens().pixel))
-      expect world.followed == if pixels.abs() < 30 { some(id) } else { none }
+      expect world.selected == if pixels.abs() < 30 { some(id) } else { none }
     }
 
     look_closest_at(edit world, middle + aside * 4)
-    world.grant(:follow_nearest)
-    expect world.followed == id
+    world.grant(:select_nearest)
+    expect world.selected == id
     tried += 1
   }
 
@@ -246,7 +246,7 @@ test "a kitchen's short story places its teams among themselves, and their threa
     "Skiff (salmon): Home in 0:56, 2nd of 3, 3 finds",
     "Lure (salmon): Home in 0:32, 1st of 3, 4 finds",
   ] {
-    world.grant(:follow_straggler(:salmon))
+    world.grant(:select_last(:salmon))
     expect card(world.report()) == expected
   }
 
@@ -257,24 +257,24 @@ test "a kitchen's short story places its teams among themselves, and their threa
     expect marks.last()?.at == door
     for mark in marks.filter(mark => 6 < (mark.at - door).length() < 20) {
       look_closest_at(edit world, door)
-      world.followed = none
+      world.selected = none
       tap_place(edit world, mark.at)
-      expect world.followed == id
+      expect world.selected == id
     }
   }
 
-  world.followed = none
+  world.selected = none
   tap_place(edit world, door)
-  expect world.followed?.smell == :salmon
+  expect world.selected?.smell == :salmon
 }
 
 test "if nobody went out, the heading has no time, and nothing chooses anyone" {
   var world = World(42, out: 0)
   world.advance(0.1)
-  wishes: List<Wish> = [:follow_nearest, :follow_straggler(none), :pick(vec2(200, 450))]
-  for wish in wishes + Smell.all.map(smell => Wish.follow_straggler(smell)) {
+  wishes: List<Wish> = [:select_nearest, :select_last(none), :select_at(vec2(200, 450))]
+  for wish in wishes + Smell.all.map(smell => Wish.select_last(smell)) {
     world.grant(wish)
-    expect world.followed is none
+    expect world.selected is none
   }
 
   expect world.report().headline == "Everyone is home."
@@ -307,9 +307,9 @@ test "a story in which the wind was bent is compared with the same one left alon
       "The same as left alone (0:57)",
     ),
   ] {
-    world.followed = id
-    expect card(world.report()).starts_with(figures) and world.report().followed?.comparison is none
-    expect world.report(left_alone: untouched).followed?.comparison == comparison
+    world.selected = id
+    expect card(world.report()).starts_with(figures) and world.report().leader?.comparison is none
+    expect world.report(left_alone: untouched).leader?.comparison == comparison
   }
 }
 

@@ -1,7 +1,7 @@
 // A running dog, from above. Its parts are measured in paces from its middle, with x forward.
 import shading { Quad, Rgb, Rgba, Vec2, abs, mix, sign, sin, smoothstep, vec2, white }
+import ../geometry { distance_to_line }
 import ./scene { Scene }
-import ./strokes { distance_to_line }
 
 // `stride` is the angle that the legs have reached in their cycle. `tail` is 0 when it trails, and
 // 1 when it's up.

@@ -4,11 +4,11 @@ import gpu
 import graphics { RenderPass }
 import shading { Quad, Rgb, Rgba, Vec2, abs, direction, noise, sin, smoothstep, srgb, vec2, white }
 import ../country { doorpost, lodge_radius }
+import ../geometry { distance_to_line }
 import ../household { Household }
 import ../valley { Valley }
 import ./lake { moonlit_snow, shaded_snow }
 import ./scene { Scene }
-import ./strokes { distance_to_line }
 
 const roof_shade = srgb(0xd3dae3)
 const smoke_hole: F32 = 6.5

@@ -3,12 +3,12 @@
 import gpu
 import graphics { RenderPass }
 import shading { Quad, Rgb, Rgba, Vec2, exp, mix, modulo, random }
+import ../geometry { distance_to_line }
 import ../rock { Rock }
 import ../valley { Valley }
 import ./islands { Spruce }
 import ./lake
 import ./scene { Scene }
-import ./strokes { distance_to_line }
 
 // One piece of a track. `count` goes up by one with each piece along it.
 data Stitch { from: Vec2, to: Vec2, color: Rgb, thrill: F32, count: F32 }

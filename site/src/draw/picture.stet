@@ -49,7 +49,7 @@ pub fn Picture.draw(edit self, canvas: HTMLCanvasElement, world: World) {
   frame.render_to_screen(white, (edit pass) => {
     pass.camera = scene.lens.camera()
     if @night is some(night) {
-      night.draw(edit pass, @rocks, world.followed is not none, scene)
+      night.draw(edit pass, @rocks, world.chosen() is not none, scene)
     }
 
     if scene.calm < 1 { blizzard.draw_whiteout(edit pass, @rocks, scene) }
@@ -57,7 +57,7 @@ pub fn Picture.draw(edit self, canvas: HTMLCanvasElement, world: World) {
     village.draw_yards(edit pass, scene)
     pass.fill_with_alpha(:premultiplied, pixel => pixel.sample(wash, pixel.uv))
     for k, ribbon in @ribbons { ribbon.draw(edit pass, world.vividness[k], scene) }
-    sketch_teams(valley, world.followed, scene).draw(edit pass, scene)
+    sketch_teams(valley, world.followed(), world.chosen(), scene).draw(edit pass, scene)
     village.draw_roofs(edit pass, scene)
   })
 }
@@ -69,7 +69,7 @@ fn Picture.catch_up(edit self, valley: Valley) {
   @ribbons = valley.households.map(household => Ribbon(household))
 }
 
-fn sketch_teams(valley: Valley, followed: TeamId?, scene: Scene) -> Sketch {
+fn sketch_teams(valley: Valley, followed: TeamId?, chosen: TeamId?, scene: Scene) -> Sketch {
   var sketch = Sketch()
   are_few_left = valley.teams_out() <= most_stragglers
   for household in valley.households {
@@ -85,7 +85,7 @@ fn sketch_teams(valley: Valley, followed: TeamId?, scene: Scene) -> Sketch {
     }
   }
 
-  if followed is some(id) and valley.is_everyone_home() {
+  if chosen is some(id) {
     sketch.add_track(tracks.chosen(valley.trail(id), id.smell.color(), scene))
   }
 

@@ -5,7 +5,7 @@ test "the last sixteen teams are circled in the colors that they need, and no ot
   set_time_limit(2m)
   out = each(17, 16, 0)
   valley = Valley(1, out: out)
-  sketch = sketch_teams(valley, none, Scene { lens: Lens(vec2(160, 90)), time: 0, lag: 0 })
+  sketch = sketch_teams(valley, none, none, Scene { lens: Lens(vec2(160, 90)), time: 0, lag: 0 })
   expect sketch.rings.size == if out == 16 { 32 } else { 0 }
   for id in valley.ids_out() {
     own = sketch.rings.count(

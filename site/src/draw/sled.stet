@@ -1,7 +1,7 @@
 // A loaded sled and its driver, from above. Its parts are measured as a dog's are.
 import shading { Quad, Rgb, Rgba, Vec2, abs, fract, vec2, white }
+import ../geometry { distance_to_line }
 import ./scene { Scene }
-import ./strokes { distance_to_line }
 
 pub data Sled { at: Vec2, heading: Vec2, color: Rgb }
 

@@ -1,7 +1,8 @@
-// Plain lines, for harnesses and tracks, and the distance that most shapes are built from.
+// Plain lines, for harnesses and tracks.
 import gpu
 import graphics { RenderPass }
-import shading { Quad, Rgba, Vec2, saturate }
+import shading { Quad, Rgba, Vec2 }
+import ../geometry { distance_to_line }
 import ./scene { Scene }
 
 pub data Stroke { from: Vec2, to: Vec2, radius: F32, color: Rgba }
@@ -18,9 +19,4 @@ pub fn draw(edit pass: RenderPass, strokes: gpu.Buffer<Stroke>, scene: Scene) {
       stroke.color.rgb().with_alpha(stroke.color.a * scene.cover(outside))
     },
   )
-}
-
-pub fn distance_to_line(at: Vec2, from: Vec2, to: Vec2) -> F32 {
-  along = saturate((at - from).dot(to - from) / max((to - from).length_squared(), 0.0001))
-  (at - from.mix(to, along)).length()
 }
