@@ -3,6 +3,7 @@
 import shading { Vec2, clamp, direction, exp, smoothstep }
 import ./field
 import ./specks { Specks }
+import ./valley { TeamId, Valley }
 
 // Specks are counted in squares of this many paces. A ribbon puts dozens in one, and strays a few.
 const square: F32 = 20
@@ -19,6 +20,24 @@ data Clump { at: Vec2, count: F32 }
 
 // `wanted` is the way to the ribbon, and the needle swings toward it.
 pub type Needle { wanted: Vec2, pub readonly way: Vec2 }
+
+// A team's needle after a frame. It has one only while it's out and lost. The specks move only in a
+// tick, so there's no need to count them again between two.
+pub fn after_frame(
+  last: Needle?,
+  valley: Valley,
+  id: TeamId,
+  seconds: F32,
+  has_ticked: Bool,
+) -> Needle? {
+  if valley.is_home(id) or valley.team(id).mind.is_on_scent() { return none }
+  (nose, door) = (valley.team(id).nose(), valley.land.door(id.smell))
+  specks = valley.households[Int(id.smell)].plume.specks
+  var needle = last else return Needle(nose, specks, door)
+  if has_ticked { needle.aim(nose, specks, door) }
+  needle.swing(seconds)
+  needle
+}
 
 pub fn Needle.new(nose: Vec2, smell: Specks, door: Vec2) -> Needle {
   way = way_to_ribbon(nose, smell, door, Vec2.zero())

@@ -1,6 +1,5 @@
 import shading { vec2 }
 import ./specks { Speck }
-import ./valley { Valley }
 
 const door = vec2(150, 450)
 const north = vec2(0, -1)

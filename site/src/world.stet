@@ -1,5 +1,5 @@
 // The valley as a person watches it, in real time and through a window.
-import shading { Vec2, clamp, vec2 }
+import shading { Vec2, vec2 }
 import ./camera { Camera }
 import ./compass { Compass }
 import ./draw/scene { Scene }
@@ -9,27 +9,29 @@ import ./needle { Needle }
 import ./report { Report }
 import ./search
 import ./smell { Smell }
-import ./ticks
+import ./ticker { Ticker }
 import ./valley { TeamId, Valley }
+import ./vividness { Vividness }
 import ./wish { Wish }
 
 const following_zoom: F32 = 7
 
+// The view draws back by itself once the snow has cleared this far.
+const draw_back_calm: F32 = 0.2
+
 // A tap selects a team, or a thread, that's within this many pixels.
 const tap_reach: F32 = 30
 
-// The valley is kept up to a tick ahead of the clock, and `lag` is by how many seconds. `vividness`
-// has how strongly each smell is drawn, since a followed dog cares only for its own. `selected` is
-// the team whose card shows.
+// `selected` is the team whose card shows.
 pub type World {
   pub readonly valley: Valley,
   pub readonly logbook: Logbook,
   camera: Camera = Camera(),
   window: Vec2 = vec2(1600, 900),
-  lag: F32 = 0,
+  ticker: Ticker = Ticker(),
   pub readonly selected: TeamId? = none,
   needle: Needle? = none,
-  pub readonly vividness: List<F32> = List.filled(Smell.all.size, 1),
+  pub readonly vividness: Vividness = Vividness(),
 }
 
 pub fn World.new(seed: u32, out: Int = valley.team_count, only: Smell? = none) -> World {
@@ -106,9 +108,9 @@ fn World.show_everything(edit self) {
   @camera.draw_back()
 }
 
-// What becomes of a valley that nobody watches.
-spec fn after_ticks(start: Valley, count: Int) -> Valley? {
-  if count <= 0 { start } else { after_tick(try after_ticks(start, count - 1)) }
+// What becomes of a valley that has no logbook, and that nobody watches.
+spec fn unrecorded(start: Valley, count: Int) -> Valley? {
+  if count <= 0 { start } else { after_tick(try unrecorded(start, count - 1)) }
 }
 
 // Only claims call this. To them its result is none if the tick doesn't return.
@@ -117,59 +119,40 @@ fn after_tick(take later: Valley) -> Valley? {
   later
 }
 
-// The valley runs at `speed` times the real rate, but the view always moves at the same one.
+// Plays one frame. The valley runs at `speed` times the real rate, but the view always moves at the
+// same one.
 pub fn World.advance(edit self, seconds: F32, speed: Int = 1) {
-  // A frame only decides how many ticks pass, and never what happens in them.
-  claim identical(some(@valley), after_ticks(old @valley, @valley.tick - old @valley.tick))
+  // The valley has had so many plain steps, and nothing else. Without this, keeping the logbook
+  // could disturb it, since the next claim has a logbook on both sides.
+  claim identical(some(@valley), unrecorded(old @valley, @valley.tick - old @valley.tick))
 
-  // Nor does it change what's written down of them.
+  // The logbook has what `logbook.left_alone` would write of those ticks. Without this, the frames
+  // could change a time or a find, and "Did you help?" wouldn't compare like with like.
   claim identical(
     some((@valley, @logbook)),
     logbook.untouched(old @valley, old @logbook, @valley.tick - old @valley.tick),
   )
 
-  (was_calm, last_tick) = (@valley.calm() > 0.2, @valley.tick)
-  @lag -= seconds * F32(speed)
-  while @lag < 0 {
-    invariant @valley.tick >= old @valley.tick
-    invariant identical(some(@valley), after_ticks(old @valley, @valley.tick - old @valley.tick))
+  was_calm = @valley.calm() > draw_back_calm
+  due = @ticker.pass(seconds * F32(speed))
+  for played in 0..due {
+    invariant @valley.tick == old @valley.tick + played
+    invariant identical(some(@valley), unrecorded(old @valley, played))
     invariant identical(
       some((@valley, @logbook)),
-      logbook.untouched(old @valley, old @logbook, @valley.tick - old @valley.tick),
+      logbook.untouched(old @valley, old @logbook, played),
     )
 
     @logbook.play_tick(edit @valley)
-    @lag += ticks.seconds
   }
 
-  // The view draws back by itself as the snow begins to clear.
-  if @valley.calm() > 0.2 and not was_calm { @camera.draw_back() }
-  @move_view(seconds)
-  @move_needle(seconds, @valley.tick > last_tick)
-}
-
-// There's a needle only while the followed team is out and lost.
-fn World.move_needle(edit self, seconds: F32, has_ticked: Bool) {
-  var last = @needle.take()
-  id = @followed() else return
-  if @valley.is_home(id) or @valley.team(id).mind.is_on_scent() { return }
-  (nose, door) = (@valley.team(id).nose(), @valley.land.door(id.smell))
-  smell = @valley.households[Int(id.smell)].plume.specks
-  if edit last is some(needle) {
-    if has_ticked { needle.aim(nose, smell, door) }
-    needle.swing(seconds)
-  }
-
-  @needle = last else Needle(nose, smell, door)
-}
-
-fn World.move_view(edit self, seconds: F32) {
-  if @followed() is some(id) { @camera.aim(@valley.team(id).joints_at(@lag)[0]) }
-
+  if @valley.calm() > draw_back_calm and not was_calm { @camera.draw_back() }
+  if @followed() is some(id) { @camera.aim(@valley.team(id).joints_at(@ticker.lag)[0]) }
   @camera.glide(seconds)
-  for smell in Smell.all {
-    wanted: F32 = if @selected is none or @selected?.smell == smell { 1 } else { 0.25 }
-    @vividness[Int(smell)] += clamp(wanted - @vividness[Int(smell)], -seconds, seconds)
+  @vividness.favor(@selected?.smell, seconds)
+  @needle = match @followed() {
+    some(id) => needle.after_frame(@needle, @valley, id, seconds, due > 0)
+    none => none
   }
 }
 
@@ -190,9 +173,10 @@ pub fn World.compass(self) -> Compass? {
     @valley.land.door(id.smell) - runner.nose()
   }
 
-  Compass(id.smell, runner.joints_at(@lag)[2], to_door, @needle?.way, @lens())
+  Compass(id.smell, runner.joints_at(@ticker.lag)[2], to_door, @needle?.way, @lens())
 }
 
 pub fn World.scene(self) -> Scene {
-  Scene { lens: @lens(), time: @valley.time() - @lag, lag: @lag, calm: @valley.calm() }
+  lag = @ticker.lag
+  Scene { lens: @lens(), time: @valley.time() - lag, lag, calm: @valley.calm() }
 }

@@ -1,5 +1,6 @@
 import /test/cards { card }
 import /test/stories { alcor, finish, settle_view, tap_place }
+import ./ticks
 
 fn wide_world() -> World {
   var world = World(1)

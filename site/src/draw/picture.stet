@@ -56,7 +56,10 @@ pub fn Picture.draw(edit self, canvas: HTMLCanvasElement, world: World) {
     @snow.draw(edit pass, scene)
     village.draw_yards(edit pass, scene)
     pass.fill_with_alpha(:premultiplied, pixel => pixel.sample(wash, pixel.uv))
-    for k, ribbon in @ribbons { ribbon.draw(edit pass, world.vividness[k], scene) }
+    for ribbon in @ribbons {
+      ribbon.draw(edit pass, world.vividness.of(ribbon.smell), scene)
+    }
+
     sketch_teams(valley, world.followed(), world.chosen(), scene).draw(edit pass, scene)
     village.draw_roofs(edit pass, scene)
   })

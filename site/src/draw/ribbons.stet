@@ -8,9 +8,10 @@ import ../household { Household }
 import ../plume
 import ../smell { Smell }
 import ../specks { Speck }
+import ../vividness { Vividness }
 import ./scene { Scene }
 
-pub type Ribbon { smell: Smell, numbers: gpu.Buffer<F32>, count: Size }
+pub type Ribbon { pub readonly smell: Smell, numbers: gpu.Buffer<F32>, count: Size }
 
 // `offset` runs from -1 to 1 each way across a speck's quad.
 data Dab { offset: Vec2, opacity: F32 }
@@ -24,12 +25,14 @@ pub fn Ribbon.new(household: Household) -> Ribbon {
 pub fn render_wash(
   edit frame: Frame,
   ribbons: [Ribbon],
-  vividness: [F32],
+  vividness: Vividness,
   scene: Scene,
 ) -> Texture {
   (width, height) = (frame.width.ceil_div(4), frame.height.ceil_div(4))
   frame.render_to_texture(width, height, transparent, (edit pass) => {
-    for k, ribbon in ribbons { ribbon.draw_wash(edit pass, vividness[k], scene) }
+    for ribbon in ribbons {
+      ribbon.draw_wash(edit pass, vividness.of(ribbon.smell), scene)
+    }
   })
 }
 
