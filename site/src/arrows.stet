@@ -4,7 +4,7 @@ import ./wish { Wish }
 
 // These are in pixels a second, as a drag is.
 const bending_speed: F32 = 200
-const sliding_speed: F32 = 400
+const view_speed: F32 = 400
 
 table Arrow | key_name: Str | x: F32 | y: F32 {
   left      | "ArrowLeft"   | -1     | 0
@@ -52,11 +52,12 @@ fn is_for_browser(event: KeyEvent) -> Bool { event.ctrl or event.alt or event.me
 
 // What they ask for in a frame that lasts this long.
 pub fn Arrows.wish(self, seconds: F32) -> Wish? {
+  // The view goes the way that an arrow points, so the country goes the other way.
   if @has_shift {
-    return Wish.slide(try way_of(@held) * (sliding_speed * seconds))
+    return Wish.move_view_at_middle(1, try way_of(@held) * (-view_speed * seconds))
   }
 
-  Wish.bend_middle(try way_of(@bending) * (bending_speed * seconds))
+  Wish.bend_at_middle(try way_of(@bending) * (bending_speed * seconds))
 }
 
 fn way_of(arrows: [Arrow]) -> Vec2? {

@@ -12,12 +12,12 @@ fn holding(names: [Str]) -> Arrows {
 }
 
 test "two arrows give the diagonal, no harder than one, and opposite ones cancel" {
-  expect holding(["ArrowUp"]).wish(0.5) == Wish.bend_middle(vec2(0, -100))
+  expect holding(["ArrowUp"]).wish(0.5) == Wish.bend_at_middle(vec2(0, -100))
   expect holding(["ArrowLeft", "ArrowRight"]).wish(0.5) is none
   expect holding(["ArrowLeft", "ArrowDown", "ArrowRight"]).wish(0.5)
-    == Wish.bend_middle(vec2(0, 100))
+    == Wish.bend_at_middle(vec2(0, 100))
   diagonal = holding(["ArrowLeft", "ArrowDown"]).wish(0.5)
-  expect diagonal is some(:bend_middle(stroke)) and (stroke - vec2(-70.7, 70.7)).length() < 0.1
+  expect diagonal is some(:bend_at_middle(stroke)) and (stroke - vec2(-70.7, 70.7)).length() < 0.1
 }
 
 test "with Ctrl, Alt or Cmd an arrow is left to the browser, and so is any other key" {
@@ -62,7 +62,11 @@ test "an arrow bends the wind only while it's down and has had no other key's he
     counted = down.filter((_, met) => not met.has(:meta) and (event.shift or not met.has(:shift)))
     way = vec2(if counted.has(:right) { 1 } else { 0 }, if counted.has(:up) { -1 } else { 0 })
     expect arrows.wish(1) == way.normalize().map(unit => {
-      if event.shift { Wish.slide(unit * 400) } else { Wish.bend_middle(unit * 200) }
+      if event.shift {
+        Wish.move_view_at_middle(1, unit * -400)
+      } else {
+        Wish.bend_at_middle(unit * 200)
+      }
     })
   }
 }
@@ -121,7 +125,7 @@ test "with Shift, the arrows move the view that way, unless it's following a tea
   window = each(vec2(800, 450), vec2(450, 800))
   var world = World(1), arrows = Arrows()
   world.resize(window)
-  world.grant(:zoom(window / 2, 6, Vec2.zero()))
+  world.grant(:move_view(window / 2, 6, Vec2.zero()))
   settle_view(edit world)
   before = world.scene().lens
   _ = arrows.press(key("ArrowRight", shift: true))
@@ -139,7 +143,7 @@ test "with Shift, the arrows move the view that way, unless it's following a tea
 test "zooming, moving the view and following by keyboard leave the valley as it would have been" {
   set_time_limit(2m)
   var world = World(1), untouched = World(1), arrows = Arrows()
-  for _ in 0..3 { world.grant(:zoom_middle(1.5)) }
+  for _ in 0..3 { world.grant(:move_view_at_middle(1.5, Vec2.zero())) }
   _ = arrows.press(key("Shift", shift: true))
   _ = arrows.press(key("ArrowRight", shift: true))
   play(edit world, arrows, 1, 30)

@@ -5,7 +5,7 @@ import ./hand { Hand }
 import ./wish { Wish }
 
 var wishes: List<Wish> = []
-var fingers = Hand()
+var hand = Hand()
 var keys = Arrows()
 
 // A key that's let go in another window, or under the browser's menu, is never reported.
@@ -20,7 +20,7 @@ task let_go_of_keys {
 task let_go_of_pointers {
   loop {
     await Window.wait_for(["pagehide"])
-    @fingers = Hand()
+    @hand = Hand()
   }
 }
 
@@ -30,15 +30,18 @@ pub fn forget_wishes() { @wishes.clear() }
 
 // `seconds` is how long the frame has lasted.
 pub fn take_wishes(seconds: F32) -> List<Wish> {
-  if @keys.wish(seconds) is some(wish)
-      and not (wish is :bend_middle(_) and @fingers.is_pinching()) {
-    ask(wish)
-  }
-
+  if wish_of_arrows(seconds) is some(wish) { ask(wish) }
   if @wishes.is_empty() { [] } else { replace(edit @wishes, []) }
 }
 
-pub fn press(event: PointerEvent) { @fingers.press(event) }
+// Once a second finger is down, nothing bends the wind until every finger is up. So an arrow that's
+// held has to wait, unless it has Shift and only moves the view.
+fn wish_of_arrows(seconds: F32) -> Wish? {
+  wish = try @keys.wish(seconds)
+  if wish.is_bend() and @hand.is_pinching() { none } else { wish }
+}
+
+pub fn press(event: PointerEvent) { @hand.press(event) }
 
 // An `on.pointerdown` on the whole page would capture the pointer, and lose a click that slips.
 pub fn hear_fingers_off_picture(whole_page: HTMLElement) {
@@ -51,23 +54,23 @@ pub fn hear_fingers_off_picture(whole_page: HTMLElement) {
       y: event.client_y,
     }
 
-    @fingers.press(finger, is_on_picture: false)
+    @hand.press(finger, is_on_picture: false)
   })
 }
 
 pub fn move(event: PointerEvent) {
-  if @fingers.move(event) is some(wish) { ask(wish) }
+  if @hand.move(event) is some(wish) { ask(wish) }
 }
 
 pub fn lift(event: PointerEvent) {
-  if @fingers.lift(event) is some(wish) { ask(wish) }
+  if @hand.lift(event) is some(wish) { ask(wish) }
 }
 
-pub fn cancel(event: PointerEvent) { @fingers.cancel(event) }
+pub fn cancel(event: PointerEvent) { @hand.cancel(event) }
 
 pub fn turn_wheel(event: PointerEvent) {
   event.prevent_default()
-  ask(hand.turn_wheel(event))
+  ask(@hand.turn_wheel(event))
 }
 
 pub fn press_key(event: KeyEvent) {

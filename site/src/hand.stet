@@ -4,8 +4,8 @@ import extra/gestures { Motion, Pointers }
 import ./wish { Wish }
 
 // Fingers leave the glass one at a time, and Shift may be let go before the button. So a gesture
-// that has become a slide or a pinch goes on moving the view until every pointer is up.
-type Gesture = on_button | drag | slide | pinch
+// that has had Shift or a second finger goes on moving the view until every pointer is up.
+type Gesture = on_button | drag | shift_drag | pinch
 
 pub type Hand { pointers: Pointers = Pointers(), gesture: Gesture = :drag }
 
@@ -23,11 +23,11 @@ pub fn Hand.is_pinching(self) -> Bool { @gesture == :pinch and @pointers.count()
 // One pointer bends the wind. Two fingers, or a drag with Shift held, move the view.
 pub fn Hand.move(edit self, event: PointerEvent) -> Wish? {
   motion = try @pointers.move(event)
-  if event.shift and @gesture == :drag { @gesture = :slide }
+  if event.shift and @gesture == :drag { @gesture = :shift_drag }
   match @gesture {
     :on_button => none
     :drag => Wish.bend(pixels(motion.x, motion.y), pixels(motion.dx, motion.dy))
-    :slide | :pinch => move_view(motion)
+    :shift_drag | :pinch => move_view(motion)
   }
 }
 
@@ -38,12 +38,12 @@ pub fn Hand.lift(edit self, event: PointerEvent) -> Wish? {
 
 pub fn Hand.cancel(edit self, event: PointerEvent) { @pointers.cancel(event) }
 
-pub fn turn_wheel(event: PointerEvent) -> Wish {
+pub fn Hand.turn_wheel(self, event: PointerEvent) -> Wish {
   move_view(gestures.wheel(event, always_zooms: true))
 }
 
 fn move_view(motion: Motion) -> Wish {
-  :zoom(pixels(motion.x, motion.y), F32(motion.scale), pixels(motion.dx, motion.dy))
+  :move_view(pixels(motion.x, motion.y), F32(motion.scale), pixels(motion.dx, motion.dy))
 }
 
 fn pixels(x: F64, y: F64) -> Vec2 { vec2(F32(x), F32(y)) }

@@ -33,7 +33,7 @@ test "a gesture bends the wind only while it has been one finger on the picture,
         wish = hand.move(touch(finger, x, shift: shift))
         expect (wish is none) == is_alone_on_button
         expect (wish is some(:bend(_, _))) == is_plain_drag
-        expect wish is none | some(:bend(_, _)) | some(:zoom(_, _, _))
+        expect wish is none | some(:bend(_, _)) | some(:move_view(_, _, _))
       }
       :lift(finger) if down.has(finger) => {
         _ = down.swap_remove(finger)
@@ -54,7 +54,7 @@ test "a pinch zooms about the place between the fingers" {
   hand.press(PointerEvent { id: 1, touch: true, x: 400, y: 200 })
   hand.press(PointerEvent { id: 2, touch: true, x: 500, y: 200 })
   wish = hand.move(PointerEvent { id: 2, touch: true, x: 700, y: 200 })
-  expect wish == Wish.zoom(vec2(550, 200), 3, vec2(100, 0))
+  expect wish == Wish.move_view(vec2(550, 200), 3, vec2(100, 0))
 }
 
 test "a tap picks a team only if it's on the picture" {

@@ -1,31 +1,40 @@
-// The commands, each of which has a key, and most of them a button.
-import icons { Icon }
+// The commands, each of which has a key, and the buttons that some of them have too.
+import icons { Drawing, Icon }
 import router
+import shading { Vec2 }
 import widgets/shortcuts { Command, Listener }
 import ./controls
+import ./wish { Wish }
 
-type Action = follow | overview | pause | hurry | new_storm | zoom_in | zoom_out | follow_nearest
+table Button | label: Str             | keys: Str | icon: Drawing {
+  follow     | "Follow a straggler"   | "f"       | icons.paw_print
+  overview   | "See the whole valley" | "escape"  | icons.maximize
+  pause      | "Pause"                | "p"       | icons.pause
+  hurry      | "Hurry"                | "h"       | icons.fast_forward
+  new_storm  | "Another storm"        | "n"       | icons.snowflake
+}
+
+// A key presses a button, or else asks for something that a pointer has its own way to do.
+type Action = press(Button) | ask(Wish)
 
 const zoom_step: F32 = 1.5
+const zoom_in = Action.ask(:move_view_at_middle(zoom_step, Vec2.zero()))
+const zoom_out = Action.ask(:move_view_at_middle(1 / zoom_step, Vec2.zero()))
 
-const buttons: List<Command<Action>> = [
-  Command { id: :follow, label: "Follow a straggler", keys: "f" },
-  Command { id: :overview, label: "See the whole valley", keys: "escape" },
-  Command { id: :pause, label: "Pause", keys: "p" },
-  Command { id: :hurry, label: "Hurry", keys: "h" },
-  Command { id: :new_storm, label: "Another storm", keys: "n" },
-]
-
-// A pointer has its own ways to do these. Some keyboards need Shift for +, and some don't.
+// Some keyboards need Shift for +, and some don't.
 const keys_only: List<Command<Action>> = [
-  Command { id: :zoom_in, label: "Zoom in", keys: "plus" },
-  Command { id: :zoom_in, label: "Zoom in", keys: "shift+plus" },
-  Command { id: :zoom_in, label: "Zoom in", keys: "=" },
-  Command { id: :zoom_out, label: "Zoom out", keys: "-" },
-  Command { id: :follow_nearest, label: "Follow the nearest team", keys: "t" },
+  Command { id: zoom_in, label: "Zoom in", keys: "plus" },
+  Command { id: zoom_in, label: "Zoom in", keys: "shift+plus" },
+  Command { id: zoom_in, label: "Zoom in", keys: "=" },
+  Command { id: zoom_out, label: "Zoom out", keys: "-" },
+  Command { id: :ask(:select_nearest), label: "Follow the nearest team", keys: "t" },
 ]
 
-const commands: List<Command<Action>> = keys_only + buttons
+const commands: List<Command<Action>> = keys_only + Button.all.map(button => Command {
+  id: Action.press(button),
+  label: button.label,
+  keys: button.keys,
+})
 
 var listener = Listener()
 var is_paused = false
@@ -35,16 +44,18 @@ var is_hurried = false
 pub live speed = if @is_paused { 0 } else if @is_hurried { 4 } else { 1 }
 
 pub fn press_key(event: KeyEvent) {
-  if @listener.press(event, commands) is some(chosen) and not event.repeat { perform(chosen) }
+  chosen = @listener.press(event, commands) else return
+  if event.repeat { return }
+  match chosen {
+    :press(button) => press(button)
+    :ask(wish) => controls.ask(wish)
+  }
 }
 
-fn perform(chosen: Action) {
-  match chosen {
+fn press(button: Button) {
+  match button {
     :follow => controls.ask(:select_last(none))
     :overview => controls.ask(:overview)
-    :zoom_in => controls.ask(:zoom_middle(zoom_step))
-    :zoom_out => controls.ask(:zoom_middle(1 / zoom_step))
-    :follow_nearest => controls.ask(:select_nearest)
     :pause => @is_paused = not @is_paused
     :hurry => @is_hurried = not @is_hurried
     :new_storm => {
@@ -56,8 +67,8 @@ fn perform(chosen: Action) {
 
 pub view Toolbar() {
   <div class="tools" role="group" aria-label="Commands">
-    for command in buttons key command.id {
-      is_on: Bool? = match command.id {
+    for button in Button.all {
+      is_on: Bool? = match button {
         :pause => @is_paused
         :hurry => @is_hurried
         else => none
@@ -65,20 +76,13 @@ pub view Toolbar() {
 
       <button
         class="ghost icon"
-        aria-label={command.label}
+        aria-label={button.label}
         aria-pressed={is_on}
-        data-tip={command.label}
-        data-tip-keys={command.keys}
-        on.click={perform(command.id)}
+        data-tip={button.label}
+        data-tip-keys={button.keys}
+        on.click={press(button)}
       >
-        match command.id {
-          :follow => <Icon name={icons.paw_print}/>
-          :overview => <Icon name={icons.maximize}/>
-          :pause => <Icon name={icons.pause}/>
-          :hurry => <Icon name={icons.fast_forward}/>
-          :new_storm => <Icon name={icons.snowflake}/>
-          :zoom_in | :zoom_out | :follow_nearest => {}
-        }
+        <Icon name={button.icon}/>
       </button>
     }
   </div>

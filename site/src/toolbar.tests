@@ -127,5 +127,5 @@ test "+, = and - zoom once a press, and T follows the team that's nearest to the
 
 test "+ zooms in, whether or not the keyboard needs Shift for it" {
   pressed = shortcuts.keys_of(KeyEvent { key: "+", shift: each(true, false) })
-  expect commands.first_where(command => command.keys == pressed)?.id == Action.zoom_in
+  expect commands.first_where(command => command.keys == pressed)?.id == zoom_in
 }

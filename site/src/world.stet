@@ -65,7 +65,7 @@ fn World.paces(self, pixels: Vec2) -> Vec2 { @lens().turn(pixels) * @lens().pixe
 
 pub fn World.grant(edit self, wish: Wish) {
   // Watching changes nothing.
-  claim wish is :bend(_, _) | :bend_middle(_) or identical(@valley, old @valley)
+  claim wish is :bend(_, _) | :bend_at_middle(_) or identical(@valley, old @valley)
   claim valley.differ_only_in_wind(old @valley, @valley)
   claim @valley.wind.was_bent or identical(@valley, old @valley)
   claim identical(@logbook, old @logbook)
@@ -79,10 +79,9 @@ pub fn World.grant(edit self, wish: Wish) {
   match wish {
     // A stroke is as strong as it's long on the screen, so the wind still bends from close up.
     :bend(at, stroke) => @valley.bend_wind(@place_at(at), @lens().turn(stroke))
-    :bend_middle(stroke) => @valley.bend_wind(@lens().center, @lens().turn(stroke))
-    :slide(pixels) => @camera.zoom_about(@lens().center, 1, @paces(pixels) * -1)
-    :zoom(about, scale, shift) => @camera.zoom_about(@place_at(about), scale, @paces(shift))
-    :zoom_middle(scale) => @camera.zoom_about(@lens().center, scale, Vec2.zero())
+    :bend_at_middle(stroke) => @valley.bend_wind(@lens().center, @lens().turn(stroke))
+    :move_view(at, scale, shift) => @camera.zoom_about(@place_at(at), scale, @paces(shift))
+    :move_view_at_middle(scale, shift) => @camera.zoom_about(@lens().center, scale, @paces(shift))
     :select_at(at) => @tap(@place_at(at))
     :select_nearest => @select(search.nearest(@valley, @logbook, @lens().center))
     :select_last(only) => @select(search.last(@valley, @logbook, only, @selected))

@@ -70,10 +70,10 @@ test "following, zooming, pausing and uneven frames don't move a single speck" {
   start = world.valley.tick
   wishes: List<Wish> = [
     :select_at(world.valley.team(TeamId { smell: :salmon, number: 3 }).middle() / 2),
-    :zoom(vec2(100, 100), 3, vec2(40, -20)),
+    :move_view(vec2(100, 100), 3, vec2(40, -20)),
     :select_last(:wool),
     :overview,
-    :zoom(vec2(700, 50), 0.5, vec2(0, 0)),
+    :move_view(vec2(700, 50), 0.5, vec2(0, 0)),
     :select_last(none),
   ]
 
@@ -104,7 +104,7 @@ test "a drag bends the wind under the pointer, and the way that it goes, in any 
   var northward = copy world.valley.wind
   northward.bend(vec2(600, 450), vec2(0, -30))
   world.resize(window)
-  world.grant(:zoom(window / 2, scale, vec2(0, 0)))
+  world.grant(:move_view(window / 2, scale, vec2(0, 0)))
   settle_view(edit world)
   world.grant(:bend(pointer, stroke))
   is_the_same = world.valley.wind == northward
@@ -113,16 +113,16 @@ test "a drag bends the wind under the pointer, and the way that it goes, in any 
 
 test "the keys zoom about the middle of the view, within the wheel's limits" {
   var world = wide_world()
-  world.grant(:zoom(vec2(200, 150), 3, Vec2.zero()))
+  world.grant(:move_view(vec2(200, 150), 3, Vec2.zero()))
   settle_view(edit world)
   before = world.lens()
-  world.grant(:zoom_middle(1.5))
+  world.grant(:move_view_at_middle(1.5, Vec2.zero()))
   settle_view(edit world)
   expect (world.lens().center - before.center).length() < 0.01 and before.center.x < 600
   expect (before.pixel / world.lens().pixel - 1.5).abs() < 0.001
 
   for (scale, width) in [(F32(1.5), F32(1600) / 12), (0.6, 1600)] {
-    for _ in 0..20 { world.grant(:zoom_middle(scale)) }
+    for _ in 0..20 { world.grant(:move_view_at_middle(scale, Vec2.zero())) }
     settle_view(edit world)
     expect (world.lens().size.x - width).abs() < 0.01
   }
@@ -131,7 +131,7 @@ test "the keys zoom about the middle of the view, within the wheel's limits" {
 test "the nearest team to the middle is followed however far off it is, unless it's home" {
   var world = World(1, out: 1)
   last = world.valley.ids_out()[0]
-  world.grant(:zoom(vec2(0, 450), 12, Vec2.zero()))
+  world.grant(:move_view(vec2(0, 450), 12, Vec2.zero()))
   settle_view(edit world)
   world.grant(:select_nearest)
   expect world.selected == last and world.lens().center.x < 200
@@ -167,7 +167,7 @@ test "once everyone is home, buttons, keys and taps choose a team, and leave the
   expect world.selected == alcor and world.lens() == Lens(world.window)
 
   world.grant(:overview)
-  world.grant(:zoom(vec2(1200, 300), 3, Vec2.zero()))
+  world.grant(:move_view(vec2(1200, 300), 3, Vec2.zero()))
   settle_view(edit world)
   var unchosen = copy world
   for expected in [
@@ -190,7 +190,7 @@ test "once everyone is home, buttons, keys and taps choose a team, and leave the
   settle_view(edit unchosen)
   view = unchosen.lens()
   expect world.lens() == view and view.center.x > 1000
-  world.grant(:slide(vec2(-300, 0)))
+  world.grant(:move_view_at_middle(1, vec2(300, 0)))
   settle_view(edit world)
   expect (world.lens().center.x - (view.center.x - 100)).abs() < 0.1 and world.selected is not none
 
@@ -317,10 +317,10 @@ test "a story in which the wind was bent is compared with the same one left alon
 test "only a stroke that reaches the wind counts as bending it" {
   (wish, counts) = each(
     (Wish.bend(vec2(400, 450), vec2(1, 0)), true),
-    (Wish.bend_middle(vec2(0, 1)), true),
+    (Wish.bend_at_middle(vec2(0, 1)), true),
     (Wish.bend(vec2(400, 450), vec2(0, 0)), false),
     (Wish.bend(vec2(400, -200), vec2(40, 0)), false),
-    (Wish.slide(vec2(40, 0)), false),
+    (Wish.move_view_at_middle(1, vec2(-40, 0)), false),
   )
 
   var world = World(42, out: 1)
