@@ -1,4 +1,4 @@
-// Keeps one team out until the snow has covered the start of its track, and reads its card.
+// Keeps one team out until the snow has covered the start of its thread, and reads its card.
 import shading { vec2 }
 import /site/src/logbook { Logbook }
 import /site/src/report { Report }
@@ -18,7 +18,7 @@ fn main() -> u8 {
 
   seen = card(Report(valley, log, id, none))
   Console.print("{seen}, after {ticks} ticks and {finds.size} finds")
-  is_covered = valley.trail(id).marks.size == 1200 and finds[0] < ticks - 12_000
+  is_covered = valley.thread(id).points.size == 1200 and finds[0] < ticks - 12_000
   is_counted = ticks / 20 == 12 * 60 + 3 and finds.size == 9
   is_shown = seen == "Alcor (bilberry jam): Home in 12:03, 1st of 1, 9 finds"
   if is_covered and is_counted and is_shown { 0 } else { 1 }

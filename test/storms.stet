@@ -96,7 +96,7 @@ fn see_indoors(edit valley: Valley) -> Text? {
       return "a {household.smell.name} team is home, but not indoors"
     }
 
-    for thread in household.trails {
+    for thread in household.threads {
       fault = watch.thread_fault(thread, valley.land, household.smell) else continue
       return "a {household.smell.name} thread {fault}"
     }

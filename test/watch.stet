@@ -7,7 +7,7 @@ import /site/src/field
 import /site/src/household { Household }
 import /site/src/smell { Smell }
 import /site/src/team { Team }
-import /site/src/trail { Trail }
+import /site/src/thread { Thread }
 
 // What's wrong with the first team that has moved badly since they were `before`, if any has.
 pub fn find_fault(before: [Team], household: Household, land: Country, time: F32) -> Text? {
@@ -27,10 +27,10 @@ pub fn is_indoors(team: Team, land: Country, home: Smell) -> Bool {
 }
 
 // What's wrong with a thread once its team is home, if anything is.
-pub fn thread_fault(thread: Trail, land: Country, home: Smell) -> Text? {
-  if thread.marks.last()?.at != land.lodge(home) + vec2(15, 0) { return "stops short of its door" }
-  for k in 1..thread.marks.size {
-    (from, to) = (thread.marks[k - 1].at, thread.marks[k].at)
+pub fn thread_fault(thread: Thread, land: Country, home: Smell) -> Text? {
+  if thread.points.last()?.at != land.lodge(home) + vec2(15, 0) { return "stops short of its door" }
+  for k in 1..thread.points.size {
+    (from, to) = (thread.points[k - 1].at, thread.points[k].at)
     if (to - from).length() > 25 { return "has a jump in it" }
     for smell in Smell.all {
       is_under_roof = List

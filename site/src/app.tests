@@ -121,7 +121,7 @@ test "a drag carries a smell to where the gale would never take it" {
   expect north_of_village.any(place => not look(tab, place).is_snow())
 }
 
-test "from close up, a followed team has five dogs, a sled and a track behind it" {
+test "from close up, a followed team has five dogs, a sled and a thread behind it" {
   set_time_limit(8m)
   tab = open_storm()
   wait(4s)
@@ -148,9 +148,9 @@ test "from close up, a followed team has five dogs, a sled and a track behind it
     }
   }
 
-  marks = model.valley.households[Int(id.smell)].trails[id.number].marks[..6]
-  on_track = marks.sum(mark => look_closely(tab, mark.at, lens).g)
-  expect on_track + 6 * 15 < marks.sum(mark => look_closely(tab, mark.at + vec2(4, 3), lens).g)
+  points = model.valley.households[Int(id.smell)].threads[id.number].points[..6]
+  on_thread = points.sum(point => look_closely(tab, point.at, lens).g)
+  expect on_thread + 6 * 15 < points.sum(point => look_closely(tab, point.at + vec2(4, 3), lens).g)
 }
 
 test "the last straggler is circled, and once it's home the snow clears to a moonlit lake" {
@@ -187,16 +187,16 @@ test "the last straggler is circled, and once it's home the snow clears to a moo
     expect look_closely(tab, top.at + vec2(1, 1)).b < 90
   }
 
-  // The journey is brighter than the ground on either side of it.
-  marks =
-    model.households[Int(last.smell)].trails[last.number].marks.filter(mark => mark.thrill == 1)
-  lit = marks.count(mark => {
+  // The thread is brighter than the ground on either side of it.
+  points =
+    model.households[Int(last.smell)].threads[last.number].points.filter(point => point.thrill == 1)
+  lit = points.count(point => {
     [vec2(0, -4), vec2(0, 4)].all(
-      aside => look(tab, mark.at).total() > look(tab, mark.at + aside).total() + 10
+      aside => look(tab, point.at).total() > look(tab, point.at + aside).total() + 10
     )
   })
 
-  expect marks.size > 5 and lit * 2 > marks.size
+  expect points.size > 5 and lit * 2 > points.size
 }
 
 test "the storm waits while the GPU is away, and is drawn again when it's back" {

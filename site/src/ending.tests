@@ -42,25 +42,25 @@ test "a kitchen's button and a tap choose a thread, which is bright while the ot
   wait(1s)
 
   model = played_out(Valley(42, out: 12))
-  marks = model.trail(squall).marks[1..].filter(mark => mark.at.x > 300)
-  other = model.trail(alcor).marks
-    .filter(mark => mark.thrill == 1 and marks.all(own => (own.at - mark.at).length() > 12))
+  points = model.thread(squall).points[1..].filter(point => point.at.x > 300)
+  other = model.thread(alcor).points
+    .filter(point => point.thrill == 1 and points.all(own => (own.at - point.at).length() > 12))
   develop(tab)
-  undimmed = other.sum(mark => look(tab, mark.at).total())
+  undimmed = other.sum(point => look(tab, point.at).total())
 
   tab.click(css("button", showing: "bilberry jam"))
   develop(tab)
   expect shown_card(tab) == "Squall (bilberry jam): Home in 1:07, 9th of 12, 6 finds"
   expect other.size > 3
-    and other.sum(mark => look(tab, mark.at).total()) + other.size * 10 < undimmed
-  for k in 0..marks.size - 1 by 5 {
-    seen = look(tab, marks[k].at.mix(marks[k + 1].at, 0.5))
+    and other.sum(point => look(tab, point.at).total()) + other.size * 10 < undimmed
+  for k in 0..points.size - 1 by 5 {
+    seen = look(tab, points[k].at.mix(points[k + 1].at, 0.5))
     expect seen.b > 190
 
     // Where the two kinds of stretch meet or cross, either may be on top.
-    near = marks.filter(mark => (mark.at - marks[k].at).length() < 16)
-    if near.all(mark => mark.thrill >= 0.5) { expect seen.r < 140 }
-    if near.all(mark => mark.thrill < 0.5) { expect seen.r > 190 }
+    near = points.filter(point => (point.at - points[k].at).length() < 16)
+    if near.all(point => point.thrill >= 0.5) { expect seen.r < 140 }
+    if near.all(point => point.thrill < 0.5) { expect seen.r > 190 }
   }
 
   tap(tab, pixel_of(other[0].at, whole_view(tab)))
@@ -98,15 +98,15 @@ fn watch_eddy_in(sizes: [Vec2]) {
 
   // The sled was farther off than this when Eddy was let in.
   door = model.land.door(:salmon)
-  last_stretch = model.trail(eddy).marks.filter(mark => 4 < (mark.at - door).length() < 28)
+  last_stretch = model.thread(eddy).points.filter(point => 4 < (point.at - door).length() < 28)
   for k, size in sizes {
     show_in(tab, size)
     (lens, heading) = (whole_view(tab, size), tab.bounding_box(css("header")))
     expect shown_card(tab) == "Eddy (salmon): Home in 1:27, 3rd of 3, 6 finds"
     expect covered_lodges(panel_boxes(tab), lens, model.land) == [] and lens == opening_views[k]
-    expect last_stretch.size >= 3 and last_stretch.all(mark => {
-      F64(pixel_of(mark.at, lens).y) > heading.y + heading.height
-        and look(tab, mark.at, lens).is_near(Smell.salmon.color().mix(white, 0.08))
+    expect last_stretch.size >= 3 and last_stretch.all(point => {
+      F64(pixel_of(point.at, lens).y) > heading.y + heading.height
+        and look(tab, point.at, lens).is_near(Smell.salmon.color().mix(white, 0.08))
     })
   }
 

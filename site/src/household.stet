@@ -11,7 +11,7 @@ import ./plume { Plume, closest_pass, touches }
 import ./smell { Smell }
 import ./solids
 import ./team { Senses, Team, Whiff }
-import ./trail { Mark, Trail }
+import ./thread { Point, Thread }
 import ./wind { Wind }
 
 // The door opens for a team that follows the scent this close to it.
@@ -24,7 +24,7 @@ pub type Household {
   pub readonly kitchen: Kitchen,
   pub readonly plume: Plume,
   pub readonly teams: List<Team>,
-  pub readonly trails: List<Trail> = List.filled(team_count, Trail()),
+  pub readonly threads: List<Thread> = List.filled(team_count, Thread()),
   pub readonly opened_at: F32? = none,
   held_at: F32? = none,
 }
@@ -132,9 +132,9 @@ spec fn Household.has_kept_thread(
   door: Vec2,
 ) -> Bool {
   if @kitchen.is_home[number] and not was.kitchen.is_home[number] {
-    identical(@trails.get(number)?.marks.last()?.at, some(door))
+    identical(@threads.get(number)?.points.last()?.at, some(door))
   } else {
-    identical(@trails.get(number), was.trails.get(number))
+    identical(@threads.get(number), was.threads.get(number))
   }
 }
 
@@ -218,20 +218,20 @@ pub fn Household.drive_teams(edit self, land: Country, wind: Wind, time: F32) {
     if team.mind.is_on_scent() and (team.nose() - land.door(@smell)).length() < doorstep {
       @kitchen.welcome(number)
       @opened_at = time
-      @trails[number].run_on_to(land.door(@smell), team.joints)
+      @threads[number].run_on_to(land.door(@smell), team.joints)
     }
   }
 }
 
-pub fn Household.mark_trails(edit self) {
-  claim identical(self, Household { ..old self, trails: @trails })
+pub fn Household.extend_threads(edit self) {
+  claim identical(self, Household { ..old self, threads: @threads })
   claim every n in 0..team_count {
-    if @kitchen.is_home[n] { identical(@trails.get(n), (old @trails).get(n)) }
+    if @kitchen.is_home[n] { identical(@threads.get(n), (old @threads).get(n)) }
   }
 
   for number, team in @teams {
     if not @kitchen.is_home[number] {
-      @trails[number].add(Mark { at: team.joints[4], thrill: team.thrill })
+      @threads[number].add(Point { at: team.joints[4], thrill: team.thrill })
     }
   }
 }

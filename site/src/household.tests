@@ -222,7 +222,7 @@ test "leaders keep off the rocks and on the map, whichever way the wind is bent"
 }
 
 // Where the joints of a team were on each tick, from its first whiff in a wind that's bent there.
-fn journey(land: Country, at: Vec2, heading: F32, side: Side, wind: Wind) -> List<Vec2> {
+fn places_passed(land: Country, at: Vec2, heading: F32, side: Side, wind: Wind) -> List<Vec2> {
   var mind = Mind(:musical, side, 30), places = List<Vec2>()
   mind.tick(side, false)
   var household = household_of(land, _ => Team(mind, at, direction(heading)))
@@ -237,7 +237,8 @@ fn journey(land: Country, at: Vec2, heading: F32, side: Side, wind: Wind) -> Lis
 test "a sled that's turned round beside a boulder keeps off it" {
   land = Country(1)
   rock = land.rocks[7]
-  places = journey(land, rock.center + vec2(-4, 24), 0, :right, bent_wind(1, land, rock.center, 0))
+  places =
+    places_passed(land, rock.center + vec2(-4, 24), 0, :right, bent_wind(1, land, rock.center, 0))
   closest = places.map(at => rock.distance(at)).min() else panic("it has run")
   expect 0 < closest < 4
 }
@@ -245,7 +246,7 @@ test "a sled that's turned round beside a boulder keeps off it" {
 test "a team that's still out keeps from under a roof" {
   land = Country(1)
   lodge = land.lodge(:salmon)
-  places = journey(land, lodge + vec2(0, 24), 3, :left, bent_wind(1, land, lodge, 3))
+  places = places_passed(land, lodge + vec2(0, 24), 3, :left, bent_wind(1, land, lodge, 3))
   closest = places.map(at => (at - lodge).length() - 15).min() else panic("it has run")
   expect 0 < closest < 4
 }
@@ -291,17 +292,18 @@ test "a thread runs on round the wall to its door as its team is let in, and no 
   wind = Wind(1, land)
   var household = Household(1, :salmon, land)
   household.teams[7] = team_nosing(land.lodge(:salmon) + nose, heading, mind_with_whiff(0))
-  household.mark_trails()
+  household.extend_threads()
   household.drive_teams(land, wind, 0)
-  thread = copy household.trails[7]
+  thread = copy household.threads[7]
   expect household.kitchen.is_home[7] and watch.thread_fault(thread, land, :salmon) is none
-  expect thread.marks[1..].all(mark => mark.thrill == 1) and household.trails[8].marks.size == 1
+  expect thread.points[1..].all(point => point.thrill == 1)
+    and household.threads[8].points.size == 1
   for _ in 0..100 {
     household.drive_teams(land, wind, 1)
-    household.mark_trails()
+    household.extend_threads()
   }
 
-  expect household.trails[7] == thread
+  expect household.threads[7] == thread
 }
 
 test "a door is still wide open as the stern passes" {

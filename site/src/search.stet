@@ -38,10 +38,10 @@ pub fn last(valley: Valley, log: Logbook, only: Smell?, selected: TeamId?) -> Te
 fn distance(valley: Valley, id: TeamId, place: Vec2) -> F32 {
   if not valley.is_home(id) { return (valley.team(id).middle() - place).length() }
 
-  marks = valley.trail(id).marks
+  points = valley.thread(id).points
   var least = F32.infinity()
-  for k in 1..marks.size {
-    least = min(least, distance_to_line(place, marks[k - 1].at, marks[k].at))
+  for k in 1..points.size {
+    least = min(least, distance_to_line(place, points[k - 1].at, points[k].at))
   }
 
   least

@@ -140,7 +140,7 @@ pub fn Team.go_indoors(edit self, aim: Vec2, through: Int) {
       @speed = mix(@speed, casting_speed * mix(0.3, 1, ease), 0.3)
       @joints[0] += @heading * (@speed * ticks.seconds)
     } else {
-      @trail(k)
+      @tow(k)
     }
   }
 
@@ -190,7 +190,7 @@ fn Team.turn_toward(edit self, wanted: Vec2) {
   @heading = @heading.rotate(direction(clamp(angle * 0.35, -limit, limit))).normalize_or_zero()
 }
 
-// The leader runs on, and slides back off any slope that's too steep. The rest trail after it.
+// The leader runs on, and slides back off any slope that's too steep. The rest are towed after it.
 fn Team.pull(edit self, slope: Vec2) {
   gait = if @mind.is_on_scent() { surging_speed } else { casting_speed }
   @speed = mix(@speed, if @mind.is_singing() { 0 } else { gait * F32(@mind.habit.pace) / 100 }, 0.2)
@@ -200,11 +200,11 @@ fn Team.pull(edit self, slope: Vec2) {
   // The slip has to win by a slope of 0.7, since a small boulder's foot can be as gentle as 0.76.
   slip = slope * (smoothstep(0.5, 0.7, slope.length()) * 1.5)
   @joints[0] += (@heading + slip) * (@speed * ticks.seconds)
-  for k in 1..joint_count { @trail(k) }
+  for k in 1..joint_count { @tow(k) }
 }
 
 // A link that has gone slack against a rock or a wall takes a few ticks to open out again.
-fn Team.trail(edit self, k: Int) {
+fn Team.tow(edit self, k: Int) {
   @hitch(k, min((@before[k] - @before[k - 1]).length() + 0.5, link))
 }
 

@@ -6,7 +6,7 @@ import ./kitchen
 import ./smell { Smell }
 import ./team { Team }
 import ./ticks
-import ./trail { Trail }
+import ./thread { Thread }
 import ./wind { Wind }
 
 pub const team_count = Smell.all.size * kitchen.team_count
@@ -90,7 +90,9 @@ pub fn Valley.is_everyone_home(self) -> Bool {
 
 pub fn Valley.team(self, id: TeamId) -> read Team { @households[Int(id.smell)].teams[id.number] }
 
-pub fn Valley.trail(self, id: TeamId) -> read Trail { @households[Int(id.smell)].trails[id.number] }
+pub fn Valley.thread(self, id: TeamId) -> read Thread {
+  @households[Int(id.smell)].threads[id.number]
+}
 
 pub fn Valley.is_home(self, id: TeamId) -> Bool {
   @households[Int(id.smell)].kitchen.is_home[id.number]
@@ -122,7 +124,7 @@ pub fn Valley.step(edit self) {
   time = @time()
   for edit household in @households {
     household.drive_teams(@land, @wind, time)
-    if @tick % trail.ticks_between_marks == 0 { household.mark_trails() }
+    if @tick % thread.ticks_between_points == 0 { household.extend_threads() }
   }
 }
 

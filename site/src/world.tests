@@ -202,21 +202,21 @@ test "once everyone is home, buttons, keys and taps choose a team, and leave the
   expect world.selected is none
 }
 
-// In a window this large, the middle of a thread's long stitch is over 30 pixels from either mark.
+// In a window this large, the middle of a thread's long piece is over 30 pixels from either point.
 fn check_taps(edit world: World) {
   ids = world.logbook.arrivals(none)
   var tried = 0
   for id in ids {
-    marks = copy world.valley.trail(id).marks
-    others = ids.filter(other => other != id).flat_map(other => world.valley.trail(other).marks)
-    position = List.filled_by(marks.size - 2, k => k + 1).first_where(k => {
-      (marks[k + 1].at - marks[k].at).length() > 7
-        and (others + marks[..k - 1] + marks[min(k + 3, marks.size)..]).all(
-          mark => (mark.at - marks[k].at).length() > 14
+    points = copy world.valley.thread(id).points
+    others = ids.filter(other => other != id).flat_map(other => world.valley.thread(other).points)
+    position = List.filled_by(points.size - 2, k => k + 1).first_where(k => {
+      (points[k + 1].at - points[k].at).length() > 7
+        and (others + points[..k - 1] + points[min(k + 3, points.size)..]).all(
+          point => (point.at - points[k].at).length() > 14
         )
     }) else continue
 
-    (from, to) = (marks[position].at, marks[position + 1].at)
+    (from, to) = (points[position].at, points[position + 1].at)
     (middle, aside) = (from.mix(to, 0.5), (to - from).normalize_or_zero().perpendicular())
     for pixels in [F32(0), 29, -29, 31, -31] {
       look_closest_at(edit world, middle)
@@ -254,12 +254,12 @@ test "a kitchen's short story places its teams among themselves, and their threa
   // From this close a tap reaches 2.5 paces, and no sled was within 20 when its team was let in.
   door = world.valley.land.door(:salmon)
   for id in world.logbook.arrivals(none) {
-    marks = copy world.valley.trail(id).marks
-    expect marks.last()?.at == door
-    for mark in marks.filter(mark => 6 < (mark.at - door).length() < 20) {
+    points = copy world.valley.thread(id).points
+    expect points.last()?.at == door
+    for point in points.filter(point => 6 < (point.at - door).length() < 20) {
       look_closest_at(edit world, door)
       world.selected = none
-      tap_place(edit world, mark.at)
+      tap_place(edit world, point.at)
       expect world.selected == id
     }
   }

@@ -1,4 +1,4 @@
-// The view once the snow has cleared. Every journey lies on the ice in its household's color, with
+// The view once the snow has cleared. Every thread lies on the ice in its household's color, with
 // a spark that runs along it to the door.
 import gpu
 import graphics { RenderPass }
@@ -10,38 +10,38 @@ import ./islands { Spruce }
 import ./lake
 import ./scene { Scene }
 
-// One piece of a track. `count` goes up by one with each piece along it.
-data Stitch { from: Vec2, to: Vec2, color: Rgb, thrill: F32, count: F32 }
+// One piece of a thread. `count` goes up by one with each piece along it.
+data Piece { from: Vec2, to: Vec2, color: Rgb, thrill: F32, count: F32 }
 
-pub type Night { spruces: gpu.Buffer<Spruce>, journeys: gpu.Buffer<Stitch> }
+pub type Night { spruces: gpu.Buffer<Spruce>, threads: gpu.Buffer<Piece> }
 
 pub fn Night.new(valley: Valley) -> Night {
   Night {
     spruces: gpu.Buffer.of(islands.plant_spruces(valley.land)),
-    journeys: gpu.Buffer.of(stitch_journeys(valley)),
+    threads: gpu.Buffer.of(cut_up_threads(valley)),
   }
 }
 
-fn stitch_journeys(valley: Valley) -> List<Stitch> {
-  var stitches = List<Stitch>()
+fn cut_up_threads(valley: Valley) -> List<Piece> {
+  var pieces = List<Piece>()
   for household in valley.households {
     color = household.smell.color()
-    for trail in household.trails {
-      start = random(stitches.size) * 1000
-      for k in 1..trail.marks.size {
-        (last, mark) = (trail.marks[k - 1], trail.marks[k])
-        stitches.push(Stitch {
+    for thread in household.threads {
+      start = random(pieces.size) * 1000
+      for k in 1..thread.points.size {
+        (last, point) = (thread.points[k - 1], thread.points[k])
+        pieces.push(Piece {
           from: last.at,
-          to: mark.at,
+          to: point.at,
           color,
-          thrill: mark.thrill,
+          thrill: point.thrill,
           count: start + F32(k),
         })
       }
     }
   }
 
-  stitches
+  pieces
 }
 
 // The threads dim while one is chosen, which is drawn again over all of this.
@@ -55,10 +55,10 @@ pub fn Night.draw(
   brightness: F32 = if is_one_chosen { 0.35 } else { 1 }
   pass.fill(pixel => lake.color_at(scene.place(pixel), scene))
   pass.draw_quads(
-    @journeys,
+    @threads,
     :add,
-    stitch => scene.lens.show(Quad.stroke(stitch.from, stitch.to, 0.3 + scene.lens.pixel)),
-    (pixel, stitch) => stitch.color_at(scene.place(pixel), pixel.uv.x, brightness, scene),
+    piece => scene.lens.show(Quad.stroke(piece.from, piece.to, 0.3 + scene.lens.pixel)),
+    (pixel, piece) => piece.color_at(scene.place(pixel), pixel.uv.x, brightness, scene),
   )
   pass.draw_quads(
     rocks,
@@ -74,7 +74,7 @@ pub fn Night.draw(
   )
 }
 
-fn Stitch.color_at(self, at: Vec2, along: F32, brightness: F32, scene: Scene) -> Rgba {
+fn Piece.color_at(self, at: Vec2, along: F32, brightness: F32, scene: Scene) -> Rgba {
   spark = exp(modulo(scene.time * 6 - @count - along, 220) / -2.5)
   line = scene.cover(distance_to_line(at, @from, @to) - 0.15 - scene.boldness())
   @color.with_alpha(line * brightness * (mix(0.022, 0.2, @thrill) + spark * 0.8))

@@ -13,7 +13,7 @@ import ./night { Night }
 import ./ribbons { Ribbon }
 import ./scene { Scene }
 import ./teams { Sketch }
-import ./tracks
+import ./threads
 
 // The last few teams are circled, so that a person can find them and see which smell they need.
 const most_stragglers = 16
@@ -83,13 +83,13 @@ fn sketch_teams(valley: Valley, followed: TeamId?, chosen: TeamId?, scene: Scene
       if household.kitchen.is_home[number] { continue }
 
       length = if followed == TeamId { smell: household.smell, number } { 120 } else { 12 }
-      sketch.add_track(tracks.fresh(household.trails[number], team, color, length, scene))
+      sketch.add_thread(threads.fresh(household.threads[number], team, color, length, scene))
       if are_few_left { sketch.circle(team, color, scene) }
     }
   }
 
   if chosen is some(id) {
-    sketch.add_track(tracks.chosen(valley.trail(id), id.smell.color(), scene))
+    sketch.add_thread(threads.chosen(valley.thread(id), id.smell.color(), scene))
   }
 
   sketch

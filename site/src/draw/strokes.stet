@@ -1,4 +1,4 @@
-// Plain lines, for harnesses and tracks.
+// Plain lines, for harnesses and threads.
 import gpu
 import graphics { RenderPass }
 import shading { Quad, Rgba, Vec2 }

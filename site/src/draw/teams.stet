@@ -18,7 +18,7 @@ pub data Ring { at: Vec2, color: Rgb, spread: F32, reach: F32 = 11 }
 
 // The parts of all the teams in one frame, sorted so that each kind is one draw.
 pub type Sketch {
-  tracks: List<Stroke> = [],
+  threads: List<Stroke> = [],
   lines: List<Stroke> = [],
   dogs: List<Dog> = [],
   sleds: List<Sled> = [],
@@ -50,7 +50,7 @@ pub fn Sketch.add(edit self, team: Team, color: Rgb, scene: Scene) {
   }
 }
 
-pub fn Sketch.add_track(edit self, track: [Stroke]) { @tracks.extend(track) }
+pub fn Sketch.add_thread(edit self, thread: [Stroke]) { @threads.extend(thread) }
 
 pub fn Sketch.circle(edit self, team: Team, color: Rgb, scene: Scene) {
   at = team.joints_at(scene.lag)[2]
@@ -112,7 +112,7 @@ fn news(team: Team, rank: F32) -> F32 { smoothstep(rank, rank + 1, team.thrill *
 fn tint(team: Team, color: Rgb, rank: F32) -> Rgb { lost_gray.mix(color * 0.72, news(team, rank)) }
 
 pub fn Sketch.draw(self, edit pass: RenderPass, scene: Scene) {
-  strokes.draw(edit pass, gpu.Buffer.of(@tracks), scene)
+  strokes.draw(edit pass, gpu.Buffer.of(@threads), scene)
   strokes.draw(edit pass, gpu.Buffer.of(@lines), scene)
   pass.draw_quads(
     gpu.Buffer.of(@sleds),
