@@ -5,7 +5,7 @@ import ./smell { Smell }
 import ./valley
 
 pub live seed = read_number(router.query("seed") else "") else 1
-pub live out = read_number(router.query("out") else "") else valley.team_count
+pub live out = read_number(router.query("out") else "") else valley.teams_in_village
 pub live only = Smell.from_address(router.query("kitchen") else "")
 
 fn read_number(text: Str) -> u32? { u32.of(try text.to_int()) }

@@ -4,6 +4,7 @@ import ./country { Country }
 import ./draw/islands
 import ./helpers { develop, drag, look, look_closely, open_storm, whole_view }
 import ./smell { Smell }
+import ./team { bow_joint, leader_joint }
 
 with test_tabs
 
@@ -45,7 +46,8 @@ test "a lost team is gray, and one that's on the scent has its own household's c
   var gray = List<Bool>(), colored = List<Bool>()
   for household in valley_after(8).households {
     for number, team in household.teams {
-      sled = team.joints[3].mix(team.joints[4], 0.3)
+      [.., bow, stern] = team.joints
+      sled = bow.mix(stern, 0.3)
       if team.thrill == 0 and number < 4 {
         gray.push(look_closely(tab, sled).is_near(shading.srgb(0x8791a0)))
       }
@@ -138,8 +140,8 @@ test "from close up, a followed team has five dogs, a sled and a thread behind i
   model.advance(4, speed: 0)
   (lens, id) = (model.scene().lens, model.selected else panic("everyone is still out"))
   joints = model.valley.team(id).joints_at(model.scene().lag)
-  expect look_closely(tab, joints[0], lens).is_dark()
-  expect look_closely(tab, joints[3], lens).is_dark()
+  expect look_closely(tab, joints[leader_joint], lens).is_dark()
+  expect look_closely(tab, joints[bow_joint], lens).is_dark()
   for rank in 1..=2 {
     aside = (joints[rank - 1] - joints[rank]).normalize_or_zero().perpendicular()
     for side in [F32(-1), 1] {

@@ -23,9 +23,9 @@ const boulder_count = 24
 // There's always this much open snow between two rocks, so they can't pen a team in.
 const narrowest_gap: F32 = 34
 
-// `footing` holds the way out from a rock, a lodge or the valley's side. Its length is 1 at their
+// `slopes` holds the way out from a rock, a lodge or the valley's side. Its length is 1 at their
 // feet, and falls to 0 at `feeling_range` from them.
-pub type Country { pub readonly rocks: List<Rock>, lodges: List<Vec2>, footing: List<Vec2> }
+pub type Country { pub readonly rocks: List<Rock>, lodges: List<Vec2>, slopes: List<Vec2> }
 
 const feeling_range: F32 = 16
 
@@ -41,7 +41,7 @@ pub fn Country.new(seed: u32) -> Country {
     phase: 0,
   })
 
-  Country { rocks, lodges, footing: field.filled_by(at => way_out(obstacles, at) + way_in(at)) }
+  Country { rocks, lodges, slopes: field.filled_by(at => way_out(obstacles, at) + way_in(at)) }
 }
 
 pub fn Country.lodge(self, smell: Smell) -> Vec2 { @lodges[Int(smell)] }
@@ -50,7 +50,7 @@ pub fn Country.lodge(self, smell: Smell) -> Vec2 { @lodges[Int(smell)] }
 pub fn Country.door(self, smell: Smell) -> Vec2 { @lodge(smell) + vec2(lodge_radius, 0) }
 
 // The slope that a dog feels under its paws, which points away from whatever is in its way.
-pub fn Country.slope(self, at: Vec2) -> Vec2 { field.sample(@footing, at) }
+pub fn Country.slope(self, at: Vec2) -> Vec2 { field.sample(@slopes, at) }
 
 // The slope of the valley's north and south sides alone.
 pub fn bank(at: Vec2) -> Vec2 { vec2(0, way_in(at).y) }

@@ -4,7 +4,7 @@ import shading { Vec2, vec2 }
 import ./country { Country, doorpost, lodge_radius }
 import ./smell { Smell }
 import ./solids
-import ./team { Team, differ_only_in_place, joint_count }
+import ./team { Team, differ_only_in_place, joint_count, leader_joint }
 
 // A joint is eased away from a rock or a wall that's nearer than this. It's half of a doorway, so
 // the two posts ease a team to the middle of that.
@@ -32,7 +32,7 @@ pub fn haul_in(edit team: Team, land: Country, home: Smell) {
   through = team.joints.find_where(joint => not is_through(joint, lodge)) else joint_count
 
   // The farther a leader is to one side of the doorway, the farther out from the door it aims.
-  porch = lodge + vec2(min(10 + (team.joints[0] - lodge).y.abs() * 1.8, 25), 0)
+  porch = lodge + vec2(min(10 + (team.joints[leader_joint] - lodge).y.abs() * 1.8, 25), 0)
   team.go_indoors(if through == 0 { porch } else { lodge }, through)
 
   // The doorway is shut to a joint until those ahead are in it, so a tangled team goes in by turns.

@@ -5,12 +5,12 @@ import shading { Vec2, smoothstep, vec2 }
 import ./country { Country, between }
 import ./field
 import ./footing
-import ./kitchen { Kitchen, team_count }
+import ./kitchen { Kitchen, teams_per_household }
 import ./mind { Habit, Mind, Side }
 import ./plume { Plume, closest_pass, touches }
 import ./smell { Smell }
 import ./solids
-import ./team { Senses, Team, Whiff }
+import ./team { Senses, Team, Whiff, leader_joint }
 import ./thread { Point, Thread }
 import ./wind { Wind }
 
@@ -24,11 +24,11 @@ pub type Household {
   pub readonly kitchen: Kitchen,
   pub readonly plume: Plume,
   pub readonly teams: List<Team>,
-  pub readonly threads: List<Thread> = List.filled(team_count, Thread()),
+  pub readonly threads: List<Thread> = List.filled(teams_per_household, Thread()),
   pub readonly opened_at: F32? = none,
   held_at: F32? = none,
 }
-  claim @teams.size == team_count
+  claim @teams.size == teams_per_household
 
 pub fn Household.new(seed: u32, smell: Smell, land: Country) -> Household {
   // Every team begins out, lost and off the rocks.
@@ -37,7 +37,7 @@ pub fn Household.new(seed: u32, smell: Smell, land: Country) -> Household {
   claim every team in result.teams { solids.is_off_rocks(land, team.places()) }
 
   var rng = random.stream(seed, 2 + Int(smell)), teams = List<Team>()
-  while teams.size < team_count {
+  while teams.size < teams_per_household {
     at = vec2(between(edit rng, 480, field.width - 60), between(edit rng, 60, field.height - 60))
     if land.distance_to_rock(at) < 30 { continue }
     (side, heading) = if rng.chance(0.5) {
@@ -62,7 +62,7 @@ pub fn Household.keep_home(edit self, number: kitchen.TeamNumber, land: Country)
 pub fn Household.keep_all_home(edit self, land: Country) {
   claim every is_in in @kitchen.is_home { is_in }
 
-  for number in 0..team_count {
+  for number in 0..teams_per_household {
     invariant every n in 0..number { @kitchen.is_home[n] }
 
     @keep_home(number, land)
@@ -143,38 +143,38 @@ pub fn Household.drive_teams(edit self, land: Country, wind: Wind, time: F32) {
   spec smelled = was.plume.sniff(was.noses())
 
   // A team that's out is moved by what its leader really senses, and by nothing else.
-  claim every n in 0..team_count {
+  claim every n in 0..teams_per_household {
     was.kitchen.is_home[n]
       or identical(@teams[n], told_the_truth(was.teams[n], smelled[n], was.plume, land, wind))
   }
 
   // No leader smells what isn't there, or misses what is.
-  claim every n in 0..team_count {
+  claim every n in 0..teams_per_household {
     if not was.kitchen.is_home[n] and 0 <= was.teams[n].nose().x <= field.width {
       has_fresh_whiff(@teams[n]) == is_in_the_smell(was.teams[n].nose(), was.plume)
     }
   }
 
   // A team is let in exactly when it's on the scent at its own door, and nobody is put out again.
-  claim every n in 0..team_count {
+  claim every n in 0..teams_per_household {
     @kitchen.is_home[n]
       == (was.kitchen.is_home[n] or has_followed_its_nose_to(land.door(@smell), @teams[n]))
   }
 
   // Nothing runs onto a rock or through a wall, and a door is only for a team that's been let in.
-  claim every n in 0..team_count {
+  claim every n in 0..teams_per_household {
     solids.are_respected(land, was.teams[n], @teams[n], was.door_open_to(n))
   }
 
   // A team's thread reaches its own door as it's let in, and is otherwise left as it was.
-  claim every n in 0..team_count { @has_kept_thread(n, was, land.door(@smell)) }
+  claim every n in 0..teams_per_household { @has_kept_thread(n, was, land.door(@smell)) }
 
   claim identical(@plume, was.plume) and @smell == was.smell
 
   catches = @plume.sniff(@noses())
-  for number in 0..team_count {
+  for number in 0..teams_per_household {
     invariant identical(@plume, was.plume) and @smell == was.smell
-    invariant every n in number..team_count {
+    invariant every n in number..teams_per_household {
       identical(@teams[n], was.teams[n]) and @kitchen.is_home[n] == was.kitchen.is_home[n]
     }
 
@@ -192,11 +192,11 @@ pub fn Household.drive_teams(edit self, land: Country, wind: Wind, time: F32) {
       solids.are_respected(land, was.teams[n], @teams[n], was.door_open_to(n))
     }
 
-    invariant every n in 0..team_count { @has_kept_thread(n, was, land.door(@smell)) }
+    invariant every n in 0..teams_per_household { @has_kept_thread(n, was, land.door(@smell)) }
 
     edit team = @teams[number]
     if @kitchen.is_home[number] {
-      if not footing.is_through(team.joints[4], land.lodge(@smell)) { @held_at = time }
+      if not footing.is_through(team.stern(), land.lodge(@smell)) { @held_at = time }
       footing.haul_in(edit team, land, @smell)
       continue
     }
@@ -210,7 +210,7 @@ pub fn Household.drive_teams(edit self, land: Country, wind: Wind, time: F32) {
     team.run(Senses {
       whiff,
       air,
-      slope: land.slope(team.joints[0]),
+      slope: land.slope(team.joints[leader_joint]),
       bank: country.bank(team.nose()),
     })
 
@@ -225,20 +225,20 @@ pub fn Household.drive_teams(edit self, land: Country, wind: Wind, time: F32) {
 
 pub fn Household.extend_threads(edit self) {
   claim identical(self, Household { ..old self, threads: @threads })
-  claim every n in 0..team_count {
+  claim every n in 0..teams_per_household {
     if @kitchen.is_home[n] { identical(@threads.get(n), (old @threads).get(n)) }
   }
 
   for number, team in @teams {
     if not @kitchen.is_home[number] {
-      @threads[number].add(Point { at: team.joints[4], thrill: team.thrill })
+      @threads[number].add(Point { at: team.stern(), thrill: team.thrill })
     }
   }
 }
 
 fn Household.noses(self) -> List<Vec2> {
-  claim result.size == team_count
-  claim every n in 0..team_count { identical(result[n], @teams[n].nose()) }
+  claim result.size == teams_per_household
+  claim every n in 0..teams_per_household { identical(result[n], @teams[n].nose()) }
 
   @teams.map(team => team.nose())
 }

@@ -6,7 +6,7 @@ import ./ticks
 
 // The salmon household, with its teams wherever a test wants them.
 fn household_of(land: Country, team_for: fn(Int) -> Team) -> Household {
-  Household { ..Household(1, :salmon, land), teams: List.filled_by(team_count, team_for) }
+  Household { ..Household(1, :salmon, land), teams: List.filled_by(teams_per_household, team_for) }
 }
 
 // The storm just after one full stroke.
@@ -53,9 +53,9 @@ fn team_nosing(place: Vec2, heading: Vec2, mind: Mind) -> Team {
 }
 
 // Several specks may touch a nose at once, and the leader may be told of any one of them.
-fn fair_whiffs(nose: Vec2, air: Vec2, smell: [Speck]) -> List<Whiff?> {
+fn fair_whiffs(nose: Vec2, air: Vec2, specks: [Speck]) -> List<Whiff?> {
   var whiffs = List<Whiff?>()
-  for speck in smell {
+  for speck in specks {
     nearest = plume.brush(speck, nose) else continue
     side: Side = if air.cross(nearest) > 0 { :left } else { :right }
     whiffs.push(Whiff { side, age: speck.age })
@@ -71,7 +71,7 @@ test "a leader steers by the real wind, slope and specks, and is told nothing el
   var household = household_after(8, land, wind)
 
   // Teams begin in the ribbon, at the feet of rocks, and on the valley's two sides.
-  household.teams = List.filled_by(team_count, k => {
+  household.teams = List.filled_by(teams_per_household, k => {
     rock = land.rocks[7 + k / 3]
     place = match k % 3 {
       0 => household.plume.specks.at(k * 20).at
@@ -85,12 +85,12 @@ test "a leader steers by the real wind, slope and specks, and is told nothing el
   var felt = List<Senses>()
   for _ in 0..40 {
     household.cook(land, wind, 8)
-    (before, smell) = (household.teams, household.plume.specks.list())
+    (before, specks) = (household.teams, household.plume.specks.list())
     household.drive_teams(land, wind, 8)
     for number, team in before {
       (air, slope) = (wind.at(team.nose()), land.slope(team.joints[0]))
       bank = country.bank(team.nose())
-      fair = fair_whiffs(team.nose(), air, smell).map(whiff => Senses { whiff, air, slope, bank })
+      fair = fair_whiffs(team.nose(), air, specks).map(whiff => Senses { whiff, air, slope, bank })
       matching = fair.filter(senses => after_tick(team, senses, land) == household.teams[number])
       expect not matching.is_empty()
       felt.append(matching)
@@ -154,7 +154,7 @@ test "a door opens only for its own team, within 18 paces and on the scent" {
   var household = Household(1, :salmon, land)
   household.teams[7] = team_nosing(land.door(door) + vec2(paces, 0), vec2(-1, 0), mind)
   household.drive_teams(land, Wind(1, land), 12)
-  expect household.kitchen.is_home == List.filled_by(team_count, k => k == 7 and is_let_in)
+  expect household.kitchen.is_home == List.filled_by(teams_per_household, k => k == 7 and is_let_in)
   expect household.opened_at == if is_let_in { some(F32(12)) } else { none }
 }
 
@@ -179,9 +179,9 @@ test "homecomings make a ribbon thicker and wider" {
     for number in 0..arrivals { household.teams[number] = at_door }
     household.drive_teams(land, wind, 0)
     for _ in 0..ticks.per_second { household.cook(land, wind, 0) }
-    smell = household.plume.specks.list()
-    counts.push(smell.size)
-    girths.push(smell[0].coil.length())
+    specks = household.plume.specks.list()
+    counts.push(specks.size)
+    girths.push(specks[0].coil.length())
   }
 
   expect counts == [137, 144, 389]
@@ -328,7 +328,7 @@ test "no team touches a rock or a wall, jumps, stretches or sticks, however it's
   }
 
   var household = household_of(land, k => {
-    outward = direction(F32(k) * tau / team_count)
+    outward = direction(F32(k) * tau / teams_per_household)
     mind = Mind(Habit.all[k % 6], Side.all[k / 6 % 2], 20)
     Team(mind, center + outward * (reach + 7), outward * -1)
   })
@@ -342,7 +342,7 @@ test "no team touches a rock or a wall, jumps, stretches or sticks, however it's
 
     household.plume = Plume(tick)
     if rng.chance(0.6) {
-      nose = household.teams[rng.below(team_count)].nose()
+      nose = household.teams[rng.below(teams_per_household)].nose()
       household.plume.leak(nose, household.kitchen, wind, time)
     }
 
@@ -357,7 +357,7 @@ test "a door shuts within two seconds of the last sled's coming through" {
   (wind, lodge) = (Wind(1, land), land.lodge(:salmon))
   var household = Household(1, :salmon, land), tick = 0
   household.teams[7] = team_nosing(lodge + north_of_door, vec2(-1, 0), mind_with_whiff(0))
-  while (household.teams[7].joints[4] - lodge).length() > 15 and tick < 200 {
+  while (household.teams[7].stern() - lodge).length() > 15 and tick < 200 {
     household.drive_teams(land, wind, ticks.to_seconds(tick))
     tick += 1
   }

@@ -127,7 +127,7 @@ pub fn Logbook.longest(self) -> Int? {
 }
 
 // One household's teams, or everyone's, in the order that they came home.
-pub fn Logbook.arrivals(self, household: Smell?) -> List<TeamId> {
-  own = @journeys.filter(journey => household is none or household == journey.id.smell)
+pub fn Logbook.arrivals(self, only: Smell?) -> List<TeamId> {
+  own = @journeys.filter(journey => only is none or only == journey.id.smell)
   own.sorted_by(journey => journey.ticks).map(journey => journey.id)
 }

@@ -39,13 +39,13 @@ pub fn after_frame(
   needle
 }
 
-pub fn Needle.new(nose: Vec2, smell: Specks, door: Vec2) -> Needle {
-  way = way_to_ribbon(nose, smell, door, Vec2.zero())
+pub fn Needle.new(nose: Vec2, specks: Specks, door: Vec2) -> Needle {
+  way = way_to_ribbon(nose, specks, door, Vec2.zero())
   Needle { wanted: way, way }
 }
 
-pub fn Needle.aim(edit self, nose: Vec2, smell: Specks, door: Vec2) {
-  @wanted = way_to_ribbon(nose, smell, door, @wanted)
+pub fn Needle.aim(edit self, nose: Vec2, specks: Specks, door: Vec2) {
+  @wanted = way_to_ribbon(nose, specks, door, @wanted)
 }
 
 pub fn Needle.swing(edit self, seconds: F32) {
@@ -55,9 +55,9 @@ pub fn Needle.swing(edit self, seconds: F32) {
 
 // Each clump pulls, and the nearest by far the hardest, so the way doesn't hop from one square to
 // the next. Those away from `last_way` count as farther, so it doesn't waver between two parts.
-fn way_to_ribbon(nose: Vec2, smell: Specks, door: Vec2, last_way: Vec2) -> Vec2 {
+fn way_to_ribbon(nose: Vec2, specks: Specks, door: Vec2, last_way: Vec2) -> Vec2 {
   var pull = Vec2.zero()
-  for clump in clumps(smell) {
+  for clump in clumps(specks) {
     way = (clump.at - nose).normalize_or_zero()
     distance = (clump.at - nose).length() * (1.15 - way.dot(last_way) * 0.15) + square / 2
     pull += way * (smoothstep(most_strays, thick, clump.count) * (200 / distance).powi(12))
@@ -68,10 +68,10 @@ fn way_to_ribbon(nose: Vec2, smell: Specks, door: Vec2, last_way: Vec2) -> Vec2 
 }
 
 // This leaves out the specks that have blown off the map, where no team can go.
-fn clumps(smell: Specks) -> List<Clump> {
+fn clumps(specks: Specks) -> List<Clump> {
   var sums = List.filled(columns * rows, Vec2.zero()), counts = List.filled(columns * rows, F32(0))
-  for position in 0..smell.count() {
-    at = smell.at(position).at
+  for position in 0..specks.count() {
+    at = specks.at(position).at
     if 0 <= at.x < field.width and 0 <= at.y < field.height {
       row = (at.y / square).to_int_clamped(0, rows - 1)
       k = row * columns + (at.x / square).to_int_clamped(0, columns - 1)

@@ -33,17 +33,17 @@ test "with nothing thick on the map, it points to the door" {
 }
 
 test "between two parts it keeps to one, and swings over once the other is clearly nearer" {
-  smell = specks_at(ribbon(350) + ribbon(550))
-  var needle = Needle(vec2(700, 440), smell, door)
+  specks = specks_at(ribbon(350) + ribbon(550))
+  var needle = Needle(vec2(700, 440), specks, door)
   for k in 0..40 {
-    needle.aim(vec2(700, if k % 2 == 0 { 457 } else { 443 }), smell, door)
+    needle.aim(vec2(700, if k % 2 == 0 { 457 } else { 443 }), specks, door)
     needle.swing(0.05)
     expect needle.way.dot(north) > 0.99
   }
 
   for _ in 0..40 {
     before = needle.way
-    needle.aim(vec2(700, 470), smell, door)
+    needle.aim(vec2(700, 470), specks, door)
     needle.swing(0.05)
     expect needle.way.dot(before) > 0.97
   }
@@ -52,8 +52,8 @@ test "between two parts it keeps to one, and swings over once the other is clear
 }
 
 // The nearest speck on the map that has a dozen within 12 paces.
-pub fn nearest_thick(nose: Vec2, smell: Specks) -> Vec2 {
-  places = smell.list().map(speck => speck.at).filter(at => at.x < 1600 and 0 < at.y < 900)
+pub fn nearest_thick(nose: Vec2, specks: Specks) -> Vec2 {
+  places = specks.list().map(speck => speck.at).filter(at => at.x < 1600 and 0 < at.y < 900)
   places
       .sorted_by(at => (at - nose).length())
       .first_where(at => { places.count(other => (other - at).length() < 12) >= 12 })
@@ -74,13 +74,13 @@ test "in a real storm it's steady, and agrees with a plain search" {
       }
 
       (nose, home) = (valley.team(id).nose(), valley.land.door(id.smell))
-      smell = valley.households[Int(id.smell)].plume.specks
-      var needle = needles[k] else Needle(nose, smell, home)
-      needle.aim(nose, smell, home)
+      specks = valley.households[Int(id.smell)].plume.specks
+      var needle = needles[k] else Needle(nose, specks, home)
+      needle.aim(nose, specks, home)
       needle.swing(0.05)
       needles[k] = needle
       if tick % 100 == 0 {
-        errors.push(needle.way.dot((nearest_thick(nose, smell) - nose).normalize_or_zero()))
+        errors.push(needle.way.dot((nearest_thick(nose, specks) - nose).normalize_or_zero()))
       }
 
       // To waver is to turn 20 degrees one way in a quarter of a second, and back in the next.

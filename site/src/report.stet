@@ -8,6 +8,9 @@ import ./ticks
 import ./valley { TeamId, Valley }
 import ./wording { clock, comparison, ordinal }
 
+// The panels turn dark once the snow has cleared this far.
+const night_calm: F32 = 0.25
+
 pub type Doing = casting | singing | surging | home
 
 pub data Leader {
@@ -49,13 +52,13 @@ pub fn Report.new(valley: Valley, log: Logbook, selected: TeamId?, left_alone: L
     verdict: if is_everyone_home { verdict(log, left_alone) } else { none },
     is_comparing: is_everyone_home and log.was_meddled_with and left_alone is none,
     leader: selected.map(id => Leader(valley, log, id, left_alone)),
-    is_night: valley.calm() > 0.25,
+    is_night: valley.calm() > night_calm,
   }
 }
 
 fn count_of_teams(story: Valley) -> Text {
-  smell = story.only else return "{story.teams_out()} of {valley.team_count} teams still out"
-  "{story.teams_out()} of {kitchen.team_count} {smell.label} teams still out"
+  smell = story.only else return "{story.teams_out()} of {valley.teams_in_village} teams still out"
+  "{story.teams_out()} of {kitchen.teams_per_household} {smell.label} teams still out"
 }
 
 fn final_time(log: Logbook) -> Text {

@@ -5,11 +5,18 @@ import shading { Vec2, clamp, direction, mix, saturate, smoothstep }
 import ./mind { Mind, Side, longest_cast }
 import ./ticks
 
-// A team is a chain: the leader, two pairs of dogs, the sled's bow and its stern.
+// A team is a chain: the leader, two pairs of dogs, the sled's bow and its stern. Its middle is
+// the second pair.
 pub const joint_count = 5
+pub const leader_joint = 0
+pub const middle_joint = 2
+pub const bow_joint = 3
+pub const stern_joint = 4
+
+// These are in paces. A muzzle reaches from a dog's middle to its nose.
 pub const link: F32 = 5.4
 const slackest_link: F32 = 2
-const muzzle: F32 = 2.4
+pub const muzzle: F32 = 2.4
 
 // The middles of a team's five dogs, and the two ends of its sled.
 pub const place_count = 7
@@ -48,9 +55,11 @@ pub fn Team.new(mind: Mind, at: Vec2, heading: Vec2) -> Team {
   Team { mind, joints, before: joints, heading }
 }
 
-pub fn Team.nose(self) -> Vec2 { @joints[0] + @heading * muzzle }
+pub fn Team.nose(self) -> Vec2 { @joints[leader_joint] + @heading * muzzle }
 
-pub fn Team.middle(self) -> Vec2 { @joints[2] }
+pub fn Team.middle(self) -> Vec2 { @joints[middle_joint] }
+
+pub fn Team.stern(self) -> Vec2 { @joints[stern_joint] }
 
 pub fn Team.places(self) -> Places {
   [leader, first, second, bow, stern] = @joints

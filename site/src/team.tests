@@ -8,6 +8,13 @@ fn lost_team(at: Vec2 = vec2(0, 0), cast: mind.Cast = 200) -> Team {
   Team(Mind(:steady, :left, cast), at, vec2(0, 1))
 }
 
+test "the named joints lie in order behind the leader" {
+  team = lost_team()
+  behind = [leader_joint, middle_joint, bow_joint, stern_joint].map(k => team.joints[k].y / -link)
+  expect behind.map(links => links.round()) == [0, 2, 3, 4]
+  expect team.stern() == team.joints.last()
+}
+
 test "one speck swings a team upwind, and without another it goes back to casting" {
   var team = lost_team()
   team.run(Senses { ..nothing, whiff: Whiff { side: :right, age: 1.5 } })

@@ -9,7 +9,7 @@ import ./ticks
 import ./thread { Thread }
 import ./wind { Wind }
 
-pub const team_count = Smell.all.size * kitchen.team_count
+pub const teams_in_village = Smell.all.size * kitchen.teams_per_household
 
 // The kitchens have been cooking for this many ticks when the story opens.
 const head_start = 200
@@ -47,7 +47,7 @@ spec fn are_all_home(households: [Household]) -> Bool {
 
 // For a shorter story, just the `out` teams that are nearest to home begin in the storm. With
 // `only`, they're all of that household.
-pub fn Valley.new(seed: u32, out: Int = team_count, only: Smell? = none) -> Valley {
+pub fn Valley.new(seed: u32, out: Int = teams_in_village, only: Smell? = none) -> Valley {
   claim result.only == only
 
   land = Country(seed)
@@ -99,7 +99,7 @@ pub fn Valley.is_home(self, id: TeamId) -> Bool {
 }
 
 pub fn Valley.ids_out(self) -> List<TeamId> {
-  ids = Smell.all.flat_map(smell => List.filled_by(kitchen.team_count, number => TeamId {
+  ids = Smell.all.flat_map(smell => List.filled_by(kitchen.teams_per_household, number => TeamId {
     smell,
     number,
   }))

@@ -35,8 +35,8 @@ test "a leader gets a whiff exactly when a speck of its own smell touches its no
   expect whiffs > 20 and ignored > 20
 }
 
-fn touches(smell: [Speck], nose: Vec2) -> Bool {
-  smell.any(speck => plume.brush(speck, nose) is not none)
+fn touches(specks: [Speck], nose: Vec2) -> Bool {
+  specks.any(speck => plume.brush(speck, nose) is not none)
 }
 
 test "a salmon speck that blows through two noses rouses the salmon leader alone" {

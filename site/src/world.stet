@@ -9,6 +9,7 @@ import ./needle { Needle }
 import ./report { Report }
 import ./search
 import ./smell { Smell }
+import ./team { leader_joint, middle_joint }
 import ./ticker { Ticker }
 import ./valley { TeamId, Valley }
 import ./vividness { Vividness }
@@ -34,7 +35,7 @@ pub type World {
   pub readonly vividness: Vividness = Vividness(),
 }
 
-pub fn World.new(seed: u32, out: Int = valley.team_count, only: Smell? = none) -> World {
+pub fn World.new(seed: u32, out: Int = valley.teams_in_village, only: Smell? = none) -> World {
   opening = Valley(seed, out: out, only: only)
   World { logbook: Logbook(opening), valley: opening }
 }
@@ -146,7 +147,10 @@ pub fn World.advance(edit self, seconds: F32, speed: Int = 1) {
   }
 
   if @valley.calm() > draw_back_calm and not was_calm { @camera.draw_back() }
-  if @followed() is some(id) { @camera.aim(@valley.team(id).joints_at(@ticker.lag)[0]) }
+  if @followed() is some(id) {
+    @camera.aim(@valley.team(id).joints_at(@ticker.lag)[leader_joint])
+  }
+
   @camera.glide(seconds)
   @vividness.favor(@selected?.smell, seconds)
   @needle = match @followed() {
@@ -172,7 +176,7 @@ pub fn World.compass(self) -> Compass? {
     @valley.land.door(id.smell) - runner.nose()
   }
 
-  Compass(id.smell, runner.joints_at(@ticker.lag)[2], to_door, @needle?.way, @lens())
+  Compass(id.smell, runner.joints_at(@ticker.lag)[middle_joint], to_door, @needle?.way, @lens())
 }
 
 pub fn World.scene(self) -> Scene {

@@ -18,6 +18,14 @@ import ./threads
 // The last few teams are circled, so that a person can find them and see which smell they need.
 const most_stragglers = 16
 
+// By day, this many of a thread's points are drawn: the last minute's, or the last six seconds'.
+const followed_points = 120
+const usual_points = 12
+
+// A team isn't drawn once its stern is this near to the middle of its lodge, since the roof hides
+// it.
+const hearth_reach: F32 = 8
+
 // `tick` is the valley's tick that the GPU was last told about, and `time` is the last frame's.
 pub type Picture {
   rocks: gpu.Buffer<Rock>,
@@ -78,11 +86,16 @@ fn sketch_teams(valley: Valley, followed: TeamId?, chosen: TeamId?, scene: Scene
   for household in valley.households {
     (color, lodge) = (household.smell.color(), valley.land.lodge(household.smell))
     for number, team in household.teams {
-      is_indoors = (team.joints[4] - lodge).length() < 8
+      is_indoors = (team.stern() - lodge).length() < hearth_reach
       if not is_indoors { sketch.add(team, color, scene) }
       if household.kitchen.is_home[number] { continue }
 
-      length = if followed == TeamId { smell: household.smell, number } { 120 } else { 12 }
+      length = if followed == TeamId { smell: household.smell, number } {
+        followed_points
+      } else {
+        usual_points
+      }
+
       sketch.add_thread(threads.fresh(household.threads[number], team, color, length, scene))
       if are_few_left { sketch.circle(team, color, scene) }
     }

@@ -3,7 +3,9 @@
 import gpu
 import graphics { RenderPass }
 import shading { Quad, Rgb, Vec2, abs, fract, saturate, smoothstep, srgb, white }
-import ../team { Team, abreast, joint_count }
+import ../team {
+  Team, abreast, bow_joint, joint_count, leader_joint, middle_joint, muzzle, stern_joint,
+}
 import ../ticks
 import ./dog { Dog }
 import ./scene { Scene }
@@ -32,12 +34,12 @@ pub fn Sketch.add(edit self, team: Team, color: Rgb, scene: Scene) {
   @add_harness(team, joints, color, scene)
   @add_dogs(team, joints, color)
   @sleds.push(Sled {
-    at: joints[3].mix(joints[4], 0.5),
-    heading: (joints[3] - joints[4]).normalize_or_zero(),
-    color: tint(team, color, 3),
+    at: joints[bow_joint].mix(joints[stern_joint], 0.5),
+    heading: (joints[bow_joint] - joints[stern_joint]).normalize_or_zero(),
+    color: tint(team, color, F32(bow_joint)),
   })
 
-  nose = joints[0] + team.heading * 2.4
+  nose = joints[leader_joint] + team.heading * muzzle
   if team.since_found < ring_seconds {
     @rings.push(Ring {
       at: nose,
@@ -53,7 +55,7 @@ pub fn Sketch.add(edit self, team: Team, color: Rgb, scene: Scene) {
 pub fn Sketch.add_thread(edit self, thread: [Stroke]) { @threads.extend(thread) }
 
 pub fn Sketch.circle(edit self, team: Team, color: Rgb, scene: Scene) {
-  at = team.joints_at(scene.lag)[2]
+  at = team.joints_at(scene.lag)[middle_joint]
   for delay in [F32(0), 0.5] {
     @rings.push(Ring { at, color, spread: fract(scene.time * 0.4 + delay), reach: 34 })
   }
@@ -70,7 +72,7 @@ fn Sketch.add_harness(edit self, team: Team, joints: [Vec2], color: Rgb, scene: 
     })
   }
 
-  for k in 1..=3 {
+  for k in 1..=bow_joint {
     @lines.push(Stroke {
       from: joints[k - 1],
       to: joints[k],
@@ -83,7 +85,7 @@ fn Sketch.add_harness(edit self, team: Team, joints: [Vec2], color: Rgb, scene: 
 fn Sketch.add_dogs(edit self, team: Team, joints: [Vec2], color: Rgb) {
   stride = team.paces_run * 0.9
   @dogs.push(Dog {
-    at: joints[0],
+    at: joints[leader_joint],
     heading: team.heading,
     coat: tint(team, color, 0),
     stride,

@@ -1,6 +1,6 @@
 // A team's thread, which is colored where it had the scent. By day only its fresh end shows.
 import shading { Rgb, mix, srgb, white }
-import ../team { Team }
+import ../team { Team, stern_joint }
 import ../thread { Thread }
 import ./scene { Scene }
 import ./strokes { Stroke }
@@ -11,7 +11,7 @@ const edging = srgb(0x070d24)
 // The last `length` points of a thread, fading as the snow fills them in.
 pub fn fresh(thread: Thread, team: Team, color: Rgb, length: Int, scene: Scene) -> List<Stroke> {
   var lines = List<Stroke>()
-  var ahead = team.joints_at(scene.lag)[4]
+  var ahead = team.joints_at(scene.lag)[stern_joint]
   for age in 0..min(length, thread.points.size) {
     point = thread.points[thread.points.size - 1 - age]
     opacity = (1 - F32(age) / F32(length)) * mix(0.7, 1, point.thrill)
